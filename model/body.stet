@@ -1,0 +1,84 @@
+// An invented climber's build, and which holds their limbs can use.
+
+import ./wall { Hold, Offset, Point }
+
+// The length of a part of the body, in millimeters.
+pub type Length = Int where 1 <= it <= 3000
+pub type Kilograms = Int where 1 <= it <= 1000
+pub type Newtons = Int where 1 <= it <= 100_000
+pub type Seconds = Int where 1 <= it <= 86_400
+pub type Skill = Int where 0 <= it <= 100
+
+pub data Body {
+  // From a shoulder to the gripping fingers.
+  arm: Length,
+  // From the hips to a toe.
+  leg: Length,
+  // From the hips up to the shoulders.
+  torso: Length,
+  // From the spine out to one shoulder.
+  shoulder: Length,
+  mass: Kilograms,
+  // What one fresh hand can hold on a jug, with a straight arm.
+  grip: Newtons,
+  // How long gripping with all of that strength would take to empty a fresh forearm.
+  endurance: Seconds = 40,
+  // How long an empty forearm takes to recover when it holds nothing.
+  recovery: Seconds = 120,
+  // At 100, the climber reads every hold rightly and grips no harder than they need to.
+  skill: Skill = 80,
+}
+
+// A person's height, in millimeters.
+pub type Height = Int where 500 <= it <= 3000
+
+// Returns a body of ordinary proportions, whose arm span is about its height.
+export fn body_of_height(height: Height, mass: Kilograms, grip: Newtons) -> Body {
+  Body {
+    arm: height * 39 / 100,
+    leg: height * 53 / 100,
+    torso: height * 29 / 100,
+    shoulder: height / 10,
+    mass,
+    grip,
+  }
+}
+
+pub type Limb = left_hand | right_hand | left_foot | right_foot
+
+pub fn Limb.is_hand(self) -> Bool { self is :left_hand | :right_hand }
+
+pub fn Body.length(self, limb: Limb) -> Length {
+  if limb.is_hand() { @arm } else { @leg }
+}
+
+// Where a limb joins the body, measured from the hips. The torso stays upright.
+pub fn Body.joint(self, limb: Limb) -> Offset {
+  match limb {
+    :left_hand => Offset { x: -@shoulder, y: @torso }
+    :right_hand => Offset { x: @shoulder, y: @torso }
+    :left_foot | :right_foot => Offset { x: 0, y: 0 }
+  }
+}
+
+// The line from a limb's joint to a place on the wall.
+pub fn Body.stretch(self, limb: Limb, hips: Point, place: Point) -> Offset {
+  joint = @joint(limb)
+  Offset { x: place.x - hips.x - joint.x, y: place.y - hips.y - joint.y }
+}
+
+pub fn Body.reaches(self, limb: Limb, hips: Point, place: Point) -> Bool {
+  stretch = @stretch(limb, hips, place)
+  stretch.dot(stretch) <= @length(limb) * @length(limb)
+}
+
+// The line of a limb's force on a hold. A hand pulls toward the hips, and a foot pushes from them.
+pub fn Limb.force_line(self, hips: Point, place: Point) -> Offset {
+  if @is_hand() { place.to(hips) } else { hips.to(place) }
+}
+
+pub fn Body.can_use(self, limb: Limb, hips: Point, hold: Hold) -> Bool {
+  @reaches(limb, hips, hold.at)
+    and hold.pull.allows(limb.force_line(hips, hold.at))
+    and not (limb.is_hand() and hold.role is :foothold)
+}
