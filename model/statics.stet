@@ -1,0 +1,92 @@
+// Shares a weight among up to four limbs, each of which acts along one line through the hips.
+// Forces here are fractions of the weight.
+
+import vectors { Vec2, vec2 }
+
+pub data Strut {
+  // The unit direction in which the limb can move the hips.
+  direction: Vec2<F64>,
+  // How readily the limb takes load. A force f costs f² / ease, and a limb that's off has none.
+  ease: F64,
+  // The force at which the limb would slip.
+  limit: F64,
+}
+
+pub const unused = Strut { direction: vec2(0.0, 0.0), ease: 0.0, limit: 0.0 }
+
+// The force that may be left to body tension. Without it, nobody could hang from one hand unless
+// their hips were exactly below it.
+const max_imbalance = 0.04
+
+// Leaving a force f unbalanced costs f² / slack, which is far more than any limb charges.
+const slack = 0.0002
+
+// Returns each limb's force, or none if it finds no way to hold the weight up. A limb that would
+// slip gives what it can, and the others share the rest.
+pub fn share_weight(struts: [Strut; 4]) -> [F64; 4]? {
+  var open = struts, forces = [0.0; 4], needed = vec2(0.0, 1.0)
+  loop {
+    shares = cheapest_shares(open, needed)
+    slipping = first_to_slip(open, shares) else {
+      if (needed - total(open, shares)).length() > max_imbalance { return none }
+      for i in 0..4 { forces[i] += shares[i] }
+      return forces
+    }
+
+    forces[slipping] = open[slipping].limit
+    needed -= open[slipping].direction * forces[slipping]
+    open[slipping] = unused
+  }
+}
+
+fn first_to_slip(struts: [Strut; 4], forces: [F64; 4]) -> Size? {
+  for i in 0..4 {
+    if forces[i] > struts[i].limit { return i }
+  }
+
+  none
+}
+
+fn total(struts: [Strut; 4], forces: [F64; 4]) -> Vec2<F64> {
+  var sum = vec2(0.0, 0.0)
+  for i in 0..4 { sum += struts[i].direction * forces[i] }
+  sum
+}
+
+// An arm can't push and a leg can't pull, so the cheapest answer leaves some limbs slack. This
+// tries each set of working limbs, as a mask of bits.
+fn cheapest_shares(struts: [Strut; 4], needed: Vec2<F64>) -> [F64; 4] {
+  var off = 0
+  for i in 0..4 {
+    if struts[i].ease == 0.0 { off |= 1 << i }
+  }
+
+  var best = [0.0; 4], lowest_cost = F64.infinity()
+  for working in 0..16 {
+    if (working & off) != 0 { continue }
+    (forces, cost) = least_squares(struts, working, needed)
+    if cost < lowest_cost and forces.all(force => force >= 0.0) {
+      (best, lowest_cost) = (forces, cost)
+    }
+  }
+
+  best
+}
+
+// Returns the cheapest forces of either sign for the working limbs, and their cost. The limbs act
+// as springs, so this solves for how far the hips sag against their combined stiffness.
+fn least_squares(struts: [Strut; 4], working: Int, needed: Vec2<F64>) -> ([F64; 4], F64) {
+  var xx = slack, xy = 0.0, yy = slack, eases = [0.0; 4]
+  for i, strut in struts {
+    if (working & (1 << i)) == 0 { continue }
+    eases[i] = strut.ease
+    xx += strut.ease * strut.direction.x * strut.direction.x
+    xy += strut.ease * strut.direction.x * strut.direction.y
+    yy += strut.ease * strut.direction.y * strut.direction.y
+  }
+
+  sag = vec2(yy * needed.x - xy * needed.y, xx * needed.y - xy * needed.x) / (xx * yy - xy * xy)
+  var forces = [0.0; 4]
+  for i in 0..4 { forces[i] = eases[i] * struts[i].direction.dot(sag) }
+  (forces, needed.dot(sag))
+}
