@@ -40,6 +40,8 @@ pub data Hold {
   // Whether the setter means climbers to rest with a hand here.
   is_planned_rest: Bool = false,
 }
+  // This leaves room for a body around any hold.
+  where at.x.abs() <= 900_000 and at.y.abs() <= 900_000, "a hold is over 900 m from the origin"
 
 // What controlling this hold scores, which is 0 if it has no number.
 pub fn Hold.score(self) -> Int {

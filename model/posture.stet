@@ -1,0 +1,205 @@
+// Places a climber's hips for a stance, and works out the load on each limb.
+
+import vectors { vec2 }
+import ./body { Body, Limb }
+import ./route { Route, Stance }
+import ./statics { Strut }
+import ./wall { Hold, Point }
+
+// Strain and pump are counted in ten-thousandths.
+pub const full = 10_000
+
+// What one limb carries.
+pub data Load {
+  // Newtons along the wall, on the line between the hold and the hips.
+  along: Size = 0,
+  // Newtons with which a hand keeps the climber from tipping off the wall.
+  outward: Size = 0,
+  // How much of its fresh strength the limb is using here, where 10,000 is all of it.
+  strain: Size = 0,
+}
+
+// A body at one moment. `loads` is in the order of Limb's cases.
+pub data Pose { stance: Stance, hips: Point, loads: [Load; 4] }
+
+pub fn Pose.strain(self, limb: Limb) -> Size { @loads[Int(limb)].strain }
+
+// Whether fresh forearms could hold this pose.
+pub fn Pose.is_holdable(self) -> Bool {
+  @strain(:left_hand) <= full and @strain(:right_hand) <= full
+}
+
+// Legs tire far more slowly than forearms do.
+const leg_effort = 0.1
+
+// How hard the pose feels. Squaring prefers two easy grips to one desperate one.
+pub fn Pose.effort(self) -> F64 {
+  var effort = 0.0
+  for limb in Limb.all {
+    strain = F64(@strain(limb)) / F64(full)
+    effort += strain * strain * if limb.is_hand() { 1.0 } else { leg_effort }
+  }
+
+  effort
+}
+
+// One body on one route.
+pub data Climber { route: Route, body: Body }
+
+pub fn Climber.can_use(self, limb: Limb, hips: Point, hold: Size?) -> Bool {
+  index = hold else return true
+  @body.can_use(limb, hips, @route.holds[index])
+}
+
+// Returns the easiest pose in a stance. An `idle` limb is at its hold but carries nothing, as it is
+// when it's about to leave or has just arrived.
+pub fn Climber.easiest_pose(self, stance: Stance, idle: Limb? = none) -> Pose? {
+  if not @route.has_room(stance) { return none }
+
+  for pose in @balanced_poses(stance, idle) {
+    if pose.is_holdable() and Limb.all.all(limb => @can_use(limb, pose.hips, stance.hold(limb))) {
+      return pose
+    }
+  }
+
+  none
+}
+
+// The hips are tried on a grid with this many millimeters between its lines.
+const grid = 50
+
+// Returns the poses in which the limbs other than `idle` carry the climber, easiest first. The idle
+// limb may be unable to reach its hold, and the hands may need more strength than they have.
+pub fn Climber.balanced_poses(self, stance: Stance, idle: Limb?) -> List<Pose> {
+  var working: [Hold?; 4] = [none; 4]
+  for limb in Limb.all {
+    if limb != idle and stance.hold(limb) is some(index) {
+      working[Int(limb)] = @route.holds[index]
+    }
+  }
+
+  (low, high) = @bounds_of_hips(working)
+  var poses = List<Pose>()
+  for row in low.y.ceil_div(grid)..=high.y.floor_div(grid) {
+    for column in low.x.ceil_div(grid)..=high.x.floor_div(grid) {
+      hips = Point { x: column * grid, y: row * grid }
+      loads = @loads(working, hips) else continue
+      poses.push(Pose { stance, hips, loads })
+    }
+  }
+
+  poses.sort_by(pose => pose.effort())
+  poses
+}
+
+// The corners of a box that the hips can't leave without pulling a working limb off.
+fn Climber.bounds_of_hips(self, working: [Hold?; 4]) -> (Point, Point) {
+  var low = Point { x: -1_000_000, y: -1_000_000 }, high = Point { x: 1_000_000, y: 1_000_000 }
+  for limb in Limb.all {
+    hold = working[Int(limb)] else continue
+    joint = @body.joint(limb)
+    (x, y, length) = (hold.at.x - joint.x, hold.at.y - joint.y, @body.length(limb))
+    low = Point { x: max(low.x, x - length), y: max(low.y, y - length) }
+    high = Point { x: min(high.x, x + length), y: min(high.y, y + length) }
+  }
+
+  (low, high)
+}
+
+const gravity = 9.81
+
+// The fractions of the weight that pull away from the wall, and down along it.
+fn Climber.tilt(self) -> (F64, F64) {
+  line = wall.direction(@route.overhang)
+  (F64(line.x) / F64(wall.direction_length), F64(-line.y) / F64(wall.direction_length))
+}
+
+// Returns none if a working limb can't use its hold from here, or the limbs can't balance.
+fn Climber.loads(self, working: [Hold?; 4], hips: Point) -> [Load; 4]? {
+  for limb in Limb.all {
+    if working[Int(limb)] is some(hold) and not @body.can_use(limb, hips, hold) { return none }
+  }
+
+  var struts = [statics.unused; 4], strengths = [0.0; 4]
+  weight = F64(@body.mass) * gravity
+  (_, cosine) = @tilt()
+  for limb in Limb.all {
+    hold = working[Int(limb)] else continue
+    strengths[Int(limb)] = @strength(limb, hips, hold)
+    struts[Int(limb)] = strut(limb, hips, hold, strengths[Int(limb)] / weight, cosine)
+  }
+
+  shares = try statics.share_weight(struts)
+  outward_each = weight * @outward_share(working, hips)
+  var loads = [Load {}; 4]
+  for limb in Limb.all {
+    if working[Int(limb)] is none { continue }
+    along = shares[Int(limb)] * weight * cosine
+    outward = if limb.is_hand() { outward_each } else { 0.0 }
+    strain = (along * along + outward * outward).sqrt() / strengths[Int(limb)] * F64(full)
+    loads[Int(limb)] = Load { along: whole(along), outward: whole(outward), strain: whole(strain) }
+  }
+
+  loads
+}
+
+fn whole(amount: F64) -> Size {
+  amount.round().to_int(0, 1 << 48) else panic("a load is finite and not negative")
+}
+
+// How many body weights one straight leg can push with.
+const leg_strength = 2.5
+
+// The most newtons that a limb can put on a hold. It's less for a bent limb, and for a force that's
+// far from the hold's best direction.
+fn Climber.strength(self, limb: Limb, hips: Point, hold: Hold) -> F64 {
+  extension = @body.stretch(limb, hips, hold.at).length() / F64(@body.length(limb))
+  line = limb.force_line(hips, hold.at)
+  alignment =
+    F64(wall.direction(hold.pull.toward).dot(line)) / F64(wall.direction_length) / line.length()
+  at_best = if limb.is_hand() {
+    F64(@body.grip) * (0.7 + 0.3 * extension)
+  } else {
+    F64(@body.mass) * gravity * leg_strength * (0.4 + 0.6 * extension)
+  }
+
+  at_best * F64(hold.quality) / 100.0 * (0.5 + 0.5 * alignment)
+}
+
+// `strength` is in body weights, and `to_share` is how much of the weight acts along the wall. A
+// hand has no limit here, since whether it opens depends on how tired it is.
+fn strut(limb: Limb, hips: Point, hold: Hold, strength: F64, to_share: F64) -> Strut {
+  line = limb.force_line(hips, hold.at)
+  direction = -vec2(F64(line.x), F64(line.y)) / line.length()
+  if limb.is_hand() {
+    Strut { direction, ease: strength * strength, limit: F64.infinity() }
+  } else {
+    Strut { direction, ease: strength * strength / leg_effort, limit: strength / to_share }
+  }
+}
+
+// How far the hips are from the wall, as a fraction of the leg's length.
+const standoff = 0.2
+
+// The fraction of the body's weight with which each working hand has to pull in to the wall. The
+// hands take equal parts, so that a climber can't score a hold by merely touching it.
+fn Climber.outward_share(self, working: [Hold?; 4], hips: Point) -> F64 {
+  (sine, cosine) = @tilt()
+  hands = mean_height(working[0], working[1]) else panic("at most one hand is idle")
+
+  // The body tips about its feet, and with no feet on it hangs from its hands.
+  share = if mean_height(working[2], working[3]) is some(feet) {
+    gap = standoff * F64(@body.leg)
+    (gap * cosine + (F64(hips.y) - feet) * sine) / max(hands - feet, gap)
+  } else {
+    sine
+  }
+
+  max(share, 0.0) / F64(working[..2].count(hold => hold is not none))
+}
+
+fn mean_height(left: Hold?, right: Hold?) -> F64? {
+  first = try (left else right)
+  second = right else first
+  F64(first.at.y + second.at.y) / 2.0
+}

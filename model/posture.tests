@@ -1,0 +1,79 @@
+import ./route { Overhang }
+import ./samples { average, foothold, jug }
+import ./wall { Pull }
+
+const standing = Stance { left_hand: 0, right_hand: 1, left_foot: 2, right_foot: 3 }
+const hanging = Stance { ..standing, left_foot: none, right_foot: none }
+
+fn on_four_holds(overhang: Overhang = 0) -> Climber {
+  holds = [jug(1, -200, 1700), jug(2, 200, 1700), foothold(-200, 0), foothold(200, 0)]
+  Climber { route: Route { holds, overhang, start: standing }, body: average }
+}
+
+fn Climber.pose(self, stance: Stance, idle: Limb? = none) -> Pose {
+  @easiest_pose(stance, idle) else panic("no pose")
+}
+
+test "on a vertical wall the legs carry most of the weight" {
+  loads = on_four_holds().pose(standing).loads
+  expect loads[2].along + loads[3].along > 8 * (loads[0].along + loads[1].along)
+}
+
+test "a steeper wall strains the hands more, and a slab least" {
+  strains = [-20, 0, 20, 45].map(angle => on_four_holds(angle).pose(standing).strain(:left_hand))
+  for i in 1..4 { expect strains[i - 1] < strains[i] }
+}
+
+test "one hand alone holds the whole weight, on any overhang" {
+  pose = on_four_holds(each(0, 30, 90)).pose(hanging, :left_hand)
+  expect pose.loads[0] == Load {}
+  expect F64(pose.loads[1].along).hypot(F64(pose.loads[1].outward)).is_near(60.0 * 9.81, 2.0)
+}
+
+test "the hips shift toward the foot that stays on" {
+  climber = on_four_holds()
+  expect climber.pose(standing, :left_foot).hips.x > 0
+  expect climber.pose(standing, :right_foot).hips.x < 0
+}
+
+test "the hips lean away from a side pull" {
+  var climber = on_four_holds()
+  climber.route.holds[0].pull = Pull { toward: 70, spread: 45 }
+  expect climber.pose(standing).hips.x >= 150
+}
+
+test "there's no pose on holds that are too far apart, or too small to hang from" {
+  var climber = on_four_holds()
+  climber.route.holds[0].at.y = 2300
+  expect climber.easiest_pose(standing) is none
+
+  climber = on_four_holds()
+  climber.route.holds[1].quality = 30
+  expect climber.easiest_pose(hanging, :left_hand) is none
+}
+
+test "two hands share a hold only if it has room" {
+  var climber = on_four_holds()
+  matched = Stance { ..standing, left_hand: 1 }
+  expect climber.easiest_pose(matched) is not none
+  climber.route.holds[1].room = 1
+  expect climber.easiest_pose(matched) is none
+}
+
+test "the loads of every pose add up to the weight" (overhang: Overhang, idle: Limb?) {
+  climber = on_four_holds(overhang)
+  weight = 60.0 * 9.81 * F64(overhang).to_radians().cos()
+  poses = climber.balanced_poses(standing, idle)
+  expect not poses.is_empty()
+  for pose in poses {
+    var sum = vec2(0.0, -weight)
+    for i, load in pose.loads {
+      at = climber.route.holds[i].at
+      to_hold = vec2(F64(at.x - pose.hips.x), F64(at.y - pose.hips.y)).normalize_or_zero()
+      sum += to_hold * F64(if i < 2 { load.along } else { -load.along })
+    }
+
+    // Each of the four loads is rounded to a newton.
+    expect sum.length() <= 0.04 * weight + 2.0
+  }
+}
