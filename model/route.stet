@@ -21,6 +21,30 @@ pub fn Stance.hold(self, limb: Limb) -> Size? {
   }
 }
 
+// One limb going to a hold, or a foot coming off the wall.
+pub data Step { limb: Limb, to: Size? } where to is not none or not limb.is_hand()
+
+pub fn Stance.after(self, step: Step) -> Stance {
+  match step.limb {
+    :left_hand => Stance { ..self, left_hand: step.to else panic("a hand goes to a hold") }
+    :right_hand => Stance { ..self, right_hand: step.to else panic("a hand goes to a hold") }
+    :left_foot => Stance { ..self, left_foot: step.to }
+    :right_foot => Stance { ..self, right_foot: step.to }
+  }
+}
+
+// The higher number of the two holds that the hands are on.
+pub fn Route.score(self, stance: Stance) -> Int {
+  max(@holds[stance.left_hand].score(), @holds[stance.right_hand].score())
+}
+
+// The highest number on the route, or 0 if no hold has one.
+pub fn Route.top(self) -> Int {
+  var top = 0
+  for hold in @holds { top = max(top, hold.score()) }
+  top
+}
+
 // Whether every limb's hold has room for all the limbs that are on it.
 pub fn Route.has_room(self, stance: Stance) -> Bool {
   Limb.all.all(limb => {

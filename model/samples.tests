@@ -1,6 +1,7 @@
 // Bodies and holds that the tests share.
 
 import ./body { Body }
+import ./route { Overhang, Route, Stance }
 import ./wall { Coordinate, Hold, Number, Point, Pull }
 
 pub const average = Body { arm: 660, leg: 900, torso: 500, shoulder: 170, mass: 60, grip: 900 }
@@ -13,4 +14,21 @@ pub fn jug(number: Number, x: Coordinate, y: Coordinate) -> Hold {
 
 pub fn foothold(x: Coordinate, y: Coordinate) -> Hold {
   Hold { at: Point { x, y }, role: :foothold, pull: downward, quality: 80 }
+}
+
+// Two footholds, and then this many jugs, which are numbered from 1 and alternate left and right.
+// A foothold is below each jug, so jug n is at index 2n.
+pub fn ladder(rungs: Int, overhang: Overhang = 0) -> Route {
+  var holds: List<Hold> = [foothold(-150, 0), foothold(150, 0)]
+  for rung in 0..rungs {
+    side = if rung % 2 == 0 { -1 } else { 1 }
+    holds.push(jug(rung + 1, side * 250, 1300 + rung * 300))
+    holds.push(foothold(side * 150, 300 + rung * 300))
+  }
+
+  Route {
+    holds,
+    overhang,
+    start: Stance { left_hand: 2, right_hand: 4, left_foot: 0, right_foot: 1 },
+  }
 }
