@@ -1,0 +1,74 @@
+// The moves that one body can make on a route when it's fresh. Finding poses is most of a search's
+// work, so the answers are kept for the body's later attempts.
+
+import ./body { Limb }
+import ./posture { Climber }
+import ./route { Stance, Step }
+
+pub type Repertoire {
+  pub readonly climber: Climber,
+  // Keyed by `support`, since where the moving limb starts from makes no difference.
+  placements: Map<(Stance, Limb), List<Placement>> = Map(),
+  settling_efforts: Map<Stance, F64?> = Map(),
+}
+
+// Somewhere that a limb can be while the others carry the climber.
+data Placement { hold: Size?, effort: F64 }
+
+// A step, and the efforts of its release and its reach added together.
+pub data Choice { step: Step, effort: F64 }
+
+pub fn Repertoire.new(climber: Climber) -> Repertoire { Repertoire { climber } }
+
+// The effort of standing in a stance, or none if it can't be held.
+pub fn Repertoire.settling_effort(edit self, stance: Stance) -> F64? {
+  if @settling_efforts.get(stance) is some(known) { return known }
+
+  effort = @climber.easiest_pose(stance).map(pose => pose.effort())
+  @settling_efforts[stance] = effort
+  effort
+}
+
+// The steps that a limb can take from a stance. The climber may be unable to settle after one.
+pub fn Repertoire.choices(edit self, stance: Stance, limb: Limb) -> List<Choice> {
+  key = support(stance, limb)
+  if not @placements.has(key) { @placements[key] = find_placements(@climber, stance, limb) }
+  placements = @placements.get(key) else panic("they were just stored")
+
+  release = placements.first_where(place => place.hold == stance.hold(limb)) else return []
+  placements.filter_map(place => {
+    if place.hold == release.hold { return none }
+    Choice { step: Step { limb, to: place.hold }, effort: release.effort + place.effort }
+  })
+}
+
+// A key that's the same for all the stances that differ only in this limb.
+pub fn support(stance: Stance, limb: Limb) -> (Stance, Limb) {
+  (stance.after(Step { limb, to: 0 }), limb)
+}
+
+// This gives what `easiest_pose` would for each hold in turn, but balances the other limbs once.
+fn find_placements(climber: Climber, stance: Stance, limb: Limb) -> List<Placement> {
+  poses = climber.balanced_poses(stance, limb).filter(pose => pose.is_holdable())
+  easiest = poses.first() else return []
+
+  var placements = List<Placement>()
+  if not limb.is_hand() {
+    placements.push(Placement { hold: none, effort: easiest.effort() })
+  }
+
+  // Most holds are far away, and this rules them out without trying each pose.
+  var shift = 0.0
+  for pose in poses { shift = max(shift, easiest.hips.to(pose.hips).length()) }
+  range = shift + F64(climber.body.length(limb)) + 1.0
+
+  for index, hold in climber.route.holds {
+    if climber.body.stretch(limb, easiest.hips, hold.at).length() > range { continue }
+    if not climber.route.has_room(stance.after(Step { limb, to: index })) { continue }
+    pose =
+      poses.first_where(each_pose => climber.body.can_use(limb, each_pose.hips, hold)) else continue
+    placements.push(Placement { hold: index, effort: pose.effort() })
+  }
+
+  placements
+}
