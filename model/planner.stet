@@ -1,0 +1,176 @@
+// Reads a route: searches for a cheap sequence of steps to the top, or as high as it can get.
+//
+// Stances are sorted into bands by how much of the route they have left. A sweep goes up through
+// the bands, and tries the few cheapest stances in each. While the top isn't found, more sweeps
+// follow, each starting further below the highest band. So the search is light where the climbing
+// is easy, and thorough around a crux. It takes the climber to be fresh throughout.
+
+import ./ascent
+import ./body { Limb }
+import ./progress { Progress }
+import ./repertoire { Repertoire }
+import ./route { Route, Stance, Step }
+
+// How many more stances a search tries after its last progress, before it gives up.
+pub type Patience = Int where it >= 0
+
+pub data Plan { steps: List<Step> }
+
+// `misreading` has a factor for each hold, by which this climber misjudges the cost of going to it.
+pub fn plan(
+  edit repertoire: Repertoire,
+  progress: Progress,
+  misreading: [F64],
+  patience: Patience,
+) -> Plan {
+  start = repertoire.climber.route.start
+  var search = Search { progress, misreading, top: repertoire.climber.route.top() }
+  search.offer(repertoire, Node { stance: start, cost: 0.0, came_by: none })
+
+  var lookback = 0
+  while search.best_score < search.top and not search.bands.is_empty() {
+    highest = search.highest_band
+    search.sweep(edit repertoire, from: highest.map(band => band - lookback))
+    if search.tried.size - search.tried_at_last_progress > patience { break }
+    lookback = if search.highest_band == highest { lookback + 1 } else { 0 }
+  }
+
+  last = search.finalists.min_by(id => search.nodes[id].cost) else return Plan { steps: [] }
+  Plan { steps: search.steps_to(last) }
+}
+
+// A stance, and the way to it.
+data Node { stance: Stance, cost: F64, came_by: (NodeId, Step)? }
+type NodeId = Size
+
+data Waiting { cost: F64, id: NodeId }
+
+fn is_cheaper(a: Waiting, b: Waiting) -> Bool { (a.cost, a.id) < (b.cost, b.id) }
+
+type Search {
+  progress: read Progress,
+  misreading: [F64],
+  top: Int,
+  nodes: List<Node> = [],
+  // The nodes that haven't been tried. A higher band is nearer the top, and none is empty.
+  bands: Map<Int, Heap<Waiting>> = Map(),
+  tried: Set<Stance> = Set(),
+  highest_band: Int? = none,
+  best_score: Int = 0,
+  // The nodes that were tried, could be held, and have the best score.
+  finalists: List<NodeId> = [],
+  tried_at_last_progress: Size = 0,
+}
+
+// The millimeters of limb travel that one band covers, and the stances that a sweep tries in it.
+const band_depth = 300.0
+const sweep_width = 8
+
+fn Search.offer(edit self, repertoire: Repertoire, node: Node) {
+  if @tried.has(node.stance) { return }
+
+  @bands.get_or_insert(@band(repertoire, node.stance), Heap())
+    .push(Waiting { cost: node.cost, id: @nodes.size }, is_cheaper)
+  @nodes.push(node)
+}
+
+fn Search.band(self, repertoire: Repertoire, stance: Stance) -> Int {
+  build = repertoire.climber.body
+  remaining =
+    @progress.remaining(repertoire.climber.route, stance, build.arm + build.torso + build.leg)
+  (-remaining / band_depth).floor().to_int() else panic("a route's length is finite")
+}
+
+fn Search.sweep(edit self, edit repertoire: Repertoire, from: Int?) {
+  var unchecked = @nodes.size, lowest = from else Int.min_value()
+  while @bands.keys().filter(band => band >= lowest).min() is some(band) {
+    var held = 0
+    while held < sweep_width and @take_cheapest(band) is some(id) {
+      if @try_node(edit repertoire, id) { held += 1 }
+    }
+
+    lowest = band + 1
+  }
+
+  // A stance that would raise the score is always tried, however costly it looks.
+  while unchecked < @nodes.size {
+    if repertoire.climber.route.score(@nodes[unchecked].stance) > @best_score {
+      _ = @try_node(edit repertoire, unchecked)
+    }
+
+    unchecked += 1
+  }
+}
+
+fn Search.take_cheapest(edit self, band: Int) -> NodeId? {
+  edit waiting = @bands.get(band) else return none
+  cheapest = waiting.pop(is_cheaper) else panic("no band is empty")
+  if waiting.is_empty() { _ = @bands.swap_remove(band) }
+  cheapest.id
+}
+
+// What a second on the wall costs, beside the effort of the pose.
+const cost_of_time = 0.05
+
+// Offers every step from a node. Returns false if its stance was tried before, or can't be held.
+fn Search.try_node(edit self, edit repertoire: Repertoire, id: NodeId) -> Bool {
+  node = @nodes[id]
+  if @tried.has(node.stance) { return false }
+  @tried.add(node.stance)
+  settling = repertoire.settling_effort(node.stance) else return false
+
+  score = repertoire.climber.route.score(node.stance)
+  @note_progress(id, score, @band(repertoire, node.stance))
+  if score == @top { return true }
+
+  for limb in Limb.all {
+    seconds = F64(ascent.phase_spell(limb)) / 1000.0
+    for choice in repertoire.choices(node.stance, limb) {
+      stance = node.stance.after(choice.step)
+      effort = settling + choice.effort + 3.0 * cost_of_time
+      misjudged = if choice.step.to is some(hold) { @misreading[hold] } else { 1.0 }
+      cost =
+        node.cost + seconds * effort * misjudged + awkwardness(repertoire.climber.route, stance)
+      @offer(repertoire, Node { stance, cost, came_by: (id, choice.step) })
+    }
+  }
+
+  true
+}
+
+fn Search.note_progress(edit self, id: NodeId, score: Int, band: Int) {
+  if score > @best_score {
+    (@best_score, @tried_at_last_progress) = (score, @tried.size)
+    @finalists.clear()
+  }
+
+  if score == @best_score { @finalists.push(id) }
+  if band > (@highest_band else Int.min_value()) {
+    (@highest_band, @tried_at_last_progress) = (band, @tried.size)
+  }
+}
+
+const cost_of_crossing_a_meter = 1.0
+
+// Climbers would rather not cross their hands or their feet.
+fn awkwardness(route: Route, stance: Stance) -> F64 {
+  crossed = crossing(route, stance.left_hand, stance.right_hand)
+    + crossing(route, stance.left_foot, stance.right_foot)
+  cost_of_crossing_a_meter * F64(crossed) / 1000.0
+}
+
+// How far the left limb is to the right of the right one.
+fn crossing(route: Route, left: Size?, right: Size?) -> Int {
+  (some(left_hold), some(right_hold)) = (left, right) else return 0
+  max(route.holds[left_hold].at.x - route.holds[right_hold].at.x, 0)
+}
+
+fn Search.steps_to(self, last: NodeId) -> List<Step> {
+  var steps = List<Step>(), id = last
+  while @nodes[id].came_by is some((parent, step)) {
+    steps.push(step)
+    id = parent
+  }
+
+  steps.reversed()
+}

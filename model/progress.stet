@@ -1,0 +1,54 @@
+// Estimates how much of a route is left, following its numbers, so that a traverse or a dip counts
+// as progress too. This only steers the search.
+
+import ./route { Route, Stance }
+import ./wall { Hold }
+
+// For each hold, the millimeters from it to the top.
+pub type Progress { to_go: List<F64> }
+
+// The route has to have a numbered hold.
+pub fn Progress.new(route: Route) -> Progress {
+  line = route.holds.filter(hold => hold.score() > 0).sorted_by(hold => -hold.score())
+
+  // The line runs down from the top, so each hold's successor has been measured before it.
+  var along_line = List<F64>()
+  for hold in line {
+    along_line.push(distance_via_next(line, along_line, hold, hold.score()))
+  }
+
+  Progress {
+    to_go: route.holds.map(hold => {
+      nearest = line.min_by(other => distance(hold, other)) else panic("a hold is numbered")
+      distance_via_next(line, along_line, hold, nearest.score())
+    }),
+  }
+}
+
+// The distance from `hold` to the top, by way of a hold with the next number above `number`.
+fn distance_via_next(line: [Hold], along_line: [F64], hold: Hold, number: Int) -> F64 {
+  higher = line.partition_point(other => other.score() > number)
+  if higher == 0 { return distance(hold, line[0]) }
+
+  var shortest = F64.infinity()
+  for at in reverse 0..higher {
+    if line[at].score() != line[higher - 1].score() { break }
+    shortest = min(shortest, distance(hold, line[at]) + along_line[at])
+  }
+
+  shortest
+}
+
+fn distance(from: Hold, to: Hold) -> F64 { from.at.to(to.at).length() }
+
+// The millimeters that the four limbs have left to travel, all told. A foot has as far to go as the
+// hands, plus its depth below them, which is `hanging_depth` for a foot that's off.
+pub fn Progress.remaining(self, route: Route, stance: Stance, hanging_depth: Int) -> F64 {
+  hands = @to_go[stance.left_hand] + @to_go[stance.right_hand]
+  hands_height = (route.holds[stance.left_hand].at.y + route.holds[stance.right_hand].at.y) / 2
+  depths = [stance.left_foot, stance.right_foot].sum(foot => {
+    if foot is some(index) { hands_height - route.holds[index].at.y } else { hanging_depth }
+  })
+
+  2.0 * hands + F64(depths)
+}
