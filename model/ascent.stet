@@ -7,7 +7,7 @@ import ./posture { Climber, Pose }
 import ./route { Step }
 
 // All that stays the same during one attempt.
-pub data Go { climber: Climber, overgrip: Overgrip, time_limit: Seconds }
+pub data Go { climber: read Climber, overgrip: Overgrip, time_limit: Seconds }
 
 // How long each of a move's three phases takes.
 pub fn phase_spell(limb: Limb) -> Spell {

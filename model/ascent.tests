@@ -2,8 +2,14 @@ import ./body { Body }
 import ./route { Route }
 import ./samples { average, ladder }
 
-fn go(route: Route, body: Body = average, time_limit: Seconds = 360) -> Go {
-  Go { climber: Climber { route, body }, overgrip: 0, time_limit }
+fn perform(
+  steps: [Step],
+  route: Route,
+  body: Body = average,
+  time_limit: Seconds = 360,
+) -> Attempt {
+  climber = Climber { route, body }
+  Go { climber, overgrip: 0, time_limit }.perform(steps)
 }
 
 const up_four_rungs: List<Step> = [
@@ -14,45 +20,44 @@ const up_four_rungs: List<Step> = [
 ]
 
 test "a climber who makes every step tops out" {
-  attempt = go(ladder(4)).perform(up_four_rungs)
+  attempt = perform(up_four_rungs, ladder(4))
   expect attempt.ending == :topped and attempt.score == 4
   expect attempt.moves.map(move => move.limb) == up_four_rungs.map(step => step.limb)
   expect attempt.moves.map(move => move.settle.ends_at) == [5600, 7100, 8600, 12_200]
 }
 
 test "the moving limb carries nothing until it has arrived" {
-  for move in go(ladder(4)).perform(up_four_rungs).moves {
+  for move in perform(up_four_rungs, ladder(4)).moves {
     expect move.release.pose.strain(move.limb) == 0 and move.reach.pose.strain(move.limb) == 0
     if move.limb.is_hand() { expect move.settle.pose.strain(move.limb) > 0 }
   }
 }
 
 test "climbing back down keeps the score" {
-  attempt =
-    go(ladder(4)).perform([Step { limb: :left_hand, to: 6 }, Step { limb: :left_hand, to: 2 }])
+  attempt = perform([Step { limb: :left_hand, to: 6 }, Step { limb: :left_hand, to: 2 }], ladder(4))
   expect attempt.score == 3 and attempt.ending == :no_move_found
 }
 
 test "a numbered hold under a foot doesn't score" {
   var route = ladder(4)
   route.holds[3].role = :numbered(9)
-  expect go(route).perform(up_four_rungs).score == 4
+  expect perform(up_four_rungs, route).score == 4
 }
 
 test "a hold that's touched but not held doesn't score" {
   var route = ladder(4, overhang: 30)
   route.holds[8].quality = 10
-  attempt = go(route, Body { ..average, endurance: 8 }).perform(up_four_rungs)
+  attempt = perform(up_four_rungs, route, Body { ..average, endurance: 8 })
   expect attempt.ending == :fell(Fall { hand: :right_hand, hold: 8, trying: up_four_rungs[3] })
   expect attempt.score == 3 and attempt.moves.size == 3
 }
 
 test "a move that the clock cuts short doesn't score" {
-  attempt = go(ladder(4), time_limit: 12).perform(up_four_rungs)
+  attempt = perform(up_four_rungs, ladder(4), time_limit: 12)
   expect attempt.ending == :out_of_time and attempt.score == 3
 }
 
 test "a body that doesn't fit the start scores nothing" {
-  attempt = go(ladder(4), Body { ..average, arm: 300, leg: 400 }).perform([])
+  attempt = perform([], ladder(4), Body { ..average, arm: 300, leg: 400 })
   expect attempt == Attempt { start: none, moves: [], score: 0, ending: :no_start_found }
 }

@@ -52,3 +52,34 @@ pub fn Route.has_room(self, stance: Stance) -> Bool {
     Limb.all.count(other => stance.hold(other) == index) <= @holds[index].room
   })
 }
+
+// What's wrong with a route as it was given. A hold is named by its index.
+pub type BadRoute =
+  | nothing_numbered
+  | start_on_missing_hold(Size)
+  | start_with_hand_on_foothold(Size)
+  | start_too_crowded
+
+BadRoute is Shown {
+  fn text(self) -> Text {
+    match self {
+      :nothing_numbered => "no hold has a number, so the route has no top"
+      :start_on_missing_hold(index) => "the start uses hold {index}, which doesn't exist"
+      :start_with_hand_on_foothold(index) => "the start has a hand on hold {index}, a foothold"
+      :start_too_crowded => "the start has more limbs on a hold than it has room for"
+    }
+  }
+}
+
+// Fails for a mistake in the route itself, so that it isn't blamed on the climbers.
+pub fn Route.check(self) fails BadRoute {
+  if @top() == 0 { fail :nothing_numbered }
+
+  for limb in Limb.all {
+    index = @start.hold(limb) else continue
+    hold = @holds.get(index) else fail :start_on_missing_hold(index)
+    if limb.is_hand() and hold.role is :foothold { fail :start_with_hand_on_foothold(index) }
+  }
+
+  if not @has_room(@start) { fail :start_too_crowded }
+}
