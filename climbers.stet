@@ -42,7 +42,7 @@ export fn climb(route: Route, body: Body, options: Options) -> List<Attempt> fai
 }
 
 // Returns a factor for each hold, by which the climber misjudges it. With no skill at all, a hold
-// typically looks seven times better or worse than it is.
+// typically looks two or three times better or worse than it is.
 fn misread(route: Route, body: Body, edit luck: random.Rng) -> List<F64> {
-  List.filled_by(route.holds.size, _ => (luck.normal() * F64(100 - body.skill) / 50.0).exp())
+  List.filled_by(route.holds.size, _ => (luck.normal() * F64(100 - body.skill) / 100.0).exp())
 }

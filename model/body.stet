@@ -77,8 +77,15 @@ pub fn Limb.force_line(self, hips: Point, place: Point) -> Offset {
   if @is_hand() { place.to(hips) } else { hips.to(place) }
 }
 
+// Whether a foot here would be nearer the hips than a folded leg allows, which is 30% of its
+// length.
+fn Body.is_cramped(self, hips: Point, foot: Point) -> Bool {
+  gap = hips.to(foot)
+  100 * gap.dot(gap) < 9 * @leg * @leg
+}
+
 pub fn Body.can_use(self, limb: Limb, hips: Point, hold: Hold) -> Bool {
   @reaches(limb, hips, hold.at)
     and hold.pull.allows(limb.force_line(hips, hold.at))
-    and not (limb.is_hand() and hold.role is :foothold)
+    and if limb.is_hand() { hold.role is not :foothold } else { not @is_cramped(hips, hold.at) }
 }

@@ -14,6 +14,11 @@ test "a leg reaches its length from the hips" {
   expect not average.can_use(:left_foot, origin, foothold(-541, -720))
 }
 
+test "a foot can't come right up to the hips" {
+  expect average.can_use(:left_foot, origin, foothold(0, -270))
+  expect not average.can_use(:left_foot, origin, foothold(0, -269))
+}
+
 test "a side pull works only with the hips on its open side" {
   side_pull = Hold { ..jug(1, 0, 500), pull: Pull { toward: 70, spread: 45 } }
   expect average.can_use(:left_hand, Point { x: 400, y: 0 }, side_pull)

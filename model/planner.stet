@@ -64,7 +64,7 @@ type Search {
 
 // The millimeters of limb travel that one band covers, and the stances that a sweep tries in it.
 const band_depth = 300.0
-const sweep_width = 8
+const sweep_width = 16
 
 fn Search.offer(edit self, repertoire: Repertoire, node: Node) {
   if @tried.has(node.stance) { return }

@@ -32,12 +32,17 @@ pub fn Pose.is_holdable(self) -> Bool {
 // Legs tire far more slowly than forearms do.
 const leg_effort = 0.1
 
-// How hard the pose feels. Squaring prefers two easy grips to one desperate one.
+// How much a climber dreads a grip that takes all of their strength, and so fails if they're at all
+// tired.
+const dread = 8.0
+
+// How hard the pose feels. Squaring prefers two easy grips to one hard one.
 pub fn Pose.effort(self) -> F64 {
   var effort = 0.0
   for limb in Limb.all {
     strain = F64(@strain(limb)) / F64(full)
-    effort += strain * strain * if limb.is_hand() { 1.0 } else { leg_effort }
+    squared = strain * strain
+    effort += squared * if limb.is_hand() { 1.0 + dread * squared * squared } else { leg_effort }
   }
 
   effort

@@ -52,6 +52,13 @@ test "there's no pose on holds that are too far apart, or too small to hang from
   expect climber.easiest_pose(hanging, :left_hand) is none
 }
 
+test "one desperate grip feels worse than three fairly hard ones" {
+  var desperate = on_four_holds().pose(hanging), hard = on_four_holds().pose(hanging)
+  desperate.loads = [Load { strain: 9500 }, Load {}, Load {}, Load {}]
+  hard.loads = [Load { strain: 6500 }, Load {}, Load {}, Load {}]
+  expect desperate.effort() > 3.0 * hard.effort()
+}
+
 test "two hands share a hold only if it has room" {
   var climber = on_four_holds()
   matched = Stance { ..standing, left_hand: 1 }
