@@ -1,0 +1,31 @@
+//! How the library's answers and refusals arrive in Rust.
+use forerun::{sample_field, sample_route};
+use stet_climbers::{climb, stet, BadRoute, Options};
+
+#[test]
+fn stronger_and_more_skilled_climbers_get_higher() {
+    let total = |body| -> i64 {
+        let attempts = climb(&sample_route(), body, &Options::with_defaults()).unwrap();
+        attempts.iter().map(|attempt| attempt.score).sum()
+    };
+    let field = sample_field().unwrap();
+    assert!(total(&field[1].1) > total(&field[4].1));
+}
+
+#[test]
+fn a_mistake_in_the_route_arrives_as_its_own_type() {
+    let mut route = sample_route();
+    route.start.left_foot = Some(999);
+    let result = climb(&route, &sample_field().unwrap()[0].1, &Options::with_defaults());
+    assert!(matches!(result, Err(stet::Error::Failed(BadRoute::StartOnMissingHold(999)))));
+}
+
+#[test]
+fn a_number_outside_its_range_is_refused() {
+    let mut route = sample_route();
+    route.holds[3].pull.spread = 91;
+    let result = climb(&route, &sample_field().unwrap()[0].1, &Options::with_defaults());
+    assert!(
+        matches!(result, Err(stet::Error::Call(error)) if error.kind == stet::ErrorKind::InvalidArgument)
+    );
+}
