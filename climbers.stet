@@ -35,7 +35,7 @@ export fn climb(route: Route, body: Body, options: Options) -> List<Attempt> fai
 
     plan = planner.plan(edit repertoire, progress, misreading, options.patience)
     go = Go { climber: repertoire.climber, overgrip, time_limit: options.time_limit }
-    attempts.push(go.perform(plan.steps))
+    attempts.push(go.perform(plan))
   }
 
   attempts

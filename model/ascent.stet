@@ -3,6 +3,7 @@
 import ./attempt { Attempt, Ending, Fall, Move, Phase }
 import ./body { Limb, Seconds }
 import ./forearms { Forearms, Overgrip, Spell }
+import ./impasse { Impasse }
 import ./posture { Climber, Pose }
 import ./route { Step }
 
@@ -16,20 +17,22 @@ pub fn phase_spell(limb: Limb) -> Spell {
 
 const start_spell = 2000
 
-// Every step has to be one that this body could make when fresh. If the climber makes them all and
-// isn't at the top, the attempt ends with `no_move_found`.
-pub fn Go.perform(self, steps: [Step]) -> Attempt {
+// Steps that a body could make when fresh. If they end below the top, `impasse` says why.
+pub data Plan { steps: List<Step>, impasse: Impasse? }
+
+pub fn Go.perform(self, plan: Plan) -> Attempt {
   start = @get_on() catch ending { return Attempt { start: none, moves: [], score: 0, ending } }
   var ascent = Ascent { now: start, moves: [], score: @climber.route.score(start.pose.stance) }
-  ending = ascent.follow(self, steps) catch early { early }
+  ending = ascent.follow(self, plan) catch early { early }
   Attempt { start, moves: ascent.moves, score: ascent.score, ending }
 }
 
 type Ascent { now: Phase, moves: List<Move>, score: Int }
 
-fn Ascent.follow(edit self, go: Go, steps: [Step]) -> Ending {
-  for step in steps { @make(go, step) }
-  if @score == go.climber.route.top() { :topped } else { :no_move_found }
+fn Ascent.follow(edit self, go: Go, plan: Plan) -> Ending {
+  for step in plan.steps { @make(go, step) }
+  if @score == go.climber.route.top() { return :topped }
+  :no_move_found(plan.impasse else panic("a plan that stops short says why"))
 }
 
 // A move that fails partway leaves no trace, so a hold that was only touched never scores.

@@ -2,6 +2,8 @@ import ./body { Body }
 import ./route { Route }
 import ./samples { average, ladder }
 
+const stuck = Impasse { next: 8, obstacle: :too_hard, is_cut_short: false }
+
 fn perform(
   steps: [Step],
   route: Route,
@@ -9,7 +11,7 @@ fn perform(
   time_limit: Seconds = 360,
 ) -> Attempt {
   climber = Climber { route, body }
-  Go { climber, overgrip: 0, time_limit }.perform(steps)
+  Go { climber, overgrip: 0, time_limit }.perform(Plan { steps, impasse: stuck })
 }
 
 const up_four_rungs: List<Step> = [
@@ -35,7 +37,7 @@ test "the moving limb carries nothing until it has arrived" {
 
 test "climbing back down keeps the score" {
   attempt = perform([Step { limb: :left_hand, to: 6 }, Step { limb: :left_hand, to: 2 }], ladder(4))
-  expect attempt.score == 3 and attempt.ending == :no_move_found
+  expect attempt.score == 3 and attempt.ending == :no_move_found(stuck)
 }
 
 test "a numbered hold under a foot doesn't score" {

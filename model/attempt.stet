@@ -2,6 +2,7 @@
 
 import ./body { Limb }
 import ./forearms { Forearms }
+import ./impasse { Impasse }
 import ./posture { Pose }
 import ./route { Step }
 
@@ -41,7 +42,7 @@ pub type Ending =
   | no_start_found
   | fell(Fall)
   | out_of_time
-  | no_move_found
+  | no_move_found(Impasse)
 
 pub data Attempt {
   // The climber on the starting holds, or none if they didn't get that far.

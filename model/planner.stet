@@ -5,16 +5,15 @@
 // follow, each starting further below the highest band. So the search is light where the climbing
 // is easy, and thorough around a crux. It takes the climber to be fresh throughout.
 
-import ./ascent
+import ./ascent { Plan }
 import ./body { Limb }
+import ./impasse { Impasse }
 import ./progress { Progress }
 import ./repertoire { Repertoire }
 import ./route { Route, Stance, Step }
 
 // How many more stances a search tries after its last progress, before it gives up.
 pub type Patience = Int where it >= 0
-
-pub data Plan { steps: List<Step> }
 
 // `misreading` has a factor for each hold, by which this climber misjudges the cost of going to it.
 pub fn plan(
@@ -35,8 +34,14 @@ pub fn plan(
     lookback = if search.highest_band == highest { lookback + 1 } else { 0 }
   }
 
-  last = search.finalists.min_by(id => search.nodes[id].cost) else return Plan { steps: [] }
-  Plan { steps: search.steps_to(last) }
+  search.finalists.sort_by(id => search.nodes[id].cost)
+  cheapest = search.finalists.first() else return Plan { steps: [], impasse: none }
+  if search.best_score == search.top {
+    return Plan { steps: search.steps_to(cheapest), impasse: none }
+  }
+
+  (last, impasse) = search.nearest_miss(edit repertoire)
+  Plan { steps: search.steps_to(last), impasse }
 }
 
 // A stance, and the way to it.
@@ -163,6 +168,21 @@ fn awkwardness(route: Route, stance: Stance) -> F64 {
 fn crossing(route: Route, left: Size?, right: Size?) -> Int {
   (some(left_hold), some(right_hold)) = (left, right) else return 0
   max(route.holds[left_hold].at.x - route.holds[right_hold].at.x, 0)
+}
+
+// Returns the first finalist among those that come nearest to the next hold, and what stops it.
+fn Search.nearest_miss(self, edit repertoire: Repertoire) -> (NodeId, Impasse) {
+  var misses = List<(NodeId, Impasse)>()
+  for next in repertoire.climber.route.next_holds(@best_score) {
+    for id in @finalists {
+      for hand in [Limb.left_hand, Limb.right_hand] {
+        obstacle = repertoire.obstacle(@nodes[id].stance, hand, next)
+        misses.push((id, Impasse { next, obstacle, is_cut_short: not @bands.is_empty() }))
+      }
+    }
+  }
+
+  misses.min_by(((_, miss)) => miss.obstacle.remoteness()) else panic("a higher hold exists")
 }
 
 fn Search.steps_to(self, last: NodeId) -> List<Step> {

@@ -1,6 +1,6 @@
 import ./posture { Climber }
 import ./samples { average, foothold, jug, ladder }
-import ./wall { Hold }
+import ./wall { Hold, Pull }
 
 fn plan_on(route: Route, misreading: [F64] = [1.0; 64], patience: Patience = 2000) -> Plan {
   var repertoire = Repertoire(Climber { route, body: average })
@@ -40,6 +40,46 @@ test "below a gap, the plan gets as high as it can" {
   var route = ladder(6)
   route.holds.push(jug(7, 0, 6000))
   expect route.score(last_stance(route, plan_on(route).steps)) == 6
+}
+
+fn impasse_below(last_hold: Hold, patience: Patience = 2000) -> Impasse {
+  var route = ladder(6)
+  route.holds.push(last_hold)
+  plan_on(route, patience: patience).impasse else panic("the top was reached")
+}
+
+test "a hold that's too far is out of reach, by the distance that would mend it" {
+  found = impasse_below(jug(7, 250, 4100))
+  :out_of_reach(gap) = found.obstacle else panic("{found.obstacle}")
+  expect found.next == 14 and not found.is_cut_short
+  expect impasse_below(jug(7, 250, 4100 - gap + 10)).obstacle is :out_of_reach(1..=15)
+
+  var lowered = ladder(6)
+  lowered.holds.push(jug(7, 250, 4100 - gap - 10))
+  expect plan_on(lowered).impasse is none
+}
+
+test "an undercling overhead pulls in the wrong direction" {
+  undercling = Hold { ..jug(7, 0, 3500), pull: Pull { toward: 180, spread: 40 } }
+  expect impasse_below(undercling).obstacle == :wrong_direction
+}
+
+test "a hold that's in reach but tiny is too hard" {
+  expect impasse_below(Hold { ..jug(7, 0, 3100), quality: 1 }).obstacle == :too_hard
+}
+
+test "a climber who's wedged between two side pulls can't let go" {
+  holds: List<Hold> = [
+    Hold { ..jug(1, -500, 1000), pull: Pull { toward: 45, spread: 15 } },
+    Hold { ..jug(2, 500, 1000), pull: Pull { toward: -45, spread: 15 } },
+    jug(3, 0, 1300),
+  ]
+  start = Stance { left_hand: 0, right_hand: 1, left_foot: none, right_foot: none }
+  expect plan_on(Route { holds, overhang: 0, start }).impasse?.obstacle == :cannot_let_go
+}
+
+test "a search that runs out of patience says so" {
+  expect impasse_below(jug(7, 250, 4100), patience: 0).is_cut_short
 }
 
 test "a hold that looks bad is avoided" {

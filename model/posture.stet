@@ -186,6 +186,9 @@ fn strut(limb: Limb, hips: Point, hold: Hold, strength: F64, to_share: F64) -> S
 // How far the hips are from the wall, as a fraction of the leg's length.
 const standoff = 0.2
 
+// Even on a slab or in a dead hang, the hands pull in with this much of the weight to stay steady.
+const least_outward_share = 0.1
+
 // The fraction of the body's weight with which each working hand has to pull in to the wall. The
 // hands take equal parts, so that a climber can't score a hold by merely touching it.
 fn Climber.outward_share(self, working: [Hold?; 4], hips: Point) -> F64 {
@@ -200,7 +203,7 @@ fn Climber.outward_share(self, working: [Hold?; 4], hips: Point) -> F64 {
     sine
   }
 
-  max(share, 0.0) / F64(working[..2].count(hold => hold is not none))
+  max(share, least_outward_share) / F64(working[..2].count(hold => hold is not none))
 }
 
 fn mean_height(left: Hold?, right: Hold?) -> F64? {

@@ -25,9 +25,11 @@ test "a steeper wall strains the hands more, and a slab least" {
 }
 
 test "one hand alone holds the whole weight, on any overhang" {
-  pose = on_four_holds(each(0, 30, 90)).pose(hanging, :left_hand)
+  (overhang, along, outward) = each((0, 1.0, 0.1), (30, 0.866, 0.5), (90, 0.0, 1.0))
+  pose = on_four_holds(overhang).pose(hanging, :left_hand)
   expect pose.loads[0] == Load {}
-  expect F64(pose.loads[1].along).hypot(F64(pose.loads[1].outward)).is_near(60.0 * 9.81, 2.0)
+  expect F64(pose.loads[1].along).is_near(along * 60.0 * 9.81, 1.0)
+  expect F64(pose.loads[1].outward).is_near(outward * 60.0 * 9.81, 1.0)
 }
 
 test "the hips shift toward the foot that stays on" {
@@ -50,6 +52,13 @@ test "there's no pose on holds that are too far apart, or too small to hang from
   climber = on_four_holds()
   climber.route.holds[1].quality = 30
   expect climber.easiest_pose(hanging, :left_hand) is none
+}
+
+test "a climber who hangs from one hand can't settle by just touching a tiny hold with the other" {
+  var climber = on_four_holds(each(-30, 0))
+  climber.route.holds[1].quality = 1
+  expect climber.easiest_pose(hanging, :right_hand) is not none
+  expect climber.easiest_pose(hanging) is none
 }
 
 test "one desperate grip feels worse than three fairly hard ones" {

@@ -2,6 +2,7 @@
 // work, so the answers are kept for the body's later attempts.
 
 import ./body { Limb }
+import ./impasse { Obstacle }
 import ./posture { Climber }
 import ./route { Stance, Step }
 
@@ -10,6 +11,7 @@ pub type Repertoire {
   // Keyed by `support`, since where the moving limb starts from makes no difference.
   placements: Map<(Stance, Limb), List<Placement>> = Map(),
   settling_efforts: Map<Stance, F64?> = Map(),
+  obstacles: Map<((Stance, Limb), Size), Obstacle> = Map(),
 }
 
 // Somewhere that a limb can be while the others carry the climber.
@@ -42,8 +44,18 @@ pub fn Repertoire.choices(edit self, stance: Stance, limb: Limb) -> List<Choice>
   })
 }
 
+// The obstacle to moving a hand to `target`, given that no such move was found.
+pub fn Repertoire.obstacle(edit self, stance: Stance, hand: Limb, target: Size) -> Obstacle {
+  key = (support(stance, hand), target)
+  if @obstacles.get(key) is some(known) { return known }
+
+  found = impasse.find_obstacle(@climber, stance, hand, target)
+  @obstacles[key] = found
+  found
+}
+
 // A key that's the same for all the stances that differ only in this limb.
-pub fn support(stance: Stance, limb: Limb) -> (Stance, Limb) {
+fn support(stance: Stance, limb: Limb) -> (Stance, Limb) {
   (stance.after(Step { limb, to: 0 }), limb)
 }
 

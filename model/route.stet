@@ -45,6 +45,17 @@ pub fn Route.top(self) -> Int {
   top
 }
 
+// The holds with the lowest number above `score`.
+pub fn Route.next_holds(self, score: Int) -> List<Size> {
+  next = @holds.map(hold => hold.score()).filter(number => number > score).min()
+  var indexes = List<Size>()
+  for index, hold in @holds {
+    if hold.score() == next { indexes.push(index) }
+  }
+
+  indexes
+}
+
 // Whether every limb's hold has room for all the limbs that are on it.
 pub fn Route.has_room(self, stance: Stance) -> Bool {
   Limb.all.all(limb => {

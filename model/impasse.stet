@@ -1,0 +1,51 @@
+// Explains why a climber found no move to the next hold.
+
+import ./body { Limb }
+import ./posture { Climber }
+import ./route { Stance }
+
+// What kept a hand from a hold.
+pub type Obstacle =
+  // Neither hand could come off without the climber losing their balance.
+  | cannot_let_go
+  // The nearest that a hand came, in millimeters, wherever the hips went.
+  | out_of_reach(Size)
+  // A hand could touch it, but never pull in a direction that it allows.
+  | wrong_direction
+  // A hand could be placed on it, but the move or the stance after it couldn't be held.
+  | too_hard
+
+// Where a search for a move ended. It's about one body's static moves, and another sequence, a jump
+// or a technique that isn't modeled may still work.
+pub data Impasse {
+  // A hold with the next number.
+  next: Size,
+  // What was in the way, from the stance where the attempt ended.
+  obstacle: Obstacle,
+  // Whether there were stances left to consider, so that more patience might find a move.
+  is_cut_short: Bool,
+}
+
+// Orders obstacles so that the nearest miss is the least.
+pub fn Obstacle.remoteness(self) -> (Int, Int) {
+  match self {
+    :too_hard => (0, 0)
+    :wrong_direction => (1, 0)
+    :out_of_reach(gap) => (2, gap)
+    :cannot_let_go => (3, 0)
+  }
+}
+
+// The obstacle to moving a hand to `target`, given that no such move was found. Poses that are too
+// hard to hold count here, so that a lack of strength isn't reported as a lack of reach.
+pub fn find_obstacle(climber: Climber, stance: Stance, hand: Limb, target: Size) -> Obstacle {
+  (build, hold) = (climber.body, climber.route.holds[target])
+  poses = climber.balanced_poses(stance, hand)
+  if poses.any(pose => build.can_use(hand, pose.hips, hold)) { return :too_hard }
+  if poses.any(pose => build.reaches(hand, pose.hips, hold.at)) { return :wrong_direction }
+
+  stretches = poses.map(pose => build.stretch(hand, pose.hips, hold.at))
+  shortest = stretches.min_by(stretch => stretch.dot(stretch)) else return :cannot_let_go
+  length = shortest.length().ceil().to_int() else panic("a distance is finite")
+  :out_of_reach(length - build.arm)
+}
