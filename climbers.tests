@@ -37,3 +37,33 @@ test "a mistake in the route is refused" {
   broken.holds[2].room = 1
   expect climb(broken, average, Options {}) fails :start_too_crowded
 }
+
+// Steep crimps, with a pair of jugs halfway up if `has_jugs`.
+fn pumpy_route(has_jugs: Bool) -> Route {
+  var route = ladder(24, overhang: 25)
+  for edit hold in route.holds {
+    if hold.score() > 0 and not (has_jugs and hold.score() is 12 | 13) { hold.quality = 36 }
+  }
+
+  route
+}
+
+const quick_to_tire = Body { ..average, endurance: 16, skill: 100 }
+
+test "a rest halfway turns a fall into a top" {
+  without = climb(pumpy_route(has_jugs: false), quick_to_tire, Options { attempts: 1 })[0]
+  expect without.ending is :fell(_) and without.rests.is_empty()
+
+  helped = climb(pumpy_route(has_jugs: true), quick_to_tire, Options { attempts: 1 })[0]
+  expect helped.ending == :topped
+  expect helped.rests.map(rest => pumpy_route(true).score(rest.stance)) == [13]
+}
+
+test "a climber cuts a rest short to beat the clock" {
+  route = pumpy_route(has_jugs: true)
+  body = Body { ..quick_to_tire, endurance: 30 }
+  leisurely = climb(route, body, Options { attempts: 1 })[0]
+  time_limit = leisurely.moves[leisurely.moves.size - 1].settle.ends_at / 1000 - 5
+  hurried = climb(route, body, Options { attempts: 1, time_limit })[0]
+  expect hurried.ending == :topped and hurried.rests[0].recovered < leisurely.rests[0].recovered
+}

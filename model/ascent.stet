@@ -1,6 +1,6 @@
 // Carries out a list of steps, one limb at a time, until they run out or the climber comes off.
 
-import ./attempt { Attempt, Ending, Fall, Move, Phase }
+import ./attempt { Attempt, Ending, Fall, Move, Phase, Rest }
 import ./body { Limb, Seconds }
 import ./forearms { Forearms, Overgrip, Spell }
 import ./impasse { Impasse }
@@ -21,26 +21,76 @@ const start_spell = 2000
 pub data Plan { steps: List<Step>, impasse: Impasse? }
 
 pub fn Go.perform(self, plan: Plan) -> Attempt {
-  start = @get_on() catch ending { return Attempt { start: none, moves: [], score: 0, ending } }
-  var ascent = Ascent { now: start, moves: [], score: @climber.route.score(start.pose.stance) }
+  start = @get_on() catch ending {
+    return Attempt { start: none, moves: [], rests: [], score: 0, ending }
+  }
+
+  var ascent = Ascent { now: start, score: @climber.route.score(start.pose.stance) }
   ending = ascent.follow(self, plan) catch early { early }
-  Attempt { start, moves: ascent.moves, score: ascent.score, ending }
+  Attempt { start, moves: ascent.moves, rests: ascent.rests, score: ascent.score, ending }
 }
 
-type Ascent { now: Phase, moves: List<Move>, score: Int }
+type Ascent { now: Phase, moves: List<Move> = [], rests: List<Rest> = [], score: Int }
 
 fn Ascent.follow(edit self, go: Go, plan: Plan) -> Ending {
-  for step in plan.steps { @make(go, step) }
+  for at, step in plan.steps {
+    // A rest has to leave time for the moves that remain.
+    deadline = go.time_limit * 1000 - plan.steps[at..].sum(later => 3 * phase_spell(later.limb))
+    if go.shake_out(@now, deadline) is some(shakes) { @add_rest(shakes) }
+
+    // A move that fails partway leaves no trace, so a hold that was only touched never scores.
+    @add_move(go, go.move(@now, step))
+  }
+
   if @score == go.climber.route.top() { return :topped }
   :no_move_found(plan.impasse else panic("a plan that stops short says why"))
 }
 
-// A move that fails partway leaves no trace, so a hold that was only touched never scores.
-fn Ascent.make(edit self, go: Go, step: Step) {
-  move = go.move(@now, step)
+fn Ascent.add_move(edit self, go: Go, move: Move) {
   @now = move.settle
   @score = max(@score, go.climber.route.score(move.settle.pose.stance))
   @moves.push(move)
+}
+
+fn Ascent.add_rest(edit self, shakes: [Phase]) {
+  last = shakes.last() else panic("a rest has shakes")
+  recovered = @now.forearms.total() - last.forearms.total()
+  @rests.push(Rest { after_moves: @moves.size, stance: @now.pose.stance, shakes, recovered })
+  @now = last
+}
+
+const shake_spell = 5000
+
+// The pump that one shake of each hand has to shed, and that a whole rest has to, to be worthwhile.
+const least_gain_of_a_round = 100
+const least_gain_of_a_rest = 500
+
+// Shakes out for as long as that helps. Returns none if this is no place to rest, or there's no
+// need.
+fn Go.shake_out(self, from: Phase, deadline: Int) -> List<Phase>? {
+  if from.forearms.total() < least_gain_of_a_rest { return none }
+  left_free = try @climber.easiest_pose(from.pose.stance, :left_hand)
+  right_free = try @climber.easiest_pose(from.pose.stance, :right_hand)
+
+  var shakes = List<Phase>(), now = from
+  while now.ends_at + 2 * shake_spell <= deadline {
+    // A climber can feel that a round would end badly, and doesn't begin it.
+    first = @hold(now, left_free, shake_spell, none) catch _ { break }
+    second = @hold(first, right_free, shake_spell, none) catch _ { break }
+    if not is_fresher(second.forearms, now.forearms, least_gain_of_a_round) { break }
+
+    shakes.push(first)
+    shakes.push(second)
+    now = second
+  }
+
+  if is_fresher(now.forearms, from.forearms, least_gain_of_a_rest) { shakes } else { none }
+}
+
+// Whether the forearms have shed this much pump, without the worse of them getting worse.
+fn is_fresher(after: Forearms, before: Forearms, gain: Int) -> Bool {
+  after.total() <= before.total() - gain
+    and max(after.left, after.right) <= max(before.left, before.right)
 }
 
 fn Go.get_on(self) -> Phase {

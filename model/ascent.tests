@@ -61,5 +61,38 @@ test "a move that the clock cuts short doesn't score" {
 
 test "a body that doesn't fit the start scores nothing" {
   attempt = perform([], ladder(4), Body { ..average, arm: 300, leg: 400 })
-  expect attempt == Attempt { start: none, moves: [], score: 0, ending: :no_start_found }
+  expect attempt == Attempt { start: none, moves: [], rests: [], score: 0, ending: :no_start_found }
+}
+
+fn tired_on_the_start(route: Route, forearms: Forearms, deadline: Int = 360_000) -> List<Phase>? {
+  climber = Climber { route, body: average }
+  pose = climber.easiest_pose(route.start) else panic("no start")
+  Go { climber, overgrip: 0, time_limit: 360 }.shake_out(
+    Phase { pose, forearms, ends_at: 0 },
+    deadline,
+  )
+}
+
+const pumped = Forearms { left: 4000, right: 4000 }
+
+test "a tired climber on jugs shakes each hand in turn, until they're fresh" {
+  shakes = tired_on_the_start(ladder(4), pumped) else panic("no rest")
+  for at, shake in shakes {
+    expect shake.pose.strain(if at % 2 == 0 { :left_hand } else { :right_hand }) == 0
+  }
+
+  expect shakes[shakes.size - 1].forearms.total() < least_gain_of_a_round
+}
+
+test "nobody rests when they're fresh, or on steep crimps" {
+  expect tired_on_the_start(ladder(4), Forearms {}) is none
+
+  var crimps = ladder(4, overhang: 30)
+  for edit hold in crimps.holds { hold.quality = 45 }
+  expect tired_on_the_start(crimps, pumped) is none
+}
+
+test "a rest ends by its deadline" {
+  shakes = tired_on_the_start(ladder(4), pumped, deadline: 29_999) else panic("no rest")
+  expect shakes.map(shake => shake.ends_at) == [5000, 10_000, 15_000, 20_000]
 }

@@ -4,7 +4,7 @@ import ./body { Limb }
 import ./forearms { Forearms }
 import ./impasse { Impasse }
 import ./posture { Pose }
-import ./route { Step }
+import ./route { Stance, Step }
 
 // A pose that the climber held to its end.
 pub data Phase {
@@ -24,6 +24,17 @@ pub data Move {
   reach: Phase,
   // The weight is shared again. A hand's new hold is now controlled.
   settle: Phase,
+}
+
+// A pause in which the climber shakes out each hand in turn.
+pub data Rest {
+  // How many of the attempt's moves came before it.
+  after_moves: Size,
+  stance: Stance,
+  // The left hand is idle in the first, the right in the second, and so on.
+  shakes: List<Phase>,
+  // How much pump the two forearms lost in all.
+  recovered: Size,
 }
 
 pub data Fall {
@@ -49,6 +60,7 @@ pub data Attempt {
   start: Phase?,
   // The moves that were finished, in order.
   moves: List<Move>,
+  rests: List<Rest>,
   // The highest number among the holds that a hand controlled, or 0 if there were none.
   score: Int,
   ending: Ending,

@@ -8,6 +8,8 @@ pub type Pump = Int where 0 <= it <= 10_000
 
 pub data Forearms { left: Pump = 0, right: Pump = 0 }
 
+pub fn Forearms.total(self) -> Int { @left + @right }
+
 // The strain that a forearm can keep up for ever. It drains above this, and recovers below it.
 const sustainable = 1500
 
