@@ -1,4 +1,5 @@
-import ./model/samples { average, ladder }
+import ./model/samples { average, jug, ladder }
+import ./model/wall { Hold }
 
 test "an ordinary climber tops a ladder on every go" {
   attempts = climb(ladder(10), average, Options { attempts: 3 })
@@ -66,4 +67,16 @@ test "a climber cuts a rest short to beat the clock" {
   time_limit = leisurely.moves[leisurely.moves.size - 1].settle.ends_at / 1000 - 5
   hurried = climb(route, body, Options { attempts: 1, time_limit })[0]
   expect hurried.ending == :topped and hurried.rests[0].recovered < leisurely.rests[0].recovered
+}
+
+test "a tired climber steps aside to rest with both hands on a lone jug, and steps back" {
+  var route = pumpy_route(has_jugs: false)
+  route.holds.push(Hold { ..jug(1, 450, 4600), role: :unnumbered })
+
+  attempt = climb(route, quick_to_tire, Options { attempts: 1 })[0]
+  rest = attempt.rests.last() else panic("no rest")
+  (out, back) = (attempt.moves[rest.after_moves - 1], attempt.moves[rest.after_moves])
+  expect rest.stance.left_hand == 50 and rest.stance.right_hand == 50
+  expect out.limb == back.limb and back.settle.pose.stance == out.release.pose.stance
+  expect back.settle.forearms.total() < out.release.forearms.total()
 }

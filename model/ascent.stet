@@ -5,7 +5,7 @@ import ./body { Limb, Seconds }
 import ./forearms { Forearms, Overgrip, Spell }
 import ./impasse { Impasse }
 import ./posture { Climber, Pose }
-import ./route { Step }
+import ./route { Stance, Step }
 
 // All that stays the same during one attempt.
 pub data Go { climber: read Climber, overgrip: Overgrip, time_limit: Seconds }
@@ -18,7 +18,12 @@ pub fn phase_spell(limb: Limb) -> Spell {
 const start_spell = 2000
 
 // Steps that a body could make when fresh. If they end below the top, `impasse` says why.
-pub data Plan { steps: List<Step>, impasse: Impasse? }
+pub data Plan {
+  steps: List<Step>,
+  // For some stances on the way, a step to one that's better for resting.
+  detours: Map<Stance, Step> = Map(),
+  impasse: Impasse?,
+}
 
 pub fn Go.perform(self, plan: Plan) -> Attempt {
   start = @get_on() catch ending {
@@ -37,6 +42,12 @@ fn Ascent.follow(edit self, go: Go, plan: Plan) -> Ending {
     // A rest has to leave time for the moves that remain.
     deadline = go.time_limit * 1000 - plan.steps[at..].sum(later => 3 * phase_spell(later.limb))
     if go.shake_out(@now, deadline) is some(shakes) { @add_rest(shakes) }
+    if plan.detours.get(@now.pose.stance) is some(aside)
+        and go.detour(@now, aside, deadline) is some(detour) {
+      @add_move(go, detour.out)
+      @add_rest(detour.shakes)
+      @add_move(go, detour.back)
+    }
 
     // A move that fails partway leaves no trace, so a hold that was only touched never scores.
     @add_move(go, go.move(@now, step))
@@ -85,6 +96,19 @@ fn Go.shake_out(self, from: Phase, deadline: Int) -> List<Phase>? {
   }
 
   if is_fresher(now.forearms, from.forearms, least_gain_of_a_rest) { shakes } else { none }
+}
+
+data Detour { out: Move, shakes: List<Phase>, back: Move }
+
+// Steps aside, rests and steps back. Returns none unless the climber would be fresher for all that.
+fn Go.detour(self, from: Phase, aside: Step, deadline: Int) -> Detour? {
+  out = @move(from, aside) catch _ { return none }
+  shakes = try @shake_out(out.settle, deadline - 3 * phase_spell(aside.limb))
+  rested = shakes.last() else panic("a rest has shakes")
+  home = Step { limb: aside.limb, to: from.pose.stance.hold(aside.limb) }
+  back = @move(rested, home) catch _ { return none }
+  if not is_fresher(back.settle.forearms, from.forearms, least_gain_of_a_rest) { return none }
+  Detour { out, shakes, back }
 }
 
 // Whether the forearms have shed this much pump, without the worse of them getting worse.

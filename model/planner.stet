@@ -36,12 +36,10 @@ pub fn plan(
 
   search.finalists.sort_by(id => search.nodes[id].cost)
   cheapest = search.finalists.first() else return Plan { steps: [], impasse: none }
-  if search.best_score == search.top {
-    return Plan { steps: search.steps_to(cheapest), impasse: none }
-  }
+  if search.best_score == search.top { return search.plan_to(edit repertoire, cheapest, none) }
 
   (last, impasse) = search.nearest_miss(edit repertoire)
-  Plan { steps: search.steps_to(last), impasse }
+  search.plan_to(edit repertoire, last, impasse)
 }
 
 // A stance, and the way to it.
@@ -185,12 +183,21 @@ fn Search.nearest_miss(self, edit repertoire: Repertoire) -> (NodeId, Impasse) {
   misses.min_by(((_, miss)) => miss.obstacle.remoteness()) else panic("a higher hold exists")
 }
 
-fn Search.steps_to(self, last: NodeId) -> List<Step> {
-  var steps = List<Step>(), id = last
+// Nobody steps aside to rest if they'd get as good a rest within this many steps anyway.
+const rest_lookahead = 4
+
+fn Search.plan_to(self, edit repertoire: Repertoire, last: NodeId, impasse: Impasse?) -> Plan {
+  var steps = List<Step>(), detours = Map<Stance, Step>(), id = last, later = List<Stance>()
   while @nodes[id].came_by is some((parent, step)) {
     steps.push(step)
+    stance = @nodes[parent].stance
+    later.push(stance)
+    if repertoire.step_to_shelter(stance, later.last_items(1 + rest_lookahead)) is some(aside) {
+      detours[stance] = aside
+    }
+
     id = parent
   }
 
-  steps.reversed()
+  Plan { steps: steps.reversed(), detours, impasse }
 }

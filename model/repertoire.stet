@@ -3,7 +3,7 @@
 
 import ./body { Limb }
 import ./impasse { Obstacle }
-import ./posture { Climber }
+import ./posture { Climber, Pose }
 import ./route { Stance, Step }
 
 pub type Repertoire {
@@ -14,8 +14,17 @@ pub type Repertoire {
   obstacles: Map<((Stance, Limb), Size), Obstacle> = Map(),
 }
 
-// Somewhere that a limb can be while the others carry the climber.
-data Placement { hold: Size?, effort: F64 }
+// Somewhere that a limb can be while the others carry the climber. `grip` is the strain on their
+// hands meanwhile.
+data Placement { hold: Size?, effort: F64, grip: Int }
+
+fn Placement.new(hold: Size?, pose: Pose) -> Placement {
+  Placement {
+    hold,
+    effort: pose.effort(),
+    grip: pose.strain(:left_hand) + pose.strain(:right_hand),
+  }
+}
 
 // A step, and the efforts of its release and its reach added together.
 pub data Choice { step: Step, effort: F64 }
@@ -33,15 +42,54 @@ pub fn Repertoire.settling_effort(edit self, stance: Stance) -> F64? {
 
 // The steps that a limb can take from a stance. The climber may be unable to settle after one.
 pub fn Repertoire.choices(edit self, stance: Stance, limb: Limb) -> List<Choice> {
-  key = support(stance, limb)
-  if not @placements.has(key) { @placements[key] = find_placements(@climber, stance, limb) }
-  placements = @placements.get(key) else panic("they were just stored")
-
+  placements = @placements_of(stance, limb)
   release = placements.first_where(place => place.hold == stance.hold(limb)) else return []
   placements.filter_map(place => {
     if place.hold == release.hold { return none }
     Choice { step: Step { limb, to: place.hold }, effort: release.effort + place.effort }
   })
+}
+
+// How much less strain a shelter has to offer to be worth two extra moves.
+const shelter_margin = 500
+
+// Returns the step to the neighboring stance that's best for shaking out, if that's clearly better
+// than all of `rivals`. It never raises the score, and the climber can take it back afterward.
+pub fn Repertoire.step_to_shelter(edit self, stance: Stance, rivals: [Stance]) -> Step? {
+  var best: Step? = none, lowest = Int.max_value()
+  for rival in rivals {
+    if @shaking_strain(rival) is some(strain) { lowest = min(lowest, strain - shelter_margin) }
+  }
+
+  for limb in Limb.all {
+    for choice in @choices(stance, limb) {
+      shelter = stance.after(choice.step)
+      if @climber.route.score(shelter) > @climber.route.score(stance) { continue }
+      strain = @shaking_strain(shelter) else continue
+      if strain < lowest and @settling_effort(shelter) is not none {
+        (best, lowest) = (choice.step, strain)
+      }
+    }
+  }
+
+  best
+}
+
+// The strain on each hand while the other is off, added together.
+fn Repertoire.shaking_strain(edit self, stance: Stance) -> Int? {
+  var total = 0
+  for hand in [Limb.left_hand, Limb.right_hand] {
+    release = try @placements_of(stance, hand).first_where(place => place.hold == stance.hold(hand))
+    total += release.grip
+  }
+
+  total
+}
+
+fn Repertoire.placements_of(edit self, stance: Stance, limb: Limb) -> List<Placement> {
+  key = support(stance, limb)
+  if not @placements.has(key) { @placements[key] = find_placements(@climber, stance, limb) }
+  @placements.get(key) else panic("they were just stored")
 }
 
 // The obstacle to moving a hand to `target`, given that no such move was found.
@@ -65,9 +113,7 @@ fn find_placements(climber: Climber, stance: Stance, limb: Limb) -> List<Placeme
   easiest = poses.first() else return []
 
   var placements = List<Placement>()
-  if not limb.is_hand() {
-    placements.push(Placement { hold: none, effort: easiest.effort() })
-  }
+  if not limb.is_hand() { placements.push(Placement(none, easiest)) }
 
   // Most holds are far away, and this rules them out without trying each pose.
   var shift = 0.0
@@ -79,7 +125,7 @@ fn find_placements(climber: Climber, stance: Stance, limb: Limb) -> List<Placeme
     if not climber.route.has_room(stance.after(Step { limb, to: index })) { continue }
     pose =
       poses.first_where(each_pose => climber.body.can_use(limb, each_pose.hips, hold)) else continue
-    placements.push(Placement { hold: index, effort: pose.effort() })
+    placements.push(Placement(index, pose))
   }
 
   placements
