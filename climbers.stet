@@ -4,6 +4,7 @@ import random
 import ./model/ascent { Go }
 import ./model/attempt { Attempt }
 import ./model/body { Body, Seconds }
+import ./model/findings { UnfairReach, UnintendedRest }
 import ./model/planner { Patience }
 import ./model/posture { Climber }
 import ./model/progress { Progress }
@@ -19,6 +20,50 @@ pub data Options {
   time_limit: Seconds = 360,
   // How many more stances a stuck climber considers before giving up.
   patience: Patience = 2000,
+}
+
+pub data Comparison {
+  // Each body's attempts, in the order that the bodies were given.
+  attempts: List<List<Attempt>>,
+  unfair_reaches: List<UnfairReach>,
+  unintended_rests: List<UnintendedRest>,
+}
+
+// Sends every body up a route, and reports what a setter should look at.
+export fn compare(route: Route, bodies: [Body], options: Options) -> Comparison fails BadRoute {
+  route.check()
+  var attempts = List<List<Attempt>>(), unfair_reaches = List<UnfairReach>()
+  for index, body in bodies {
+    attempts.push(climb(route, body, options))
+    stuck = findings.stuck_attempt(attempts[index]) else continue
+    longer = try_longer_limbs(route, bodies, body, stuck.score, options) else continue
+    unfair_reaches.push(UnfairReach {
+      body: index,
+      score: stuck.score,
+      ending: stuck.ending,
+      passed_with_lengths_of: longer,
+    })
+  }
+
+  unintended_rests = findings.unintended_rests(route, attempts)
+  Comparison { attempts, unfair_reaches, unintended_rests }
+}
+
+// Returns the shortest of the bodies whose lengths let `stuck` beat its score. Changing nothing
+// else shows that reach was the cause, and not strength or skill.
+fn try_longer_limbs(
+  route: Route,
+  bodies: [Body],
+  stuck: Body,
+  score: Int,
+  options: Options,
+) -> Size? {
+  for index in findings.longer_bodies(bodies, stuck) {
+    stretched = findings.with_lengths_of(stuck, bodies[index])
+    if climb(route, stretched, options).any(each_go => each_go.score > score) { return index }
+  }
+
+  none
 }
 
 // Returns one body's attempts on a route.

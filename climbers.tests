@@ -1,3 +1,4 @@
+import ./model/body { body_of_height }
 import ./model/samples { average, jug, ladder }
 import ./model/wall { Hold }
 
@@ -79,4 +80,65 @@ test "a tired climber steps aside to rest with both hands on a lone jug, and ste
   expect rest.stance.left_hand == 50 and rest.stance.right_hand == 50
   expect out.limb == back.limb and back.settle.pose.stance == out.release.pose.stance
   expect back.settle.forearms.total() < out.release.forearms.total()
+}
+
+const one_go = Options { attempts: 1 }
+
+fn ladder_with_gap(height: Int) -> Route {
+  var route = ladder(6)
+  route.holds.push(jug(7, 250, height))
+  route
+}
+
+test "a reach that stops only the short is unfair, and the lengths that pass are named" {
+  bodies = [2100, 1400, 1850].map(height => body_of_height(height, 60, 900))
+  report = compare(ladder_with_gap(3950), bodies, one_go)
+  expect report.attempts.map(goes => goes[0].score) == [7, 6, 7]
+  expect report.unfair_reaches.map(found => (found.body, found.score, found.passed_with_lengths_of))
+    == [(1, 6, 2)]
+  expect report.unfair_reaches[0].ending is :no_move_found(stuck)
+    and stuck.obstacle is :out_of_reach(_)
+}
+
+test "a gap that stops everyone isn't unfair" {
+  bodies = [1400, 1850].map(height => body_of_height(height, 60, 900))
+  expect compare(ladder_with_gap(6000), bodies, one_go).unfair_reaches.is_empty()
+}
+
+test "a short climber who's stopped by weakness isn't the victim of a reach" {
+  var route = ladder_with_gap(3100)
+  route.holds[14].quality = 8
+  report = compare(route, [body_of_height(1600, 60, 300), body_of_height(1850, 60, 900)], one_go)
+  expect report.attempts.map(goes => goes[0].score) == [6, 7]
+  expect report.unfair_reaches.is_empty()
+}
+
+test "a start that only the tall can span is unfair" {
+  var route = ladder(6)
+  route.start.left_hand = 6
+  report = compare(route, [body_of_height(1300, 60, 900), average], one_go)
+  expect report.unfair_reaches.map(found => (found.body, found.ending)) == [(0, :no_start_found)]
+}
+
+test "a rest is unintended unless a hand is on a planned one" {
+  var route = pumpy_route(has_jugs: true)
+  report = compare(route, [quick_to_tire, quick_to_tire], one_go)
+  most_recovered = report.attempts[0][0].rests[0].recovered
+  expect report.unintended_rests
+    == [UnintendedRest { holds: (24, 26), bodies: [0, 1], most_recovered }]
+
+  route.holds[each(24, 26)].is_planned_rest = true
+  expect compare(route, [quick_to_tire], one_go).unintended_rests.is_empty()
+}
+
+test "a body's attempts don't depend on who else is climbing" {
+  route = ladder(6, overhang: 30)
+  expect compare(route, [quick_to_tire, average], one_go).attempts[1]
+    == climb(route, average, one_go)
+}
+
+test "no bodies, or no attempts, give an empty report" {
+  expect compare(ladder(4), [], one_go)
+    == Comparison { attempts: [], unfair_reaches: [], unintended_rests: [] }
+  expect compare(ladder(4), [average], Options { attempts: 0 }).attempts == [[]]
 }
