@@ -1,6 +1,7 @@
 // Moves simple climbers of different builds up a set of holds, for route setters.
 
 import random
+import ./model/wording
 import ./model/ascent { Go }
 import ./model/attempt { Attempt }
 import ./model/body { Body, Seconds }

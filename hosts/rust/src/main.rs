@@ -1,19 +1,34 @@
-//! Sends a field of climbers up the sample route, and prints how each attempt went.
+//! Sends a field of climbers up the sample route, and prints what its setter should know.
 use forerun::{sample_field, sample_route};
-use stet_climbers::{climb, Options};
+use stet_climbers::{compare, describe, Options};
 
 fn main() -> Result<(), Box<dyn std::error::Error>> {
     let route = sample_route();
-    for (name, body) in sample_field()? {
-        println!("{name}");
-        for attempt in climb(&route, &body, &Options::with_defaults())? {
-            println!(
-                "  hold {:2} in {:2} moves: {:?}",
-                attempt.score,
-                attempt.moves.len(),
-                attempt.ending
-            );
+    let (names, bodies): (Vec<_>, Vec<_>) = sample_field()?.into_iter().unzip();
+    let report = compare(&route, &bodies, &Options::with_defaults())?;
+
+    for (name, attempts) in names.iter().zip(&report.attempts) {
+        let scores: Vec<_> = attempts.iter().map(|attempt| attempt.score).collect();
+        println!("{name} scored {scores:?}");
+        if let Some(best) = attempts.iter().max_by_key(|attempt| attempt.score) {
+            let (moves, rests) = (best.moves.len(), best.rests.len());
+            println!("  Moves: {moves}. Rests: {rests}. {}", describe(&route, &best.ending)?);
         }
+    }
+
+    for reach in &report.unfair_reaches {
+        let (stuck, longer) = (&names[reach.body], &names[reach.passed_with_lengths_of]);
+        println!(
+            "Unfair reach after hold {}: {stuck} passes with the limbs of {longer}",
+            reach.score
+        );
+    }
+
+    for rest in &report.unintended_rests {
+        // The sample's handholds are listed in the order of their numbers.
+        let (first, second) = (rest.holds.0 + 1, rest.holds.1 + 1);
+        let count = rest.bodies.len();
+        println!("Unintended rest on holds {first} and {second}, used by {count} of the field");
     }
 
     Ok(())

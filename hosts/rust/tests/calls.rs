@@ -1,6 +1,6 @@
 //! How the library's answers and refusals arrive in Rust.
 use forerun::{sample_field, sample_route};
-use stet_climbers::{climb, stet, BadRoute, Options};
+use stet_climbers::{climb, compare, describe, stet, BadRoute, Ending, Fall, Limb, Options};
 
 #[test]
 fn stronger_and_more_skilled_climbers_get_higher() {
@@ -27,5 +27,24 @@ fn a_number_outside_its_range_is_refused() {
     let result = climb(&route, &sample_field().unwrap()[0].1, &Options::with_defaults());
     assert!(
         matches!(result, Err(stet::Error::Call(error)) if error.kind == stet::ErrorKind::InvalidArgument)
+    );
+}
+
+#[test]
+fn both_flaws_of_the_sample_route_are_exposed() {
+    let bodies: Vec<_> = sample_field().unwrap().into_iter().map(|(_, body)| body).collect();
+    let report = compare(&sample_route(), &bodies, &Options::with_defaults()).unwrap();
+    let stuck: Vec<_> =
+        report.unfair_reaches.iter().map(|reach| (reach.body, reach.score)).collect();
+    assert_eq!(stuck, [(0, 16), (3, 16)]);
+    assert!(report.unintended_rests.iter().any(|rest| rest.holds == (10, 10)));
+}
+
+#[test]
+fn an_ending_from_another_route_is_refused() {
+    let ending = Ending::Fell(Fall { hand: Limb::LeftHand, hold: 999, trying: None });
+    assert_eq!(
+        describe(&sample_route(), &ending).unwrap_err().kind,
+        stet::ErrorKind::InvalidArgument
     );
 }

@@ -1,0 +1,53 @@
+// Puts the end of an attempt into words for a setter.
+
+import ./attempt { Ending }
+import ./impasse { Impasse }
+import ./route { Route }
+
+// Says why an attempt on this route ended. For anything but a top, it adds that this isn't proof
+// that the route can't be climbed.
+export fn describe(route: Route, ending: Ending) -> Text {
+  require (named_hold(ending) else -1) < route.holds.size, "the ending is from another route"
+
+  reason = match ending {
+    :topped => return "Topped."
+    :no_start_found => "Found no way to get onto the start"
+    :out_of_time => "Ran out of time"
+    :fell(fall) => {
+      side = if fall.hand == :left_hand { "left" } else { "right" }
+      "Fell when the {side} hand opened on {hold_name(route, fall.hold)}"
+    }
+    :no_move_found(stuck) => impasse_text(route, stuck)
+  }
+
+  "{reason}. This isn't proof that it can't be done."
+}
+
+fn named_hold(ending: Ending) -> Size? {
+  match ending {
+    :fell(fall) => fall.hold
+    :no_move_found(stuck) => stuck.next
+    :topped | :no_start_found | :out_of_time => none
+  }
+}
+
+fn impasse_text(route: Route, stuck: Impasse) -> Text {
+  obstacle = match stuck.obstacle {
+    :cannot_let_go => "as neither hand could let go"
+    :out_of_reach(gap) => "which was {gap} mm out of reach"
+    :wrong_direction => "which faced the wrong way"
+    :too_hard => "which was in reach but too hard"
+  }
+
+  effort = if stuck.is_cut_short { ", and stopped looking" } else { "" }
+  "Found no move to {hold_name(route, stuck.next)}, {obstacle}{effort}"
+}
+
+fn hold_name(route: Route, index: Size) -> Text {
+  hold = route.holds[index]
+  if hold.role is :numbered(number) {
+    "hold {number}"
+  } else {
+    "the hold at ({hold.at.x}, {hold.at.y})"
+  }
+}
