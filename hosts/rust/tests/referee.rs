@@ -1,0 +1,197 @@
+//! Judges attempts against the spec's rules, with its own trigonometry and none of the library's.
+use forerun::{sample_field, sample_route};
+use stet_climbers::*;
+
+const SLOP: f64 = 1e-3;
+
+fn holds_of(stance: &Stance) -> [Option<usize>; 4] {
+    [Some(stance.left_hand), Some(stance.right_hand), stance.left_foot, stance.right_foot]
+}
+
+/// Limbs are numbered as in `Pose::loads`, so 0 and 1 are the hands.
+fn check_contact(body: &Body, limb: usize, (x, y): (f64, f64), hold: &Hold) {
+    let (dx, dy) = (hold.at.x as f64 - x, hold.at.y as f64 - y);
+    let (shoulder, torso) = (body.shoulder as f64, body.torso as f64);
+    let (distance, length, heading) = match limb {
+        0 => ((dx + shoulder).hypot(dy - torso), body.arm, (-dx).atan2(dy)),
+        1 => ((dx - shoulder).hypot(dy - torso), body.arm, (-dx).atan2(dy)),
+        _ => (dx.hypot(dy), body.leg, dx.atan2(-dy)),
+    };
+    assert!(distance <= length as f64 + SLOP, "beyond reach");
+
+    let off = (heading.to_degrees() - hold.pull.toward as f64 + 180.0).rem_euclid(360.0) - 180.0;
+    assert!(off.abs() <= hold.pull.spread as f64 + SLOP, "outside the pulling direction");
+    assert!(limb >= 2 || hold.role != Role::Foothold, "a hand on a foothold");
+}
+
+fn check_phase(route: &Route, body: &Body, phase: &Phase) {
+    let Pose { stance, hips, loads } = &phase.pose;
+    let weight = body.mass as f64 * 9.81 * (route.overhang as f64).to_radians().cos();
+    let (mut across, mut up) = (0.0, -weight);
+    for (limb, index) in holds_of(stance).into_iter().enumerate() {
+        let Some(hold) = index.map(|index| &route.holds[index]) else {
+            assert_eq!(loads[limb], Load::with_defaults(), "a load on a foot that's off");
+            continue;
+        };
+        check_contact(body, limb, (hips.x as f64, hips.y as f64), hold);
+        let sharing = holds_of(stance).iter().filter(|other| **other == index).count();
+        assert!(sharing as i64 <= hold.room, "an overcrowded hold");
+
+        let (dx, dy) = ((hold.at.x - hips.x) as f64, (hold.at.y - hips.y) as f64);
+        let tension = loads[limb].along as f64 * if limb < 2 { 1.0 } else { -1.0 };
+        across += tension * dx / dx.hypot(dy);
+        up += tension * dy / dx.hypot(dy);
+    }
+
+    // Each of the four loads is rounded to a newton.
+    assert!(across.hypot(up) <= 0.04 * weight + 2.0, "the weight isn't carried");
+    for (load, pump) in loads.iter().zip([phase.forearms.left, phase.forearms.right]) {
+        assert!(load.strain as f64 <= 10_001.0 - 0.85 * pump as f64, "more grip than is left");
+    }
+}
+
+/// Follows the hips from one pose to the next, with the limbs that stay on their holds.
+fn check_shift(route: &Route, body: &Body, from: &Pose, to: &Pose) {
+    let (before, after) = (holds_of(&from.stance), holds_of(&to.stance));
+    let staying: Vec<_> = (0..4).filter(|&limb| before[limb] == after[limb]).collect();
+    assert!(staying.len() >= 3, "two limbs moved at once");
+
+    for part in (1..10).map(|tenths| tenths as f64 / 10.0) {
+        let between = |a: i64, b: i64| a as f64 + (b - a) as f64 * part;
+        let hips = (between(from.hips.x, to.hips.x), between(from.hips.y, to.hips.y));
+        for &limb in &staying {
+            if let Some(index) = before[limb] {
+                check_contact(body, limb, hips, &route.holds[index]);
+            }
+        }
+    }
+}
+
+fn timeline(attempt: &Attempt) -> Vec<&Phase> {
+    let mut phases: Vec<_> = attempt.start.iter().collect();
+    for done in 0..=attempt.moves.len() {
+        let rests = attempt.rests.iter().filter(|rest| rest.after_moves == done);
+        phases.extend(rests.flat_map(|rest| &rest.shakes));
+        if let Some(next) = attempt.moves.get(done) {
+            phases.extend([&next.release, &next.reach, &next.settle]);
+        }
+    }
+
+    phases
+}
+
+fn check_attempt(route: &Route, body: &Body, options: &Options, attempt: &Attempt) {
+    let phases = timeline(attempt);
+    for phase in &phases {
+        check_phase(route, body, phase);
+        assert!(phase.ends_at as i64 <= options.time_limit * 1000, "over the time limit");
+    }
+
+    for pair in phases.windows(2) {
+        assert!(pair[0].ends_at < pair[1].ends_at, "time ran backward");
+        check_shift(route, body, &pair[0].pose, &pair[1].pose);
+    }
+
+    let number = |hold: &Hold| if let Role::Numbered(number) = hold.role { number } else { 0 };
+    let gripped = phases.iter().flat_map(|phase| {
+        let hands = holds_of(&phase.pose.stance).into_iter().zip(phase.pose.loads).take(2);
+        hands.filter(|(_, load)| load.outward > 0).filter_map(|(index, _)| index)
+    });
+    assert_eq!(attempt.score, gripped.map(|index| number(&route.holds[index])).max().unwrap_or(0));
+
+    let is_top = Some(attempt.score) == route.holds.iter().map(number).max();
+    assert_eq!(attempt.ending == Ending::Topped, is_top);
+    assert_eq!(describe(route, &attempt.ending).unwrap().contains("isn't proof"), !is_top);
+}
+
+fn judge(route: &Route, body: &Body, options: &Options) -> Vec<Attempt> {
+    let attempts = climb(route, body, options).unwrap();
+    assert_eq!(attempts.len(), options.attempts);
+    attempts.iter().for_each(|attempt| check_attempt(route, body, options, attempt));
+    attempts
+}
+
+struct Dice(u64);
+
+impl Dice {
+    fn between(&mut self, low: i64, high: i64) -> i64 {
+        self.0 = self.0.wrapping_mul(6364136223846793005).wrapping_add(1442695040888963407);
+        low + (self.0 >> 33) as i64 % (high - low + 1)
+    }
+}
+
+/// Holds of every kind in a strip, above a start on jugs. Numbers rise roughly, and may tie.
+fn random_route(dice: &mut Dice, count: i64, half_width: i64, rise: i64) -> Route {
+    let pull = Pull { toward: 0, spread: 90 };
+    let mut holds: Vec<_> = [(-200, 1300), (200, 1300), (-200, 0), (200, 0)]
+        .map(|(x, y)| Hold::with_defaults(Point { x, y }, Role::Numbered(1), pull, 100))
+        .into();
+    for index in 0..count {
+        let at = Point { x: dice.between(-half_width, half_width), y: 300 + index * rise };
+        let role = match dice.between(0, 5) {
+            0 => Role::Foothold,
+            1 => Role::Unnumbered,
+            _ => Role::Numbered(index + dice.between(1, 3)),
+        };
+        let turn = if dice.between(0, 3) == 0 { 180 } else { 40 };
+        let pull = Pull { toward: dice.between(-turn, turn), spread: dice.between(20, 90) };
+        let hold = Hold::with_defaults(at, role, pull, dice.between(10, 100));
+        holds.push(Hold { room: dice.between(1, 3), ..hold });
+    }
+
+    let start = Stance { left_hand: 0, right_hand: 1, left_foot: Some(2), right_foot: Some(3) };
+    Route { holds, overhang: dice.between(-20, 60), start }
+}
+
+#[test]
+fn the_sample_field_keeps_the_rules() {
+    for (_, body) in sample_field().unwrap() {
+        judge(&sample_route(), &body, &Options::with_defaults());
+    }
+}
+
+#[test]
+fn random_climbers_keep_the_rules_on_random_routes() {
+    let mut dice = Dice(1);
+    let (mut endings, mut rests) = (std::collections::HashSet::new(), 0);
+    for seed in 0..150 {
+        let route = random_route(&mut dice, 30, 600, 170);
+        let build = body_of_height(dice.between(700, 2100), 60, dice.between(300, 1200)).unwrap();
+        let body = Body { endurance: dice.between(5, 40), skill: dice.between(0, 100), ..build };
+        let time_limit = dice.between(20, 300);
+        let options = Options { attempts: 2, seed, time_limit, patience: 300 };
+        for attempt in judge(&route, &body, &options) {
+            endings.insert(std::mem::discriminant(&attempt.ending));
+            rests += attempt.rests.len();
+        }
+    }
+
+    assert!(endings.len() == 5 && rests > 20, "the routes should bring out every kind of attempt");
+}
+
+#[test]
+fn a_crowded_wall_of_a_thousand_holds_is_topped() {
+    let route = Route { overhang: 15, ..random_route(&mut Dice(2), 1000, 1500, 15) };
+    let body = body_of_height(1700, 60, 900).unwrap();
+    let attempts = judge(&route, &body, &Options { attempts: 1, ..Options::with_defaults() });
+    assert_eq!(attempts[0].ending, Ending::Topped);
+}
+
+#[test]
+fn bodies_and_walls_at_the_ends_of_their_ranges_keep_the_rules() {
+    let mut route = random_route(&mut Dice(3), 8, 600, 300);
+    for hold in &mut route.holds {
+        hold.at = Point { x: hold.at.x - 899_400, y: hold.at.y + 897_000 };
+    }
+
+    let options = Options { attempts: 1, seed: i64::MIN, time_limit: 86_400, patience: 20 };
+    for overhang in [-90, 0, 90] {
+        for length in [1, 800, 3000] {
+            for (mass, grip) in [(1000, 1), (1000, 100_000), (30, 100_000)] {
+                let build = Body::with_defaults(length, length, length / 2 + 1, 1, mass, grip);
+                let body = Body { endurance: 1, recovery: 86_400, skill: 0, ..build };
+                judge(&Route { overhang, ..route.clone() }, &body, &options);
+            }
+        }
+    }
+}
