@@ -1,6 +1,7 @@
 // Moves simple climbers of different builds up a set of holds, for route setters.
 
 import random
+import ./model/rules
 import ./model/wording
 import ./model/ascent { Go }
 import ./model/attempt { Attempt }
@@ -32,6 +33,12 @@ pub data Comparison {
 
 // Sends every body up a route, and reports what a setter should look at.
 export fn compare(route: Route, bodies: [Body], options: Options) -> Comparison fails BadRoute {
+  claim if succeeds {
+    result.attempts.size == bodies.size and every index in 0..bodies.size {
+      every go in result.attempts[index] { rules.keeps_the_rules(route, bodies[index], go) }
+    }
+  }
+
   route.check()
   var attempts = List<List<Attempt>>(), unfair_reaches = List<UnfairReach>()
   for index, body in bodies {
@@ -69,6 +76,11 @@ fn try_longer_limbs(
 
 // Returns one body's attempts on a route.
 export fn climb(route: Route, body: Body, options: Options) -> List<Attempt> fails BadRoute {
+  claim if succeeds { result.size == options.attempts }
+  claim if succeeds {
+    every go in result { rules.keeps_the_rules(route, body, go) }
+  }
+
   route.check()
   progress = Progress(route)
   var repertoire = Repertoire(Climber { route, body }), attempts = List<Attempt>()

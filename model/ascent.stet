@@ -6,6 +6,7 @@ import ./forearms { Forearms, Overgrip, Spell }
 import ./impasse { Impasse }
 import ./posture { Climber, Pose }
 import ./route { Stance, Step }
+import ./rules
 
 // All that stays the same during one attempt.
 pub data Go { climber: read Climber, overgrip: Overgrip, time_limit: Seconds }
@@ -26,6 +27,8 @@ pub data Plan {
 }
 
 pub fn Go.perform(self, plan: Plan) -> Attempt {
+  claim rules.keeps_the_rules(@climber.route, @climber.body, result)
+
   start = @get_on() catch ending {
     return Attempt { start: none, moves: [], rests: [], score: 0, ending }
   }
@@ -37,15 +40,30 @@ pub fn Go.perform(self, plan: Plan) -> Attempt {
 
 type Ascent { now: Phase, moves: List<Move> = [], rests: List<Rest> = [], score: Int }
 
+spec fn Ascent.is_sound(self, climber: Climber) -> Bool {
+  rules.are_legal_moves(climber.route, climber.body, @moves)
+    and rules.are_legal_rests(climber.route, climber.body, @moves, @rests)
+    and @now.pose.stance == rules.stance_after(climber.route, @moves, @moves.size)
+    and @score == rules.highest_controlled(climber.route, @moves)
+}
+
 fn Ascent.follow(edit self, go: Go, plan: Plan) -> Ending {
+  proved require @is_sound(go.climber)
+  claim @is_sound(go.climber)
+  claim if succeeds and result == :topped {
+    every hold in go.climber.route.holds { rules.number_of(hold) <= @score }
+  }
+
   for at, step in plan.steps {
+    invariant @is_sound(go.climber)
+
     // A rest has to leave time for the moves that remain.
     deadline = go.time_limit * 1000 - plan.steps[at..].sum(later => 3 * phase_spell(later.limb))
-    if go.shake_out(@now, deadline) is some(shakes) { @add_rest(shakes) }
+    if go.shake_out(@now, deadline) is some(shakes) { @add_rest(go, shakes) }
     if plan.detours.get(@now.pose.stance) is some(aside)
         and go.detour(@now, aside, deadline) is some(detour) {
       @add_move(go, detour.out)
-      @add_rest(detour.shakes)
+      @add_rest(go, detour.shakes)
       @add_move(go, detour.back)
     }
 
@@ -58,12 +76,18 @@ fn Ascent.follow(edit self, go: Go, plan: Plan) -> Ending {
 }
 
 fn Ascent.add_move(edit self, go: Go, move: Move) {
+  proved require @is_sound(go.climber) and go.is_move_from(@now, move)
+  claim @is_sound(go.climber) and @now == move.settle
+
   @now = move.settle
   @score = max(@score, go.climber.route.score(move.settle.pose.stance))
   @moves.push(move)
 }
 
-fn Ascent.add_rest(edit self, shakes: [Phase]) {
+fn Ascent.add_rest(edit self, go: Go, shakes: [Phase]) {
+  proved require @is_sound(go.climber) and go.is_rest_from(@now, shakes)
+  claim @is_sound(go.climber) and @now.pose.stance == old @now.pose.stance
+
   last = shakes.last() else panic("a rest has shakes")
   recovered = @now.forearms.total() - last.forearms.total()
   @rests.push(Rest { after_moves: @moves.size, stance: @now.pose.stance, shakes, recovered })
@@ -79,12 +103,16 @@ const least_gain_of_a_rest = 500
 // Shakes out for as long as that helps. Returns none if this is no place to rest, or there's no
 // need.
 fn Go.shake_out(self, from: Phase, deadline: Int) -> List<Phase>? {
+  claim if result is some(shakes) { @is_rest_from(from, shakes) }
+
   if from.forearms.total() < least_gain_of_a_rest { return none }
   left_free = try @climber.easiest_pose(from.pose.stance, :left_hand)
   right_free = try @climber.easiest_pose(from.pose.stance, :right_hand)
 
   var shakes = List<Phase>(), now = from
   while now.ends_at + 2 * shake_spell <= deadline {
+    invariant @is_rest_from(from, shakes)
+
     // A climber can feel that a round would end badly, and doesn't begin it.
     first = @hold(now, left_free, shake_spell, none) catch _ { break }
     second = @hold(first, right_free, shake_spell, none) catch _ { break }
@@ -102,6 +130,12 @@ data Detour { out: Move, shakes: List<Phase>, back: Move }
 
 // Steps aside, rests and steps back. Returns none unless the climber would be fresher for all that.
 fn Go.detour(self, from: Phase, aside: Step, deadline: Int) -> Detour? {
+  claim if result is some(detour) {
+    @is_move_from(from, detour.out)
+      and @is_rest_from(detour.out.settle, detour.shakes)
+      and @is_move_from(detour.out.settle, detour.back)
+  }
+
   out = @move(from, aside) catch _ { return none }
   shakes = try @shake_out(out.settle, deadline - 3 * phase_spell(aside.limb))
   rested = shakes.last() else panic("a rest has shakes")
@@ -122,7 +156,18 @@ fn Go.get_on(self) -> Phase {
   @hold(Phase { pose, forearms: Forearms {}, ends_at: 0 }, pose, start_spell, none)
 }
 
+spec fn Go.is_move_from(self, from: Phase, move: Move) -> Bool {
+  rules.is_legal_move(@climber.route, @climber.body, move)
+    and move.release.pose.stance == from.pose.stance
+}
+
+spec fn Go.is_rest_from(self, from: Phase, shakes: [Phase]) -> Bool {
+  rules.are_legal_shakes(@climber.route, @climber.body, from.pose.stance, shakes)
+}
+
 fn Go.move(self, from: Phase, step: Step) -> Move {
+  claim if succeeds { @is_move_from(from, result) }
+
   before = from.pose.stance
   after = before.after(step)
   leaving = @climber.easiest_pose(before, step.limb) else panic("a planned limb can let go")

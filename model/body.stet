@@ -1,5 +1,6 @@
 // An invented climber's build, and which holds their limbs can use.
 
+import ./rules
 import ./wall { Hold, Offset, Point }
 
 // The length of a part of the body, in millimeters.
@@ -85,6 +86,8 @@ fn Body.is_cramped(self, hips: Point, foot: Point) -> Bool {
 }
 
 pub fn Body.can_use(self, limb: Limb, hips: Point, hold: Hold) -> Bool {
+  claim if result { rules.may_use(self, limb, hips, hold) }
+
   @reaches(limb, hips, hold.at)
     and hold.pull.allows(limb.force_line(hips, hold.at))
     and if limb.is_hand() { hold.role is not :foothold } else { not @is_cramped(hips, hold.at) }

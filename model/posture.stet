@@ -3,6 +3,7 @@
 import vectors { vec2 }
 import ./body { Body, Limb }
 import ./route { Route, Stance }
+import ./rules
 import ./statics { Strut }
 import ./wall { Hold, Point }
 
@@ -59,6 +60,10 @@ pub fn Climber.can_use(self, limb: Limb, hips: Point, hold: Size?) -> Bool {
 // Returns the easiest pose in a stance. An `idle` limb is at its hold but carries nothing, as it is
 // when it's about to leave or has just arrived.
 pub fn Climber.easiest_pose(self, stance: Stance, idle: Limb? = none) -> Pose? {
+  claim if result is some(pose) {
+    pose.stance == stance and rules.is_legal_pose(@route, @body, pose)
+  }
+
   if not @route.has_room(stance) { return none }
 
   for pose in @balanced_poses(stance, idle) {
@@ -76,6 +81,8 @@ const grid = 50
 // Returns the poses in which the limbs other than `idle` carry the climber, easiest first. The idle
 // limb may be unable to reach its hold, and the hands may need more strength than they have.
 pub fn Climber.balanced_poses(self, stance: Stance, idle: Limb?) -> List<Pose> {
+  claim every pose in result { pose.stance == stance }
+
   var working: [Hold?; 4] = [none; 4]
   for limb in Limb.all {
     if limb != idle and stance.hold(limb) is some(index) {

@@ -1,6 +1,7 @@
 // A route, and where a climber's limbs are on it.
 
 import ./body { Limb }
+import ./rules
 import ./wall { Hold }
 
 // Degrees past vertical. A slab is negative, and a roof is 90.
@@ -40,6 +41,8 @@ pub fn Route.score(self, stance: Stance) -> Int {
 
 // The highest number on the route, or 0 if no hold has one.
 pub fn Route.top(self) -> Int {
+  claim every hold in @holds { rules.number_of(hold) <= result }
+
   var top = 0
   for hold in @holds { top = max(top, hold.score()) }
   top
