@@ -46,6 +46,8 @@ fn squeeze(strain: Size, overgrip: Overgrip) -> Squeeze {
 }
 
 fn pump_after(pump: Pump, body: Body, strain: Squeeze, spell: Spell) -> Pump {
+  claim if strain <= sustainable { result <= pump } else { result >= pump }
+
   if strain > sustainable {
     drained = (strain - sustainable) * spell * full / ((full - sustainable) * body.endurance * 1000)
     min(pump + drained, full)
@@ -53,4 +55,15 @@ fn pump_after(pump: Pump, body: Body, strain: Squeeze, spell: Spell) -> Pump {
     restored = (sustainable - strain) * spell * full / (sustainable * body.recovery * 1000)
     max(pump - restored, 0)
   }
+}
+
+// Neither a harder grip nor starting more tired ever leaves a forearm fresher.
+pub proof fn effort_never_refreshes(
+  body: Body,
+  spell: Spell,
+  pumps: (Pump, Pump),
+  strains: (Squeeze, Squeeze),
+) {
+  require pumps.0 <= pumps.1, strains.0 <= strains.1
+  claim pump_after(pumps.0, body, strains.0, spell) <= pump_after(pumps.1, body, strains.1, spell)
 }

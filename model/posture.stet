@@ -64,6 +64,8 @@ pub fn Climber.easiest_pose(self, stance: Stance, idle: Limb? = none) -> Pose? {
     pose.stance == stance and rules.is_legal_pose(@route, @body, pose)
   }
 
+  claim if result is some(pose) and idle is some(limb) { rules.carries_nothing(pose, limb) }
+
   if not @route.has_room(stance) { return none }
 
   for pose in @balanced_poses(stance, idle) {
@@ -82,14 +84,11 @@ const grid = 50
 // limb may be unable to reach its hold, and the hands may need more strength than they have.
 pub fn Climber.balanced_poses(self, stance: Stance, idle: Limb?) -> List<Pose> {
   claim every pose in result { pose.stance == stance }
-
-  var working: [Hold?; 4] = [none; 4]
-  for limb in Limb.all {
-    if limb != idle and stance.hold(limb) is some(index) {
-      working[Int(limb)] = @route.holds[index]
-    }
+  claim if idle is some(limb) {
+    every pose in result { rules.carries_nothing(pose, limb) }
   }
 
+  working = @working_holds(stance, idle)
   (low, high) = @bounds_of_hips(working)
   var poses = List<Pose>()
   for row in low.y.ceil_div(grid)..=high.y.floor_div(grid) {
@@ -102,6 +101,19 @@ pub fn Climber.balanced_poses(self, stance: Stance, idle: Limb?) -> List<Pose> {
 
   poses.sort_by(pose => pose.effort())
   poses
+}
+
+// The hold that each limb is loading, in the order of Limb's cases.
+fn Climber.working_holds(self, stance: Stance, idle: Limb?) -> [Hold?; 4] {
+  claim if idle is some(limb) { result[Int(limb)] is none }
+
+  var working: [Hold?; 4] = [none; 4]
+  for limb in Limb.all {
+    if stance.hold(limb) is some(index) { working[Int(limb)] = @route.holds[index] }
+  }
+
+  if idle is some(limb) { working[Int(limb)] = none }
+  working
 }
 
 // The corners of a box that the hips can't leave without pulling a working limb off.
@@ -128,6 +140,12 @@ fn Climber.tilt(self) -> (F64, F64) {
 
 // Returns none if a working limb can't use its hold from here, or the limbs can't balance.
 fn Climber.loads(self, working: [Hold?; 4], hips: Point) -> [Load; 4]? {
+  claim if result is some(found) {
+    every at in 0..4 {
+      if working[at] is none { found[at] == Load {} }
+    }
+  }
+
   for limb in Limb.all {
     if working[Int(limb)] is some(hold) and not @body.can_use(limb, hips, hold) { return none }
   }

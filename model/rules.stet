@@ -7,10 +7,10 @@ import ./posture { Pose }
 import ./route { Route, Stance }
 import ./wall { Hold, Point, Pull }
 
-spec fn is_within(x: Int, y: Int, length: Int) -> Bool { x * x + y * y <= length * length }
+pub spec fn is_within(x: Int, y: Int, length: Int) -> Bool { x * x + y * y <= length * length }
 
 // Whether a force in the direction (x, y) is on the hold's open side, and between its two edges.
-spec fn is_allowed(pull: Pull, x: Int, y: Int) -> Bool {
+pub spec fn is_allowed(pull: Pull, x: Int, y: Int) -> Bool {
   middle = wall.direction(pull.toward)
   first = wall.direction(pull.toward - pull.spread)
   last = wall.direction(pull.toward + pull.spread)
@@ -61,12 +61,19 @@ pub spec fn differs_only_in(limb: Limb, before: Stance, after: Stance) -> Bool {
     and (limb == :right_foot or after.right_foot == before.right_foot)
 }
 
+pub spec fn carries_nothing(pose: Pose, limb: Limb) -> Bool {
+  load = pose.loads[Int(limb)]
+  load.along == 0 and load.outward == 0 and load.strain == 0
+}
+
 pub spec fn is_legal_move(course: Route, build: Body, move: Move) -> Bool {
   is_held(course, build, move.release)
     and is_held(course, build, move.reach)
     and is_held(course, build, move.settle)
     and differs_only_in(move.limb, move.release.pose.stance, move.reach.pose.stance)
     and move.settle.pose.stance == move.reach.pose.stance
+    and carries_nothing(move.release.pose, move.limb)
+    and carries_nothing(move.reach.pose, move.limb)
 }
 
 pub spec fn are_legal_shakes(course: Route, build: Body, stance: Stance, shakes: [Phase]) -> Bool {

@@ -8,6 +8,7 @@ import ./route { Route }
 // that the route can't be climbed.
 export fn describe(route: Route, ending: Ending) -> Text {
   require (named_hold(ending) else -1) < route.holds.size, "the ending is from another route"
+  claim ending == :topped or result.ends_with("This isn't proof that it can't be done.")
 
   reason = match ending {
     :topped => return "Topped."
