@@ -25,15 +25,21 @@ pub fn Progress.new(route: Route) -> Progress {
   }
 }
 
-// The distance from `hold` to the top, by way of a hold with the next number above `number`.
+// The line may skip numbers to a hold that's this many millimeters away. Otherwise it would zigzag
+// through every hold of a crowded wall, and make the route seem many times its length.
+const shortcut = 1000.0
+
+// The distance from `hold` to the top, by way of a hold that's numbered above `number`.
 fn distance_via_next(line: [Hold], along_line: [F64], hold: Hold, number: Int) -> F64 {
   higher = line.partition_point(other => other.score() > number)
   if higher == 0 { return distance(hold, line[0]) }
 
   var shortest = F64.infinity()
-  for at in reverse 0..higher {
-    if line[at].score() != line[higher - 1].score() { break }
-    shortest = min(shortest, distance(hold, line[at]) + along_line[at])
+  for at, other in line[..higher] {
+    gap = distance(hold, other)
+    if gap <= shortcut or other.score() == line[higher - 1].score() {
+      shortest = min(shortest, gap + along_line[at])
+    }
   }
 
   shortest

@@ -1,8 +1,13 @@
 import ./samples { foothold, jug, ladder }
 
 test "the distance follows the numbers, and not the height" {
-  holds: List<Hold> = [jug(5, 400, 0), jug(1, 0, 300), jug(9, 400, 1000), foothold(-400, 0)]
-  expect Progress(Route { ..ladder(2), holds }).to_go == [1000.0, 1500.0, 0.0, 1800.0]
+  holds: List<Hold> = [jug(5, 400, 0), jug(1, 0, 300), jug(9, 400, 2000), foothold(-400, 0)]
+  expect Progress(Route { ..ladder(2), holds }).to_go == [2000.0, 2500.0, 0.0, 2800.0]
+}
+
+test "the line cuts the corner to a higher number that's close by" {
+  holds: List<Hold> = [jug(1, 0, 0), jug(2, 800, 0), jug(3, 0, 600)]
+  expect Progress(Route { ..ladder(2), holds }).to_go == [600.0, 1000.0, 0.0]
 }
 
 test "raising a hand or a foot is progress" {
