@@ -42,7 +42,7 @@ pub type Overgrip = Int where 0 <= it <= 100
 type Squeeze = Int where 0 <= it <= 10_000
 
 fn squeeze(strain: Size, overgrip: Overgrip) -> Squeeze {
-  min(strain * (100 + overgrip) / 100, full)
+  min(min(strain, full) * (100 + overgrip) / 100, full)
 }
 
 fn pump_after(pump: Pump, body: Body, strain: Squeeze, spell: Spell) -> Pump {
@@ -57,8 +57,33 @@ fn pump_after(pump: Pump, body: Body, strain: Squeeze, spell: Spell) -> Pump {
   }
 }
 
-// Neither a harder grip nor starting more tired ever leaves a forearm fresher.
+// A harder grip never leaves a forearm fresher.
 pub proof fn effort_never_refreshes(
+  before: Forearms,
+  body: Body,
+  easy: Pose,
+  hard: Pose,
+  spell: Spell,
+  overgrip: Overgrip,
+) {
+  spec after_easy = before.after(body, easy, spell, overgrip)
+  spec after_hard = before.after(body, hard, spell, overgrip)
+  claim if easy.loads[0].strain <= hard.loads[0].strain { after_easy.left <= after_hard.left }
+  claim if easy.loads[1].strain <= hard.loads[1].strain { after_easy.right <= after_hard.right }
+
+  left = (squeeze(easy.loads[0].strain, overgrip), squeeze(hard.loads[0].strain, overgrip))
+  right = (squeeze(easy.loads[1].strain, overgrip), squeeze(hard.loads[1].strain, overgrip))
+  if left.0 <= left.1 {
+    pump_is_monotonic(body, spell, (before.left, before.left), left)
+  }
+
+  if right.0 <= right.1 {
+    pump_is_monotonic(body, spell, (before.right, before.right), right)
+  }
+}
+
+// Neither a harder grip nor starting more tired ever leaves a forearm fresher.
+pub proof fn pump_is_monotonic(
   body: Body,
   spell: Spell,
   pumps: (Pump, Pump),
