@@ -3,13 +3,13 @@
 import ./rules
 import ./wall { Hold, Offset, Point }
 
-// The length of a part of the body, in millimeters.
 pub type Length = Int where 1 <= it <= 3000
 pub type Kilograms = Int where 1 <= it <= 1000
 pub type Newtons = Int where 1 <= it <= 100_000
 pub type Seconds = Int where 1 <= it <= 86_400
 pub type Skill = Int where 0 <= it <= 100
 
+// An invented climber. Lengths are in millimeters.
 pub data Body {
   // From a shoulder to the gripping fingers.
   arm: Length,
@@ -19,21 +19,22 @@ pub data Body {
   torso: Length,
   // From the spine out to one shoulder.
   shoulder: Length,
+  // In kilograms.
   mass: Kilograms,
-  // What one fresh hand can hold on a jug, with a straight arm.
+  // The newtons that one fresh hand can hold on a jug, with a straight arm.
   grip: Newtons,
-  // How long gripping with all of that strength would take to empty a fresh forearm.
+  // The seconds that gripping with all of that strength would take to empty a fresh forearm.
   endurance: Seconds = 40,
-  // How long an empty forearm takes to recover when it holds nothing.
+  // The seconds that an empty forearm takes to recover when it holds nothing.
   recovery: Seconds = 120,
   // At 100, the climber reads every hold rightly and grips no harder than they need to.
   skill: Skill = 80,
 }
 
-// A person's height, in millimeters.
 pub type Height = Int where 500 <= it <= 3000
 
-// Returns a body of ordinary proportions, whose arm span is about its height.
+// Returns a body of ordinary proportions, whose arm span is about its height. The arguments are in
+// millimeters, kilograms and newtons.
 export fn body_of_height(height: Height, mass: Kilograms, grip: Newtons) -> Body {
   Body {
     arm: height * 39 / 100,

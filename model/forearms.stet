@@ -3,9 +3,9 @@
 import ./body { Body, Limb }
 import ./posture { Pose, full }
 
-// How tired a forearm is, from 0 when it's fresh to 10,000 when it's empty.
 pub type Pump = Int where 0 <= it <= 10_000
 
+// How tired each forearm is, from 0 when it's fresh to 10,000 when it's empty.
 pub data Forearms { left: Pump = 0, right: Pump = 0 }
 
 pub fn Forearms.total(self) -> Int { @left + @right }

@@ -4,11 +4,15 @@ import ./body { Limb }
 import ./rules
 import ./wall { Hold }
 
-// Degrees past vertical. A slab is negative, and a roof is 90.
 pub type Overhang = Int where -90 <= it <= 90
 
-// Everywhere else, a hold is named by its index in `holds`.
-pub data Route { holds: List<Hold>, overhang: Overhang, start: Stance }
+pub data Route {
+  // Everywhere else, a hold is named by its index in this list.
+  holds: List<Hold>,
+  // Degrees past vertical. A slab is negative, and a roof is 90.
+  overhang: Overhang,
+  start: Stance,
+}
 
 // The hold that each limb is on. A foot may hang free.
 pub data Stance { left_hand: Size, right_hand: Size, left_foot: Size?, right_foot: Size? }

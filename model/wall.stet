@@ -6,20 +6,22 @@ pub type Coordinate = Int where -1_000_000 <= it <= 1_000_000
 // A place on the wall's surface, in millimeters. x grows to the right, and y grows up the wall.
 pub data Point { x: Coordinate, y: Coordinate }
 
-// An angle in degrees. 0 is straight down, 90 is right, -90 is left and 180 is up.
 pub type Heading = Int where -180 <= it <= 180
 
-// Degrees to each side of a heading. Up to a right angle, a hold that can be used at both ends of
-// a straight shift of the hips can be used all along it.
+// Up to a right angle, a hold that can be used at both ends of a straight shift of the hips can be
+// used all along it.
 pub type Spread = Int where 0 <= it <= 90
 
 // The directions in which a hold can be loaded, by a hand's pull or a foot's push.
-pub data Pull { toward: Heading, spread: Spread }
+pub data Pull {
+  // In degrees. 0 is straight down, 90 is right, -90 is left and 180 is up.
+  toward: Heading,
+  // Degrees to each side of that.
+  spread: Spread,
+}
 
-// The percentage of a limb's strength that a hold lets it use. A jug is 100, and a bad crimp 30.
 pub type Quality = Int where 1 <= it <= 100
 
-// How many limbs fit on a hold at once.
 pub type Room = Int where 1 <= it <= 4
 
 // A hold's number on the judges' sheet.
@@ -35,7 +37,9 @@ pub data Hold {
   at: Point,
   role: Role,
   pull: Pull,
+  // The percentage of a limb's strength that it can use here. A jug is 100, and a bad crimp 30.
   quality: Quality,
+  // How many limbs fit on it at once.
   room: Room = 2,
   // Whether the setter means climbers to rest with a hand here.
   is_planned_rest: Bool = false,
