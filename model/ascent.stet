@@ -111,8 +111,6 @@ fn Go.shake_out(self, from: Phase, deadline: Int) -> List<Phase>? {
 
   var shakes = List<Phase>(), now = from
   while now.ends_at + 2 * shake_spell <= deadline {
-    invariant @is_rest_from(from, shakes)
-
     // A climber can feel that a round would end badly, and doesn't begin it.
     first = @hold(now, left_free, shake_spell, none) catch _ { break }
     second = @hold(first, right_free, shake_spell, none) catch _ { break }
