@@ -1,6 +1,8 @@
 import ./model/body { body_of_height }
+import ./model/impasse { Obstacle }
+import ./model/route { Stance }
 import ./model/samples { average, jug, ladder }
-import ./model/wall { Hold }
+import ./model/wall { Hold, Point, Pull, Role }
 
 test "an ordinary climber tops a ladder on every go" {
   attempts = climb(ladder(10), average, Options { attempts: 3 })
@@ -141,4 +143,82 @@ test "no bodies, or no attempts, give an empty report" {
   expect compare(ladder(4), [], one_go)
     == Comparison { attempts: [], unfair_reaches: [], unintended_rests: [] }
   expect compare(ladder(4), [average], Options { attempts: 0 }).attempts == [[]]
+}
+
+// The README's example, with hold 2 at this height.
+fn example(height: Int) -> Route {
+  pull = Pull { toward: 0, spread: 60 }
+  places: List<(Int, Int, Role)> = [
+    (-200, 300, :foothold),
+    (200, 300, :foothold),
+    (0, 1500, :numbered(1)),
+    (100, height, :numbered(2)),
+  ]
+
+  Route {
+    holds: places.map(((x, y, role)) => Hold { at: Point { x, y }, role, pull, quality: 80 }),
+    overhang: 15,
+    start: Stance { left_hand: 2, right_hand: 2, left_foot: 0, right_foot: 1 },
+  }
+}
+
+const short = body_of_height(1450, 42, 400)
+const tall = body_of_height(1800, 70, 670)
+
+// Whether every attempt ends with an obstacle that passes the test.
+fn is_stopped_by(route: Route, body: Body, is_right: fn(Obstacle) -> Bool) -> Bool {
+  climb(route, body, Options {})
+    .all(go => go.ending is :no_move_found(stuck) and is_right(stuck.obstacle))
+}
+
+fn tops(route: Route, body: Body) -> Bool {
+  climb(route, body, Options {}).all(go => go.ending == :topped)
+}
+
+test "the README's short climber is told how far the hold really is, and keeps a foot on" {
+  report = compare(example(2350), [short, tall], Options {})
+  for go in report.attempts[0] {
+    :no_move_found(stuck) = go.ending else panic("{go.ending}")
+    expect go.score == 1 and stuck.obstacle is :out_of_reach(305..=325)
+    stopped = go.moves.last()?.settle.pose.stance else example(2350).start
+    expect stopped.left_foot is not none or stopped.right_foot is not none
+  }
+
+  expect report.attempts[1].all(go => go.ending == :topped)
+  expect report.unfair_reaches.map(found => found.body) == [0]
+}
+
+test "a hold is out of reach by as much as it has to come down" {
+  expect is_stopped_by(example(2450), short, found => found is :out_of_reach(405..=425))
+  expect tops(example(2030), short)
+
+  expect is_stopped_by(example(2500), tall, found => found is :out_of_reach(20..=35))
+  expect is_stopped_by(example(2700), tall, found => found is :out_of_reach(220..=235))
+  expect tops(example(2470), tall)
+}
+
+test "a climber who can pull up on one arm reaches farther" {
+  expect tops(example(2350), Body { ..short, grip: 900 })
+}
+
+test "a hold that a hand can touch is too hard, or faces the wrong way" {
+  var route = example(2000)
+  route.holds[3].quality = 1
+  expect is_stopped_by(route, tall, found => found == :too_hard)
+
+  route = example(2000)
+  route.holds[3].pull = Pull { toward: 180, spread: 20 }
+  expect is_stopped_by(route, tall, found => found == :wrong_direction)
+}
+
+test "a climber who's too weak to hang from one hand can't let go" {
+  route = Route {
+    holds: copy example(1800).holds[2..],
+    overhang: 0,
+    start: Stance { left_hand: 0, right_hand: 0, left_foot: none, right_foot: none },
+  }
+
+  expect climb(route, tall, Options {}).all(go => go.score == 1)
+  expect is_stopped_by(route, tall, found => found == :cannot_let_go)
+  expect tops(route, Body { ..tall, grip: 1400 })
 }

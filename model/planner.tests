@@ -78,6 +78,12 @@ test "a climber who's wedged between two side pulls can't let go" {
   expect plan_on(Route { holds, overhang: 0, start }).impasse?.obstacle == :cannot_let_go
 }
 
+test "a climber who could hang from either hand, but can't shift under it, can't let go" {
+  holds: List<Hold> = [jug(1, -500, 1000), jug(2, 500, 1000), jug(3, 500, 1100)]
+  start = Stance { left_hand: 0, right_hand: 1, left_foot: none, right_foot: none }
+  expect plan_on(Route { holds, overhang: 0, start }).impasse?.obstacle == :cannot_let_go
+}
+
 test "a search that runs out of patience says so" {
   expect impasse_below(jug(7, 250, 4100), patience: 0).is_cut_short
 }
