@@ -15,6 +15,8 @@ The spec is a short brief, so these were decided here. The owner may want them o
 5. A failed attempt is never presented as proof that the route is impossible.
 6. The limbs carry the climber's weight, and nobody hangs on with more grip than they have left.
 7. The same route, body and seed give the same attempts, whoever else is climbing.
+8. If a hold is said to be N mm out of reach, then from where the climber stopped, a hand can touch a point N mm nearer, in a pose that they can hold when fresh, and no point much farther out.
+9. A hold is never called "in reach" unless a hand that can let go can touch it from such a pose.
 
 ## Other rules
 - The setter gives the starting holds for all four limbs, and may leave a foot off. There's no floor.
@@ -25,6 +27,6 @@ The spec is a short brief, so these were decided here. The owner may want them o
 - A hand's move takes 3.6 s, a foot's 1.5 s, and getting onto the start 2 s. A move that a fall or the clock cuts short isn't listed, and doesn't score.
 - A forearm drains above 15% strain and recovers below it. An empty one has 15% of its strength.
 - One hand on the highest number is a top. Numbers may skip or repeat.
-- A climber who finds no way to the top goes to the stance that comes nearest to the next number, and stops there.
+- A climber who finds no way to the top goes to the stance that comes nearest to the next number, and stops there. Nearness goes by the reasons in README.md's table, nearest first, and then by the distance.
 - A rest is taken only if it sheds a twentieth of one forearm's capacity in all, and leaves time for the planned moves. A climber will go one move out of their way for it.
 - Less skill means misjudging holds and gripping too hard. Every body has the same luck on its nth attempt, and starts it fresh.

@@ -42,7 +42,7 @@ fn main() -> Result<(), Box<dyn std::error::Error>> {
 
 It prints:
 
-    Scored 1. Found no move to hold 2, which was in reach but too hard. This isn't proof that it can't be done.
+    Scored 1. Found no move to hold 2, which was 316 mm out of reach. This isn't proof that it can't be done.
     Scored 2. Topped.
     Unfair reaches: 1
 
@@ -54,6 +54,15 @@ It prints:
 | `body_of_height` | A `Body` of ordinary proportions, whose fields you can then change. |
 
 `cargo doc` gives every field's unit and range. A number out of range is refused, and a broken start or a route with no numbers fails with `BadRoute`.
+
+A climber who finds no move is given one of four reasons, from the stance where they stopped. It's judged only for a hand that can let go, and only from poses that the body, when fresh, can hold with that hand off.
+
+| Reason | What it means |
+|-|-|
+| In reach but too hard | Such a hand can be put on the hold in an allowed direction, and the move still can't be finished. |
+| Faced the wrong way | Such a hand can touch the hold, but never in a direction that it allows. |
+| N mm out of reach | That's the least distance by which such a hand falls short. More strength may shorten it, as well as longer limbs. |
+| Neither hand could let go | There's no such hand, for want of balance or of strength. |
 
 A reach is **unfair** if a body's best attempt ended because it found no move (or no start), and it gets higher when it's given the lengths of a longer body in the field, and nothing else. A long move that a short climber can make but falls from shows only in the scores. A rest is **unintended** if neither hand is on a hold marked `is_planned_rest`.
 
@@ -73,7 +82,8 @@ Also, `describe` ends everything but a top by saying that it isn't proof, and a 
 
 ## What's only tested
 The proofs don't say that a climber gets anywhere, or that a call never panics. These are tested:
-- That the search finds tops, and names the right obstacle when it doesn't.
+- That the search finds tops.
+- That a stuck climber's reason is true, and its distance right to 3 mm with the hips on their 50 mm grid. model/impasse.tests checks this on drawn routes, by offering them trial holds.
 - That the loads carry the weight (to within 4%), how hard each hold is, and how fast forearms drain and recover.
 - Rests, the time limit, room on holds, the unfair reaches and the unintended rests.
 - That a seed repeats its attempts, whoever else is in the field.

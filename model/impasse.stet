@@ -4,15 +4,16 @@ import ./body { Limb }
 import ./posture { Climber }
 import ./route { Stance }
 
-// What kept a hand from a hold.
+// What kept a hand from a hold. It's judged only for a hand that can let go, and only from poses
+// that the body can hold, when fresh, with that hand off.
 pub type Obstacle =
-  // Neither hand could come off without the climber losing their balance.
+  // Neither hand could come off, for want of balance or strength.
   | cannot_let_go
-  // The nearest that a hand came, in millimeters, wherever the hips went.
+  // The least distance by which such a hand falls short, in millimeters.
   | out_of_reach(Size)
-  // A hand could touch it, but never pull in a direction that it allows.
+  // Such a hand could touch it, but never pull in a direction that it allows.
   | wrong_direction
-  // A hand could be placed on it, but the move or the stance after it couldn't be held.
+  // Such a hand could be put on it in an allowed direction, but the move couldn't be finished.
   | too_hard
 
 // Where a search for a move ended. It's about one body's static moves, and another sequence, a jump
@@ -36,16 +37,15 @@ pub fn Obstacle.remoteness(self) -> (Int, Int) {
   }
 }
 
-// The obstacle to moving a hand to `target`, given that no such move was found. Poses that are too
-// hard to hold count here, so that a lack of strength isn't reported as a lack of reach.
+// The obstacle to moving a hand to `target`, given that it can let go and no such move was found.
 pub fn find_obstacle(climber: Climber, stance: Stance, hand: Limb, target: Size) -> Obstacle {
   (build, hold) = (climber.body, climber.route.holds[target])
-  poses = climber.balanced_poses(stance, hand)
+  poses = climber.holdable_poses(stance, hand)
   if poses.any(pose => build.can_use(hand, pose.hips, hold)) { return :too_hard }
   if poses.any(pose => build.reaches(hand, pose.hips, hold.at)) { return :wrong_direction }
 
   stretches = poses.map(pose => build.stretch(hand, pose.hips, hold.at))
-  shortest = stretches.min_by(stretch => stretch.dot(stretch)) else return :cannot_let_go
+  shortest = stretches.min_by(stretch => stretch.dot(stretch)) else panic("the hand can let go")
   length = shortest.length().ceil().to_int() else panic("a distance is finite")
   :out_of_reach(length - build.arm)
 }

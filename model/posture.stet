@@ -26,9 +26,7 @@ pub data Pose { stance: Stance, hips: Point, loads: [Load; 4] }
 pub fn Pose.strain(self, limb: Limb) -> Size { @loads[Int(limb)].strain }
 
 // Whether fresh forearms could hold this pose.
-pub fn Pose.is_holdable(self) -> Bool {
-  @strain(:left_hand) <= full and @strain(:right_hand) <= full
-}
+fn Pose.is_holdable(self) -> Bool { @strain(:left_hand) <= full and @strain(:right_hand) <= full }
 
 // Legs tire far more slowly than forearms do.
 const leg_effort = 0.1
@@ -77,12 +75,17 @@ pub fn Climber.easiest_pose(self, stance: Stance, idle: Limb? = none) -> Pose? {
   none
 }
 
+// Returns the poses that the climber can hold when fresh with `idle` off, easiest first.
+pub fn Climber.holdable_poses(self, stance: Stance, idle: Limb) -> List<Pose> {
+  @balanced_poses(stance, idle).filter(pose => pose.is_holdable())
+}
+
 // The hips are tried on a grid with this many millimeters between its lines.
 const grid = 50
 
 // Returns the poses in which the limbs other than `idle` carry the climber, easiest first. The idle
 // limb may be unable to reach its hold, and the hands may need more strength than they have.
-pub fn Climber.balanced_poses(self, stance: Stance, idle: Limb?) -> List<Pose> {
+fn Climber.balanced_poses(self, stance: Stance, idle: Limb?) -> List<Pose> {
   claim every pose in result { pose.stance == stance }
   claim if idle is some(limb) {
     every pose in result { rules.carries_nothing(pose, limb) }

@@ -79,11 +79,16 @@ pub fn Repertoire.step_to_shelter(edit self, stance: Stance, rivals: [Stance]) -
 fn Repertoire.shaking_strain(edit self, stance: Stance) -> Int? {
   var total = 0
   for hand in [Limb.left_hand, Limb.right_hand] {
-    release = try @placements_of(stance, hand).first_where(place => place.hold == stance.hold(hand))
+    release = try @release(stance, hand)
     total += release.grip
   }
 
   total
+}
+
+// The limb unloaded on its own hold, or none if it can't let go.
+fn Repertoire.release(edit self, stance: Stance, limb: Limb) -> Placement? {
+  @placements_of(stance, limb).first_where(place => place.hold == stance.hold(limb))
 }
 
 fn Repertoire.placements_of(edit self, stance: Stance, limb: Limb) -> List<Placement> {
@@ -94,6 +99,9 @@ fn Repertoire.placements_of(edit self, stance: Stance, limb: Limb) -> List<Place
 
 // The obstacle to moving a hand to `target`, given that no such move was found.
 pub fn Repertoire.obstacle(edit self, stance: Stance, hand: Limb, target: Size) -> Obstacle {
+  // This depends on the hand's own hold, which the key leaves out.
+  if @release(stance, hand) is none { return :cannot_let_go }
+
   key = (support(stance, hand), target)
   if @obstacles.get(key) is some(known) { return known }
 
@@ -109,7 +117,7 @@ fn support(stance: Stance, limb: Limb) -> (Stance, Limb) {
 
 // This gives what `easiest_pose` would for each hold in turn, but balances the other limbs once.
 fn find_placements(climber: Climber, stance: Stance, limb: Limb) -> List<Placement> {
-  poses = climber.balanced_poses(stance, limb).filter(pose => pose.is_holdable())
+  poses = climber.holdable_poses(stance, limb)
   easiest = poses.first() else return []
 
   var placements = List<Placement>()
