@@ -1,11 +1,7 @@
 # Notes
 
 ## Open questions about the spec
-The spec is a short brief, so these were decided here. The owner may want them otherwise.
-- **May climbers jump?** Taken as no: every move is static. A route with a jump stops a body that can't span it, and the attempt says how far short it was.
-- **What is "controlled"?** Taken as: a hand is on the hold, the climber settles with both hands sharing the load, and neither hand opens. A touch or a foot scores nothing, and there are no "plus" scores.
-- **Which way does a limb pull?** Taken as the line between the hold and the hips, since the weight hangs there.
-- **Which rests are unintended?** Taken as those where neither hand is on a hold that the setter marked as a rest.
+None.
 
 ## What must always hold
 1. A climber never uses a hold that's beyond their reach.
@@ -19,6 +15,10 @@ The spec is a short brief, so these were decided here. The owner may want them o
 9. A hold is never called "in reach" unless a hand that can let go can touch it from such a pose.
 
 ## Other rules
+- Every move is static, with no jumps. A route with a jump stops a body that can't span it, and the attempt says how far short it was.
+- A hold is controlled once a hand is on it, the climber settles with both hands sharing the load, and neither hand opens. A touch or a foot scores nothing, and there are no "plus" scores.
+- A limb's force runs along the line between its hold and the hips.
+- A rest is unintended if neither hand is on a hold that the setter marked as a rest.
 - The setter gives the starting holds for all four limbs, and may leave a foot off. There's no floor.
 - A foot may use any hold, or hang free. It can't come nearer the hips than 30% of the leg's length.
 - A pull spreads at most 90 degrees to each side, and a force at exactly a right angle to it isn't allowed.
