@@ -222,3 +222,19 @@ test "a climber who's too weak to hang from one hand can't let go" {
   expect is_stopped_by(route, tall, found => found == :cannot_let_go)
   expect tops(route, Body { ..tall, grip: 1400 })
 }
+
+// Only the start, the fifth rung and the top have numbers, as on a boulder problem.
+fn boulder(top_height: Int) -> Route {
+  var route = ladder(10)
+  for edit hold in route.holds {
+    if hold.score() is 3 | 4 | 6..=10 { hold.role = :unnumbered }
+  }
+
+  route.holds.push(jug(11, 250, top_height))
+  route
+}
+
+test "a stuck climber goes on over unnumbered holds, to where the next number is nearest" {
+  expect is_stopped_by(boulder(5300), average, found => found is :out_of_reach(1..=300))
+  expect tops(boulder(5000), average)
+}
