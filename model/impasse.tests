@@ -5,7 +5,7 @@ import random
 import ../climbers { Options, climb }
 import ./body { Body, body_of_height }
 import ./repertoire { Repertoire }
-import ./route { Route }
+import ./route { Route, Step }
 import ./samples { foothold, jug }
 import ./wall { Hold, Point, Pull }
 
@@ -18,7 +18,7 @@ fn draw_hold(edit dice: random.Rng, number: Int, low: Int, high: Int) -> Hold {
   }
 }
 
-// A start, two holds that may help, and a top that's often too far, too poor or badly turned.
+// A start, four holds that may help, and a top that's often too far, too poor or badly turned.
 fn draw_climber(edit dice: random.Rng) -> Climber {
   span = dice.between(0, 550)
   holds: List<Hold> = [
@@ -29,6 +29,8 @@ fn draw_climber(edit dice: random.Rng) -> Climber {
     foothold(dice.between(-500, 500), dice.between(200, 900)),
     draw_hold(edit dice, 2, 1400, 2100),
     draw_hold(edit dice, 3, 1700, 3000),
+    Hold { ..draw_hold(edit dice, 1, 1600, 2200), role: :unnumbered },
+    Hold { ..draw_hold(edit dice, 1, 1800, 2400), role: :unnumbered },
   ]
 
   start = Stance { left_hand: 0, right_hand: 1, left_foot: 2, right_foot: 3 }
@@ -44,15 +46,17 @@ fn draw_climber(edit dice: random.Rng) -> Climber {
   }
 }
 
-// Draws climbers until one finds no move, and returns them, where they stopped and why.
-fn draw_stuck_climber(seed: Int) -> (Climber, Stance, Impasse) {
+data Stuck { climber: Climber, score: Int, stopped: Stance, impasse: Impasse }
+
+// Draws climbers until one finds no move.
+fn draw_stuck_climber(seed: Int) -> Stuck {
   var dice = random.new(seed)
   loop {
     climber = draw_climber(edit dice)
-    go = climb(climber.route, climber.body, Options { attempts: 1, seed })[0]
-    if go.ending is :no_move_found(stuck) {
-      return (climber, go.moves.last()?.settle.pose.stance else climber.route.start, stuck)
-    }
+    go = climb(climber.route, climber.body, Options { attempts: 1, seed, patience: 100_000 })[0]
+    :no_move_found(found) = go.ending else continue
+    stopped = go.moves.last()?.settle.pose.stance else climber.route.start
+    return Stuck { climber, score: go.score, stopped, impasse: found }
   }
 }
 
@@ -90,7 +94,7 @@ fn can_touch(climber: Climber, stance: Stance, center: Point, distance: Int) -> 
 const rounding = 3
 
 test "the reason for an impasse is true of the body, from where it stopped" (seed: Int) {
-  (climber, stopped, stuck) = draw_stuck_climber(seed)
+  Stuck { climber, stopped, impasse: stuck, .. } = draw_stuck_climber(seed)
   target = climber.route.holds[stuck.next]
   can_let_go = hands.any(hand => climber.easiest_pose(stopped, hand) is not none)
   expect can_let_go == (stuck.obstacle != :cannot_let_go)
@@ -101,5 +105,39 @@ test "the reason for an impasse is true of the body, from where it stopped" (see
   if stuck.obstacle is :out_of_reach(gap) {
     expect can_touch(climber, stopped, target.at, gap + rounding)
     expect not can_touch(climber, stopped, target.at, max(gap - rounding, 0))
+  }
+}
+
+// Every stance that can be got to from `starts`, by the steps that are allowed.
+fn flood(edit moves: Repertoire, starts: [Stance], is_allowed: fn(Step) -> Bool) -> List<Stance> {
+  var found = Set.of(starts), pending = copy starts
+  while pending.pop() is some(stance) {
+    for limb in Limb.all {
+      for choice in moves.choices(stance, limb) {
+        next = stance.after(choice.step)
+        if is_allowed(choice.step) and moves.settling_effort(next) is not none and found.add(next) {
+          pending.push(next)
+        }
+      }
+    }
+  }
+
+  found.keys()
+}
+
+test "a stuck climber stops at the nearest stance that their best number leads to" (seed: Int) {
+  Stuck { climber, score, stopped, impasse: stuck } = draw_stuck_climber(seed)
+  course = climber.route
+  var moves = Repertoire(climber)
+  highest = flood(edit moves, [course.start], _ => true).filter(at => course.score(at) >= score)
+  onward = flood(edit moves, highest, step => {
+    not (step.limb.is_hand() and step.to is some(index) and course.holds[index].score() > 0)
+  })
+
+  expect onward.has(stopped) and highest.all(stance => course.score(stance) == score)
+  for stance in onward {
+    for hand in hands {
+      expect moves.obstacle(stance, hand, stuck.next).remoteness() >= stuck.obstacle.remoteness()
+    }
   }
 }
