@@ -1,7 +1,7 @@
 # Notes
 
 ## Open questions about the spec
-None.
+- **May a stuck climber go back to a lower number, to get nearer the next one?** Taken as no. They keep a hand on their best number, or go on from it over unnumbered holds. So where that number is a dead end, a line that skips it may come nearer than the distance that's reported.
 
 ## What must always hold
 1. A climber never uses a hold that's beyond their reach.
@@ -27,6 +27,6 @@ None.
 - A hand's move takes 3.6 s, a foot's 1.5 s, and getting onto the start 2 s. A move that a fall or the clock cuts short isn't listed, and doesn't score.
 - A forearm drains above 15% strain and recovers below it. An empty one has 15% of its strength.
 - One hand on the highest number is a top. Numbers may skip or repeat.
-- A climber who finds no way to the top goes to the stance that comes nearest to the next number, and stops there. Nearness goes by the reasons in README.md's table, nearest first, and then by the distance.
+- A climber who finds no way to the top goes to the stance that comes nearest to the next number, and stops there. Nearness goes by the reasons in README.md's table, nearest first, and then by the distance. If they fall or run out of time on the way there, that's the ending.
 - A rest is taken only if it sheds a twentieth of one forearm's capacity in all, and leaves time for the planned moves. A climber will go one move out of their way for it.
 - Less skill means misjudging holds and gripping too hard. Every body has the same luck on its nth attempt, and starts it fresh.

@@ -84,6 +84,7 @@ Also, `describe` ends everything but a top by saying that it isn't proof, and a 
 The proofs don't say that a climber gets anywhere, or that a call never panics. These are tested:
 - That the search finds tops.
 - That a stuck climber's reason is true, and its distance right to 3 mm with the hips on their 50 mm grid. model/impasse.tests checks this on drawn routes, by offering them trial holds.
+- That a stuck climber stops at the nearest stance that their best number leads to. If the ending says "stopped looking", it's only the nearest that they considered.
 - That the loads carry the weight (to within 4%), how hard each hold is, and how fast forearms drain and recover.
 - Rests, the time limit, room on holds, the unfair reaches and the unintended rests.
 - That a seed repeats its attempts, whoever else is in the field.

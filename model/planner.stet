@@ -38,6 +38,7 @@ pub fn plan(
   cheapest = search.finalists.first() else return Plan { steps: [], impasse: none }
   if search.best_score == search.top { return search.plan_to(edit repertoire, cheapest, none) }
 
+  search.go_on_from_finalists(edit repertoire)
   (last, impasse) = search.nearest_miss(edit repertoire)
   search.plan_to(edit repertoire, last, impasse)
 }
@@ -60,7 +61,7 @@ type Search {
   tried: Set<Stance> = Set(),
   highest_band: Int? = none,
   best_score: Int = 0,
-  // The nodes that were tried, could be held, and have the best score.
+  // The nodes that were tried, could be held, and would end an attempt with the best score.
   finalists: List<NodeId> = [],
   tried_at_last_progress: Size = 0,
 }
@@ -112,20 +113,30 @@ fn Search.take_cheapest(edit self, band: Int) -> NodeId? {
   cheapest.id
 }
 
-// What a second on the wall costs, beside the effort of the pose.
-const cost_of_time = 0.05
-
 // Offers every step from a node. Returns false if its stance was tried before, or can't be held.
 fn Search.try_node(edit self, edit repertoire: Repertoire, id: NodeId) -> Bool {
   node = @nodes[id]
   if @tried.has(node.stance) { return false }
   @tried.add(node.stance)
-  settling = repertoire.settling_effort(node.stance) else return false
+  if repertoire.settling_effort(node.stance) is none { return false }
 
   score = repertoire.climber.route.score(node.stance)
   @note_progress(id, score, @band(repertoire, node.stance))
   if score == @top { return true }
 
+  for next in @successors(edit repertoire, id) { @offer(repertoire, next) }
+  true
+}
+
+// What a second on the wall costs, beside the effort of the pose.
+const cost_of_time = 0.05
+
+// Returns a node for each step from this one, or nothing if its stance can't be held.
+fn Search.successors(self, edit repertoire: Repertoire, id: NodeId) -> List<Node> {
+  node = @nodes[id]
+  settling = repertoire.settling_effort(node.stance) else return []
+
+  var found = List<Node>()
   for limb in Limb.all {
     seconds = F64(ascent.phase_spell(limb)) / 1000.0
     for choice in repertoire.choices(node.stance, limb) {
@@ -134,11 +145,11 @@ fn Search.try_node(edit self, edit repertoire: Repertoire, id: NodeId) -> Bool {
       misjudged = if choice.step.to is some(hold) { @misreading[hold] } else { 1.0 }
       cost =
         node.cost + seconds * effort * misjudged + awkwardness(repertoire.climber.route, stance)
-      @offer(repertoire, Node { stance, cost, came_by: (id, choice.step) })
+      found.push(Node { stance, cost, came_by: (id, choice.step) })
     }
   }
 
-  true
+  found
 }
 
 fn Search.note_progress(edit self, id: NodeId, score: Int, band: Int) {
@@ -166,6 +177,35 @@ fn awkwardness(route: Route, stance: Stance) -> F64 {
 fn crossing(route: Route, left: Size?, right: Size?) -> Int {
   (some(left_hold), some(right_hold)) = (left, right) else return 0
   max(route.holds[left_hold].at.x - route.holds[right_hold].at.x, 0)
+}
+
+// Adds to the finalists the tried stances that they lead to over unnumbered holds. These get new
+// nodes, since the ways by which the search found them may skip the best number.
+fn Search.go_on_from_finalists(edit self, edit repertoire: Repertoire) {
+  var reached = Set<Stance>(), waiting = Heap<Waiting>()
+  for id in @finalists {
+    waiting.push(Waiting { cost: @nodes[id].cost, id }, is_cheaper)
+  }
+
+  while waiting.pop(is_cheaper) is some(cheapest) {
+    stance = @nodes[cheapest.id].stance
+    if not reached.add(stance) or repertoire.settling_effort(stance) is none { continue }
+    if repertoire.climber.route.score(stance) < @best_score { @finalists.push(cheapest.id) }
+
+    for next in @successors(edit repertoire, cheapest.id) {
+      if not @leads_on(repertoire.climber.route, next) { continue }
+      waiting.push(Waiting { cost: next.cost, id: @nodes.size }, is_cheaper)
+      @nodes.push(next)
+    }
+  }
+}
+
+// Whether this is a tried stance that has left the best number, and not by going back to a lower
+// one.
+fn Search.leads_on(self, route: Route, node: Node) -> Bool {
+  (_, step) = node.came_by else return false
+  takes_a_number = step.limb.is_hand() and step.to is some(hold) and route.holds[hold].score() > 0
+  not takes_a_number and route.score(node.stance) < @best_score and @tried.has(node.stance)
 }
 
 // Returns the first finalist among those that come nearest to the next hold, and what stops it.
