@@ -65,6 +65,8 @@ pub fn Route.next_holds(self, score: Int) -> List<Size> {
 
 // Whether every limb's hold has room for all the limbs that are on it.
 pub fn Route.has_room(self, stance: Stance) -> Bool {
+  claim result == rules.is_uncrowded(self, stance)
+
   Limb.all.all(limb => {
     index = stance.hold(limb) else return true
     Limb.all.count(other => stance.hold(other) == index) <= @holds[index].room

@@ -19,15 +19,18 @@ pub spec fn is_allowed(pull: Pull, x: Int, y: Int) -> Bool {
     and x * last.y - y * last.x >= 0
 }
 
-// The hold is in the limb's reach, and is loaded in a direction that it allows.
+// The hold is in the limb's reach, is loaded in a direction that it allows, and isn't a foothold
+// under a hand.
 pub spec fn may_use(build: Body, limb: Limb, hips: Point, hold: Hold) -> Bool {
   x = hold.at.x - hips.x
   y = hold.at.y - hips.y
   match limb {
-    :left_hand =>
-      is_within(x + build.shoulder, y - build.torso, build.arm) and is_allowed(hold.pull, -x, -y)
-    :right_hand =>
-      is_within(x - build.shoulder, y - build.torso, build.arm) and is_allowed(hold.pull, -x, -y)
+    :left_hand => is_within(x + build.shoulder, y - build.torso, build.arm)
+      and is_allowed(hold.pull, -x, -y)
+      and hold.role != :foothold
+    :right_hand => is_within(x - build.shoulder, y - build.torso, build.arm)
+      and is_allowed(hold.pull, -x, -y)
+      and hold.role != :foothold
     :left_foot | :right_foot => is_within(x, y, build.leg) and is_allowed(hold.pull, x, y)
   }
 }
@@ -37,8 +40,25 @@ pub spec fn may_be_on(course: Route, build: Body, limb: Limb, hips: Point, hold:
   index < course.holds.size and may_use(build, limb, hips, course.holds[index])
 }
 
+spec fn one_if(condition: Bool) -> Int {
+  if condition { 1 } else { 0 }
+}
+
+spec fn limbs_on(stance: Stance, index: Int) -> Int {
+  one_if(stance.left_hand == index)
+    + one_if(stance.right_hand == index)
+    + one_if(stance.left_foot is some(left) and left == index)
+    + one_if(stance.right_foot is some(right) and right == index)
+}
+
+// No hold has more limbs on it than it has room for.
+pub spec fn is_uncrowded(course: Route, stance: Stance) -> Bool {
+  every index, hold in course.holds { limbs_on(stance, index) <= hold.room }
+}
+
 pub spec fn is_legal_pose(course: Route, build: Body, pose: Pose) -> Bool {
-  may_be_on(course, build, :left_hand, pose.hips, pose.stance.left_hand)
+  is_uncrowded(course, pose.stance)
+    and may_be_on(course, build, :left_hand, pose.hips, pose.stance.left_hand)
     and may_be_on(course, build, :right_hand, pose.hips, pose.stance.right_hand)
     and may_be_on(course, build, :left_foot, pose.hips, pose.stance.left_foot)
     and may_be_on(course, build, :right_foot, pose.hips, pose.stance.right_foot)
