@@ -47,15 +47,21 @@ spec fn Ascent.is_sound(self, climber: Climber) -> Bool {
     and @score == rules.highest_controlled(climber.route, @moves)
 }
 
+spec fn Ascent.may_end_by(self, go: Go, ending: Ending) -> Bool {
+  rules.is_ending_from(go.climber.route, @now.pose.stance, @score, ending)
+}
+
 fn Ascent.follow(edit self, go: Go, plan: Plan) -> Ending {
   proved require @is_sound(go.climber)
   claim @is_sound(go.climber)
-  claim if succeeds and result == :topped {
-    every hold in go.climber.route.holds { rules.number_of(hold) <= @score }
-  }
+  claim if succeeds { @may_end_by(go, result) }
+  claim if fails early { @may_end_by(go, early) }
 
+  top = go.climber.route.top()
   for at, step in plan.steps {
     invariant @is_sound(go.climber)
+
+    if @score == top { break }
 
     // A rest has to leave time for the moves that remain.
     deadline = go.time_limit * 1000 - plan.steps[at..].sum(later => 3 * phase_spell(later.limb))
@@ -65,13 +71,14 @@ fn Ascent.follow(edit self, go: Go, plan: Plan) -> Ending {
       @add_move(go, detour.out)
       @add_rest(go, detour.shakes)
       @add_move(go, detour.back)
+      if @score == top { break }
     }
 
     // A move that fails partway leaves no trace, so a hold that was only touched never scores.
     @add_move(go, go.move(@now, step))
   }
 
-  if @score == go.climber.route.top() { return :topped }
+  if @score == top { return :topped }
   :no_move_found(plan.impasse else panic("a plan that stops short says why"))
 }
 
@@ -165,6 +172,12 @@ spec fn Go.is_rest_from(self, from: Phase, shakes: [Phase]) -> Bool {
 
 fn Go.move(self, from: Phase, step: Step) -> Move {
   claim if succeeds { @is_move_from(from, result) }
+  claim if fails ending {
+    ending == :out_of_time
+      or (ending is :fell(fall)
+        and fall.trying == step
+        and rules.is_fall_from(from.pose.stance, fall))
+  }
 
   before = from.pose.stance
   after = before.after(step)

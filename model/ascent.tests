@@ -40,6 +40,12 @@ test "climbing back down keeps the score" {
   expect attempt.score == 3 and attempt.ending == :no_move_found(stuck)
 }
 
+test "a climber who has controlled the top is done, whatever else was planned" {
+  steps: List<Step> = [Step { limb: :left_hand, to: 6 }, Step { limb: :left_hand, to: 2 }]
+  attempt = perform(steps, ladder(3), time_limit: 6)
+  expect attempt.ending == :topped and attempt.score == 3 and attempt.moves.size == 1
+}
+
 test "a numbered hold under a foot doesn't score" {
   var route = ladder(4)
   route.holds[3].role = :numbered(9)

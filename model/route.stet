@@ -45,7 +45,8 @@ pub fn Route.score(self, stance: Stance) -> Int {
 
 // The highest number on the route, or 0 if no hold has one.
 pub fn Route.top(self) -> Int {
-  claim every hold in @holds { rules.number_of(hold) <= result }
+  claim rules.is_top_score(self, result)
+  claim result == 0 or any hold in @holds { rules.number_of(hold) == result }
 
   var top = 0
   for hold in @holds { top = max(top, hold.score()) }

@@ -1,7 +1,7 @@
 // The rules that every attempt keeps, stated apart from the code that follows them. The only code
 // that they call is the table of directions.
 
-import ./attempt { Attempt, Move, Phase, Rest }
+import ./attempt { Attempt, Ending, Fall, Move, Phase, Rest }
 import ./body { Body, Limb }
 import ./posture { Pose }
 import ./route { Route, Stance }
@@ -136,6 +136,9 @@ pub spec fn number_in_hand(course: Route, stance: Stance) -> Int {
 
 // The highest number that a hand was on, at the start or when a move had settled.
 pub spec fn highest_controlled(course: Route, moves: [Move]) -> Int {
+  claim result >= 0
+  claim result == 0 or any hold in course.holds { number_of(hold) == result }
+
   last = moves.last() else return number_in_hand(course, course.start)
   max(
     highest_controlled(course, moves[..moves.size - 1]),
@@ -143,19 +146,48 @@ pub spec fn highest_controlled(course: Route, moves: [Move]) -> Int {
   )
 }
 
+// No hold has a higher number than this.
+pub spec fn is_top_score(course: Route, score: Int) -> Bool {
+  every hold in course.holds { number_of(hold) <= score }
+}
+
+// The hand that opened was on the hold that's named, or had just been moved to it.
+pub spec fn is_fall_from(stance: Stance, fall: Fall) -> Bool {
+  (fall.hand == :left_hand and fall.hold == stance.left_hand)
+    or (fall.hand == :right_hand and fall.hold == stance.right_hand)
+    or (fall.hand is :left_hand | :right_hand
+      and fall.trying is some(step)
+      and step.limb == fall.hand
+      and step.to == fall.hold)
+}
+
+// The ending suits a climber who never got onto the start.
+pub spec fn is_ending_before_start(course: Route, ending: Ending) -> Bool {
+  match ending {
+    :topped | :no_move_found(_) => false
+    :fell(fall) => fall.trying is none and is_fall_from(course.start, fall)
+    :no_start_found | :out_of_time => true
+  }
+}
+
+// The ending suits a climber whose last move left them in this stance, with this score.
+pub spec fn is_ending_from(course: Route, stance: Stance, score: Int, ending: Ending) -> Bool {
+  (ending == :topped) == is_top_score(course, score)
+    and ending != :no_start_found
+    and if ending is :fell(fall) { fall.trying is not none and is_fall_from(stance, fall) }
+}
+
 pub spec fn keeps_the_rules(course: Route, build: Body, go: Attempt) -> Bool {
   start = go.start
     else return go.moves.is_empty()
       and go.rests.is_empty()
       and go.score == 0
-      and go.ending != :topped
+      and is_ending_before_start(course, go.ending)
 
   is_held(course, build, start)
     and start.pose.stance == course.start
     and are_legal_moves(course, build, go.moves)
     and are_legal_rests(course, build, go.moves, go.rests)
     and go.score == highest_controlled(course, go.moves)
-    and if go.ending == :topped {
-      every hold in course.holds { number_of(hold) <= go.score }
-    }
+    and is_ending_from(course, stance_after(course, go.moves, go.moves.size), go.score, go.ending)
 }
