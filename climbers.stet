@@ -2,11 +2,13 @@
 
 import random
 import ./model/rules
+import ./model/timeline
 import ./model/wording
 import ./model/ascent { Go }
 import ./model/attempt { Attempt }
 import ./model/body { Body, Seconds }
 import ./model/findings { UnfairReach, UnintendedRest }
+import ./model/forearms { Overgrip }
 import ./model/planner { Patience }
 import ./model/posture { Climber }
 import ./model/progress { Progress }
@@ -35,7 +37,10 @@ pub data Comparison {
 export fn compare(route: Route, bodies: [Body], options: Options) -> Comparison fails BadRoute {
   claim if succeeds {
     result.attempts.size == bodies.size and every index in 0..bodies.size {
-      every go in result.attempts[index] { rules.keeps_the_rules(route, bodies[index], go) }
+      every go in result.attempts[index] {
+        rules.keeps_the_rules(route, bodies[index], go)
+          and timeline.is_true_to(bodies[index], options.time_limit, go)
+      }
     }
   }
 
@@ -81,22 +86,37 @@ export fn climb(route: Route, body: Body, options: Options) -> List<Attempt> fai
     every go in result { rules.keeps_the_rules(route, body, go) }
   }
 
+  claim if succeeds {
+    every go in result { timeline.is_true_to(body, options.time_limit, go) }
+  }
+
   route.check()
   progress = Progress(route)
   var repertoire = Repertoire(Climber { route, body }), attempts = List<Attempt>()
   for number in 0..options.attempts {
+    invariant every go in attempts { timeline.is_true_to(body, options.time_limit, go) }
+
     // Every body has the same luck on its nth go, so only their builds and skill tell them apart.
     var luck = random.stream(options.seed, number)
-    overgrip =
-      (luck.float() * F64(100 - body.skill)).round().to_int(0, 100) else panic("it's a percentage")
+    overgrip = draw_overgrip(body, edit luck)
     misreading = misread(route, body, edit luck)
 
     plan = planner.plan(edit repertoire, progress, misreading, options.patience)
     go = Go { climber: repertoire.climber, overgrip, time_limit: options.time_limit }
-    attempts.push(go.perform(plan))
+    made = go.perform(plan)
+    prove timeline.Terms { build: body, overgrip, time_limit: options.time_limit }.are_kept_by(made)
+    prove timeline.is_true_to(body, options.time_limit, made)
+    attempts.push(made)
   }
 
   attempts
+}
+
+fn draw_overgrip(body: Body, edit luck: random.Rng) -> Overgrip {
+  claim result <= 100 - body.skill
+
+  most = 100 - body.skill
+  (luck.float() * F64(most)).round().to_int(0, most) else panic("luck is between 0 and 1")
 }
 
 // Returns a factor for each hold, by which the climber misjudges it. With no skill at all, a hold

@@ -7,9 +7,14 @@ import ./impasse { Impasse }
 import ./posture { Climber, Pose }
 import ./route { Stance, Step }
 import ./rules
+import ./timeline { Terms, end_of }
 
 // All that stays the same during one attempt.
 pub data Go { climber: read Climber, overgrip: Overgrip, time_limit: Seconds }
+
+pub spec fn Go.terms(self) -> Terms {
+  Terms { build: @climber.body, overgrip: @overgrip, time_limit: @time_limit }
+}
 
 // How long each of a move's three phases takes.
 pub fn phase_spell(limb: Limb) -> Spell {
@@ -28,38 +33,43 @@ pub data Plan {
 
 pub fn Go.perform(self, plan: Plan) -> Attempt {
   claim rules.keeps_the_rules(@climber.route, @climber.body, result)
+  claim @terms().are_kept_by(result)
 
   start = @get_on() catch ending {
     return Attempt { start: none, moves: [], rests: [], score: 0, ending }
   }
 
-  var ascent = Ascent { now: start, score: @climber.route.score(start.pose.stance) }
+  var ascent = Ascent { start, now: start, score: @climber.route.score(start.pose.stance) }
   ending = ascent.follow(self, plan) catch early { early }
   Attempt { start, moves: ascent.moves, rests: ascent.rests, score: ascent.score, ending }
 }
 
-type Ascent { now: Phase, moves: List<Move> = [], rests: List<Rest> = [], score: Int }
+type Ascent { start: Phase, now: Phase, moves: List<Move> = [], rests: List<Rest> = [], score: Int }
 
-spec fn Ascent.is_sound(self, climber: Climber) -> Bool {
+spec fn Ascent.is_sound(self, go: Go) -> Bool {
+  climber = go.climber
   rules.are_legal_moves(climber.route, climber.body, @moves)
     and rules.are_legal_rests(climber.route, climber.body, @moves, @rests)
     and @now.pose.stance == rules.stance_after(climber.route, @moves, @moves.size)
     and @score == rules.highest_controlled(climber.route, @moves)
+    and go.terms().is_unbroken(@start, @moves, @rests)
+    and end_of(@now) == timeline.latest(@start, @moves, @rests)
 }
 
 spec fn Ascent.may_end_by(self, go: Go, ending: Ending) -> Bool {
   rules.is_ending_from(go.climber.route, @now.pose.stance, @score, ending)
+    and if ending == :out_of_time { @now.ends_at + 3600 > go.time_limit * 1000 }
 }
 
 fn Ascent.follow(edit self, go: Go, plan: Plan) -> Ending {
-  proved require @is_sound(go.climber)
-  claim @is_sound(go.climber)
+  proved require @is_sound(go)
+  claim @is_sound(go) and @start == old @start
   claim if succeeds { @may_end_by(go, result) }
   claim if fails early { @may_end_by(go, early) }
 
   top = go.climber.route.top()
   for at, step in plan.steps {
-    invariant @is_sound(go.climber)
+    invariant @is_sound(go) and @start == old @start
 
     if @score == top { break }
 
@@ -83,8 +93,8 @@ fn Ascent.follow(edit self, go: Go, plan: Plan) -> Ending {
 }
 
 fn Ascent.add_move(edit self, go: Go, move: Move) {
-  proved require @is_sound(go.climber) and go.is_move_from(@now, move)
-  claim @is_sound(go.climber) and @now == move.settle
+  proved require @is_sound(go) and go.is_move_from(@now, move)
+  claim @is_sound(go) and @now == move.settle and @start == old @start
 
   @now = move.settle
   @score = max(@score, go.climber.route.score(move.settle.pose.stance))
@@ -92,8 +102,8 @@ fn Ascent.add_move(edit self, go: Go, move: Move) {
 }
 
 fn Ascent.add_rest(edit self, go: Go, shakes: [Phase]) {
-  proved require @is_sound(go.climber) and go.is_rest_from(@now, shakes)
-  claim @is_sound(go.climber) and @now.pose.stance == old @now.pose.stance
+  proved require @is_sound(go) and go.is_rest_from(@now, shakes)
+  claim @is_sound(go) and @now == shakes.last() and @start == old @start
 
   last = shakes.last() else panic("a rest has shakes")
   recovered = @now.forearms.total() - last.forearms.total()
@@ -118,6 +128,10 @@ fn Go.shake_out(self, from: Phase, deadline: Int) -> List<Phase>? {
 
   var shakes = List<Phase>(), now = from
   while now.ends_at + 2 * shake_spell <= deadline {
+    invariant rules.are_legal_shakes(@climber.route, @climber.body, from.pose.stance, shakes)
+    invariant @terms().are_shakes_from(end_of(from), shakes) and shakes.size % 2 == 0
+    invariant end_of(now) == timeline.after_shakes(end_of(from), shakes, shakes.size)
+
     // A climber can feel that a round would end badly, and doesn't begin it.
     first = @hold(now, left_free, shake_spell, none) catch _ { break }
     second = @hold(first, right_free, shake_spell, none) catch _ { break }
@@ -138,7 +152,8 @@ fn Go.detour(self, from: Phase, aside: Step, deadline: Int) -> Detour? {
   claim if result is some(detour) {
     @is_move_from(from, detour.out)
       and @is_rest_from(detour.out.settle, detour.shakes)
-      and @is_move_from(detour.out.settle, detour.back)
+      and detour.shakes.last() is some(rested)
+      and @is_move_from(rested, detour.back)
   }
 
   out = @move(from, aside) catch _ { return none }
@@ -164,16 +179,19 @@ fn Go.get_on(self) -> Phase {
 spec fn Go.is_move_from(self, from: Phase, move: Move) -> Bool {
   rules.is_legal_move(@climber.route, @climber.body, move)
     and move.release.pose.stance == from.pose.stance
+    and @terms().is_move_from(end_of(from), move)
 }
 
 spec fn Go.is_rest_from(self, from: Phase, shakes: [Phase]) -> Bool {
   rules.are_legal_shakes(@climber.route, @climber.body, from.pose.stance, shakes)
+    and @terms().are_shakes_from(end_of(from), shakes)
+    and timeline.pump_shed(end_of(from), shakes) >= 500
 }
 
 fn Go.move(self, from: Phase, step: Step) -> Move {
   claim if succeeds { @is_move_from(from, result) }
   claim if fails ending {
-    ending == :out_of_time
+    (ending == :out_of_time and from.ends_at + 3600 > @time_limit * 1000)
       or (ending is :fell(fall)
         and fall.trying == step
         and rules.is_fall_from(from.pose.stance, fall))
@@ -193,6 +211,8 @@ fn Go.move(self, from: Phase, step: Step) -> Move {
 
 // Holds a pose for a while after `previous`, and fails if the time or a forearm runs out.
 fn Go.hold(self, previous: Phase, pose: Pose, spell: Spell, trying: Step?) -> Phase {
+  claim if succeeds { @terms().is_phase_from(end_of(previous), spell, result) }
+
   ends_at = previous.ends_at + spell
   if ends_at > @time_limit * 1000 { fail Ending.out_of_time }
 
