@@ -1,6 +1,7 @@
 // Moves simple climbers of different builds up a set of holds, for route setters.
 
 import random
+import ./model/finding_rules { length_of, would_pass }
 import ./model/rules
 import ./model/timeline
 import ./model/wording
@@ -44,22 +45,60 @@ export fn compare(route: Route, bodies: [Body], options: Options) -> Comparison 
     }
   }
 
+  // A body's attempts are the same whoever else is climbing.
+  claim if succeeds {
+    every index, body in bodies { result.attempts[index] == climb(route, body, options) }
+  }
+
+  claim if succeeds {
+    finding_rules.are_the_unfair_reaches(
+      route, bodies, options, result.attempts, result.unfair_reaches,
+    )
+  }
+
   route.check()
   var attempts = List<List<Attempt>>(), unfair_reaches = List<UnfairReach>()
   for index, body in bodies {
-    attempts.push(climb(route, body, options))
-    stuck = findings.stuck_attempt(attempts[index]) else continue
-    longer = try_longer_limbs(route, bodies, body, stuck.score, options) else continue
-    unfair_reaches.push(UnfairReach {
-      body: index,
-      score: stuck.score,
-      ending: stuck.ending,
-      passed_with_lengths_of: longer,
-    })
+    invariant attempts.size == index
+    invariant finding_rules.are_the_unfair_reaches(route, bodies, options, attempts, unfair_reaches)
+
+    goes = climb(route, body, options)
+    if unfair_reach(route, bodies, options, index, goes) is some(reach) {
+      unfair_reaches.push(reach)
+    }
+
+    attempts.push(goes)
   }
 
   unintended_rests = findings.unintended_rests(route, attempts)
   Comparison { attempts, unfair_reaches, unintended_rests }
+}
+
+// Returns the unfair reach that stopped the body at `index` in these attempts, if one did.
+fn unfair_reach(
+  route: Route,
+  bodies: [Body],
+  options: Options,
+  index: Size,
+  goes: [Attempt],
+) -> UnfairReach? {
+  require index < bodies.size
+  claim if succeeds {
+    if result is some(reach) {
+      reach.body == index and finding_rules.is_unfair(route, bodies, options, goes, reach)
+    } else {
+      finding_rules.is_fair_to(route, bodies, options, bodies[index], goes)
+    }
+  }
+
+  stuck = try findings.stuck_attempt(goes)
+  longer = try try_longer_limbs(route, bodies, bodies[index], stuck.score, options)
+  UnfairReach {
+    body: index,
+    score: stuck.score,
+    ending: stuck.ending,
+    passed_with_lengths_of: longer,
+  }
 }
 
 // Returns the shortest of the bodies whose lengths let `stuck` beat its score. Changing nothing
@@ -71,7 +110,24 @@ fn try_longer_limbs(
   score: Int,
   options: Options,
 ) -> Size? {
-  for index in findings.longer_bodies(bodies, stuck) {
+  claim if succeeds and result is some(index) {
+    index < bodies.size and would_pass(route, options, stuck, bodies[index], score)
+  }
+
+  claim if succeeds {
+    every other in bodies {
+      if would_pass(route, options, stuck, other, score) {
+        result is some(index) and length_of(bodies[index]) <= length_of(other)
+      }
+    }
+  }
+
+  longer = findings.longer_bodies(bodies, stuck)
+  for at, index in longer {
+    invariant every tried in longer[..at] {
+      not would_pass(route, options, stuck, bodies[tried], score)
+    }
+
     stretched = findings.with_lengths_of(stuck, bodies[index])
     if climb(route, stretched, options).any(each_go => each_go.score > score) { return index }
   }

@@ -2,6 +2,7 @@
 
 import ./attempt { Attempt, Ending }
 import ./body { Body }
+import ./finding_rules { is_stuck_at_best, length_of }
 import ./route { Route }
 
 // A body that found no way on, but did when it was given another's longer limbs and nothing else.
@@ -27,6 +28,12 @@ pub data UnintendedRest {
 
 // Returns a best attempt that ended for want of a move or a start, if there is one.
 pub fn stuck_attempt(attempts: [Attempt]) -> read Attempt? {
+  claim if result is some(go) {
+    attempts.has(go) and is_stuck_at_best(attempts, go)
+  } else {
+    every go in attempts { not is_stuck_at_best(attempts, go) }
+  }
+
   best = try attempts.map(each_go => each_go.score).max()
   attempts.first_where(
     each_go => each_go.score == best and each_go.ending is :no_move_found(_) | :no_start_found
@@ -35,6 +42,20 @@ pub fn stuck_attempt(attempts: [Attempt]) -> read Attempt? {
 
 // The indexes of the bodies that are longer than `stuck`, shortest first.
 pub fn longer_bodies(bodies: [Body], stuck: Body) -> List<Size> {
+  claim every index in result {
+    index < bodies.size and length_of(bodies[index]) > length_of(stuck)
+  }
+
+  claim every index, other in bodies {
+    if length_of(other) > length_of(stuck) { result.has(index) }
+  }
+
+  claim every later in 0..result.size {
+    every at in 0..later {
+      length_of(bodies[result[at]]) <= length_of(bodies[result[later]])
+    }
+  }
+
   var longer = List<Size>()
   for index, other in bodies {
     if overall_length(other) > overall_length(stuck) { longer.push(index) }
