@@ -56,6 +56,10 @@ export fn compare(route: Route, bodies: [Body], options: Options) -> Comparison 
     )
   }
 
+  claim if succeeds {
+    finding_rules.are_the_unintended_rests(route, result.attempts, result.unintended_rests)
+  }
+
   route.check()
   var attempts = List<List<Attempt>>(), unfair_reaches = List<UnfairReach>()
   for index, body in bodies {

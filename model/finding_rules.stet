@@ -2,9 +2,9 @@
 // only code that they call is `climb`.
 
 import ../climbers { Options, climb }
-import ./attempt { Attempt }
+import ./attempt { Attempt, Rest }
 import ./body { Body }
-import ./findings { UnfairReach }
+import ./findings { UnfairReach, UnintendedRest }
 import ./route { Route }
 
 // This is one of the best of the attempts, and it ended for want of a move or a start.
@@ -88,5 +88,66 @@ pub spec fn are_the_unfair_reaches(
     and every index, goes in attempts {
       (any reach in reaches { reach.body == index })
         or (bodies.get(index) is some(build) and is_fair_to(course, bodies, options, build, goes))
+    }
+}
+
+pub spec fn is_planned(course: Route, index: Int) -> Bool {
+  course.holds.get(index) is some(hold) and hold.is_planned_rest
+}
+
+// The hands were on these two holds, either way round.
+pub spec fn is_at(rest: Rest, holds: (Size, Size)) -> Bool {
+  holds.0 == min(rest.stance.left_hand, rest.stance.right_hand)
+    and holds.1 == max(rest.stance.left_hand, rest.stance.right_hand)
+}
+
+// The body at `index` took a rest on these holds that shed at least this much pump.
+pub spec fn has_rested(
+  attempts: [List<Attempt>],
+  index: Int,
+  holds: (Size, Size),
+  shed: Int,
+) -> Bool {
+  attempts.get(index) is some(goes) and any go in goes {
+    any rest in go.rests { is_at(rest, holds) and rest.recovered >= shed }
+  }
+}
+
+// Neither hold is a planned rest, the bodies that are named, once each and in order, did rest
+// there, and one of them gained as much as is said.
+pub spec fn is_unintended(course: Route, attempts: [List<Attempt>], place: UnintendedRest) -> Bool {
+  not is_planned(course, place.holds.0)
+    and not is_planned(course, place.holds.1)
+    and (every at in 1..place.bodies.size { place.bodies[at - 1] < place.bodies[at] })
+    and (every index in place.bodies { has_rested(attempts, index, place.holds, 0) })
+    and any index in place.bodies {
+      has_rested(attempts, index, place.holds, place.most_recovered)
+    }
+}
+
+// This place accounts for a rest that the body at `index` took.
+pub spec fn covers(place: UnintendedRest, index: Int, rest: Rest) -> Bool {
+  is_at(rest, place.holds) and place.bodies.has(index) and rest.recovered <= place.most_recovered
+}
+
+pub spec fn has_planned_hold(course: Route, rest: Rest) -> Bool {
+  is_planned(course, rest.stance.left_hand) or is_planned(course, rest.stance.right_hand)
+}
+
+// The places that are listed, once each and in order, are unintended, and they account for every
+// rest that's off the planned holds.
+pub spec fn are_the_unintended_rests(
+  course: Route,
+  attempts: [List<Attempt>],
+  places: [UnintendedRest],
+) -> Bool {
+  (every place in places { is_unintended(course, attempts, place) })
+    and (every at in 1..places.size { places[at - 1].holds < places[at].holds })
+    and every index, goes in attempts {
+      every go in goes {
+        every rest in go.rests {
+          has_planned_hold(course, rest) or any place in places { covers(place, index, rest) }
+        }
+      }
     }
 }

@@ -1,8 +1,8 @@
 // What a setter should look at, given the attempts that were made.
 
-import ./attempt { Attempt, Ending }
+import ./attempt { Attempt, Ending, Rest }
 import ./body { Body }
-import ./finding_rules { is_stuck_at_best, length_of }
+import ./finding_rules { covers, is_stuck_at_best, is_unintended, length_of }
 import ./route { Route }
 
 // A body that found no way on, but did when it was given another's longer limbs and nothing else.
@@ -72,9 +72,16 @@ pub fn with_lengths_of(build: Body, other: Body) -> Body {
 
 // `attempts` has a list for each body.
 pub fn unintended_rests(route: Route, attempts: [List<Attempt>]) -> List<UnintendedRest> {
-  var found = Map<(Size, Size), UnintendedRest>()
+  claim finding_rules.are_the_unintended_rests(route, attempts, result)
+
+  var found = Places()
   for body_index, goes in attempts {
-    for rest in goes.flat_map(each_go => each_go.rests) {
+    invariant is_tally(found, route, attempts, body_index, [])
+
+    rests = goes.flat_map(each_go => each_go.rests)
+    for at, rest in rests {
+      invariant is_tally(found, route, attempts, body_index, rests[..at])
+
       (left, right) = (rest.stance.left_hand, rest.stance.right_hand)
       if route.holds[left].is_planned_rest or route.holds[right].is_planned_rest { continue }
 
@@ -87,4 +94,35 @@ pub fn unintended_rests(route: Route, attempts: [List<Attempt>]) -> List<Uninten
   }
 
   found.values().sorted_by(place => place.holds)
+}
+
+type Places = Map<(Size, Size), UnintendedRest>
+
+// `found` has only unintended rests, and has all those of the bodies before `body_index`, and these
+// rests of that body.
+spec fn is_tally(
+  found: Places,
+  route: Route,
+  attempts: [List<Attempt>],
+  body_index: Int,
+  rests: [Rest],
+) -> Bool {
+  (every holds, place in found {
+    place.holds == holds
+      and is_unintended(route, attempts, place)
+      and every index in place.bodies { index <= body_index }
+  })
+    and (every earlier, goes in attempts {
+      earlier >= body_index or every go in goes { are_noted(found, route, earlier, go.rests) }
+    })
+    and are_noted(found, route, body_index, rests)
+}
+
+spec fn are_noted(found: Places, route: Route, body_index: Int, rests: [Rest]) -> Bool {
+  every rest in rests {
+    (left, right) = (rest.stance.left_hand, rest.stance.right_hand)
+    finding_rules.has_planned_hold(route, rest)
+      or (found.get((min(left, right), max(left, right))) is some(place)
+        and covers(place, body_index, rest))
+  }
 }
