@@ -2,6 +2,7 @@
 
 import vectors { vec2 }
 import ./body { Body, Limb }
+import ./load_rules { Rig }
 import ./route { Route, Stance }
 import ./rules
 import ./statics { Strut }
@@ -63,6 +64,7 @@ pub fn Climber.easiest_pose(self, stance: Stance, idle: Limb? = none) -> Pose? {
   }
 
   claim if result is some(pose) and idle is some(limb) { rules.carries_nothing(pose, limb) }
+  claim if result is some(pose) { load_rules.is_borne(@route, @body, pose, idle) }
 
   if not @route.has_room(stance) { return none }
 
@@ -83,21 +85,31 @@ pub fn Climber.holdable_poses(self, stance: Stance, idle: Limb) -> List<Pose> {
 // The hips are tried on a grid with this many millimeters between its lines.
 const grid = 50
 
+spec fn Climber.is_balanced(self, stance: Stance, idle: Limb?, pose: Pose) -> Bool {
+  opaque
+
+  pose.stance == stance
+    and load_rules.is_borne(@route, @body, pose, idle)
+    and if idle is some(limb) { rules.carries_nothing(pose, limb) }
+}
+
 // Returns the poses in which the limbs other than `idle` carry the climber, easiest first. The idle
 // limb may be unable to reach its hold, and the hands may need more strength than they have.
 fn Climber.balanced_poses(self, stance: Stance, idle: Limb?) -> List<Pose> {
-  claim every pose in result { pose.stance == stance }
-  claim if idle is some(limb) {
-    every pose in result { rules.carries_nothing(pose, limb) }
-  }
+  claim every pose in result { @is_balanced(stance, idle, pose) }
 
   working = @working_holds(stance, idle)
   (low, high) = @bounds_of_hips(working)
   var poses = List<Pose>()
   for row in low.y.ceil_div(grid)..=high.y.floor_div(grid) {
+    invariant every pose in poses { @is_balanced(stance, idle, pose) }
+
     for column in low.x.ceil_div(grid)..=high.x.floor_div(grid) {
+      invariant every pose in poses { @is_balanced(stance, idle, pose) }
+
       hips = Point { x: column * grid, y: row * grid }
       loads = @loads(working, hips) else continue
+      prove @is_balanced(stance, idle, Pose { stance, hips, loads })
       poses.push(Pose { stance, hips, loads })
     }
   }
@@ -109,6 +121,7 @@ fn Climber.balanced_poses(self, stance: Stance, idle: Limb?) -> List<Pose> {
 // The hold that each limb is loading, in the order of Limb's cases.
 fn Climber.working_holds(self, stance: Stance, idle: Limb?) -> [Hold?; 4] {
   claim if idle is some(limb) { result[Int(limb)] is none }
+  claim result == load_rules.loaded_holds(@route, stance, idle)
 
   var working: [Hold?; 4] = [none; 4]
   for limb in Limb.all {
@@ -141,6 +154,10 @@ fn Climber.tilt(self) -> (F64, F64) {
   (F64(line.x) / F64(wall.direction_length), F64(-line.y) / F64(wall.direction_length))
 }
 
+spec fn Climber.rig(self, working: [Hold?; 4], hips: Point) -> Rig {
+  Rig { build: @body, overhang: @route.overhang, hips, holds: working }
+}
+
 // Returns none if a working limb can't use its hold from here, or the limbs can't balance.
 fn Climber.loads(self, working: [Hold?; 4], hips: Point) -> [Load; 4]? {
   claim if result is some(found) {
@@ -149,6 +166,8 @@ fn Climber.loads(self, working: [Hold?; 4], hips: Point) -> [Load; 4]? {
     }
   }
 
+  claim if result is some(found) { @rig(working, hips).is_borne_by(found) }
+
   for limb in Limb.all {
     if working[Int(limb)] is some(hold) and not @body.can_use(limb, hips, hold) { return none }
   }
@@ -156,7 +175,17 @@ fn Climber.loads(self, working: [Hold?; 4], hips: Point) -> [Load; 4]? {
   var struts = [statics.unused; 4], strengths = [0.0; 4]
   weight = F64(@body.mass) * gravity
   (_, cosine) = @tilt()
-  for limb in Limb.all {
+  spec rig = @rig(working, hips)
+  for at, limb in Limb.all {
+    invariant every done: Limb {
+      if Int(done) < at and working[Int(done)] is some(held) {
+        identical(strengths[Int(done)], rig.strength(done, held))
+          and identical(struts[Int(done)].direction, rig.thrust(done))
+      } else {
+        identical(struts[Int(done)].direction, vec2(0.0, 0.0))
+      }
+    }
+
     hold = working[Int(limb)] else continue
     strengths[Int(limb)] = @strength(limb, hips, hold)
     struts[Int(limb)] = strut(limb, hips, hold, strengths[Int(limb)] / weight, cosine)
@@ -165,7 +194,15 @@ fn Climber.loads(self, working: [Hold?; 4], hips: Point) -> [Load; 4]? {
   shares = try statics.share_weight(struts)
   outward_each = weight * @outward_share(working, hips)
   var loads = [Load {}; 4]
-  for limb in Limb.all {
+  for at, limb in Limb.all {
+    invariant every done: Limb {
+      if Int(done) < at {
+        rig.is_load_of(done, shares[Int(done)], loads[Int(done)])
+      } else {
+        loads[Int(done)] == Load {}
+      }
+    }
+
     if working[Int(limb)] is none { continue }
     along = shares[Int(limb)] * weight * cosine
     outward = if limb.is_hand() { outward_each } else { 0.0 }
@@ -173,6 +210,7 @@ fn Climber.loads(self, working: [Hold?; 4], hips: Point) -> [Load; 4]? {
     loads[Int(limb)] = Load { along: whole(along), outward: whole(outward), strain: whole(strain) }
   }
 
+  prove rig.is_shared_as(shares, loads)
   loads
 }
 
@@ -186,6 +224,8 @@ const leg_strength = 2.5
 // The most newtons that a limb can put on a hold. It's less for a bent limb, and for a force that's
 // far from the hold's best direction.
 fn Climber.strength(self, limb: Limb, hips: Point, hold: Hold) -> F64 {
+  claim every working: [Hold?; 4] { identical(result, @rig(working, hips).strength(limb, hold)) }
+
   extension = @body.stretch(limb, hips, hold.at).length() / F64(@body.length(limb))
   line = limb.force_line(hips, hold.at)
   alignment =
@@ -220,6 +260,8 @@ const least_outward_share = 0.1
 // The fraction of the body's weight with which each working hand has to pull in to the wall. The
 // hands take equal parts, so that a climber can't score a hold by merely touching it.
 fn Climber.outward_share(self, working: [Hold?; 4], hips: Point) -> F64 {
+  claim identical(result, @rig(working, hips).outward_share())
+
   (sine, cosine) = @tilt()
   hands = mean_height(working[0], working[1]) else panic("at most one hand is idle")
 

@@ -3,6 +3,7 @@
 
 import ./attempt { Attempt, Ending, Fall, Move, Phase, Rest }
 import ./body { Body, Limb }
+import ./load_rules { is_borne }
 import ./posture { Pose }
 import ./route { Route, Stance }
 import ./wall { Hold, Point, Pull }
@@ -94,11 +95,21 @@ pub spec fn is_legal_move(course: Route, build: Body, move: Move) -> Bool {
     and move.settle.pose.stance == move.reach.pose.stance
     and carries_nothing(move.release.pose, move.limb)
     and carries_nothing(move.reach.pose, move.limb)
+    and is_borne(course, build, move.release.pose, move.limb)
+    and is_borne(course, build, move.reach.pose, move.limb)
+    and is_borne(course, build, move.settle.pose, none)
+}
+
+// The left hand is free in a rest's first shake, the right in the second, and so on.
+pub spec fn shaken_hand(at: Int) -> Limb {
+  if at % 2 == 0 { :left_hand } else { :right_hand }
 }
 
 pub spec fn are_legal_shakes(course: Route, build: Body, stance: Stance, shakes: [Phase]) -> Bool {
-  every shake in shakes {
-    is_held(course, build, shake) and shake.pose.stance == stance
+  every at, shake in shakes {
+    is_held(course, build, shake)
+      and shake.pose.stance == stance
+      and is_borne(course, build, shake.pose, shaken_hand(at))
   }
 }
 
@@ -185,6 +196,7 @@ pub spec fn keeps_the_rules(course: Route, build: Body, go: Attempt) -> Bool {
       and is_ending_before_start(course, go.ending)
 
   is_held(course, build, start)
+    and is_borne(course, build, start.pose, none)
     and start.pose.stance == course.start
     and are_legal_moves(course, build, go.moves)
     and are_legal_rests(course, build, go.moves, go.rests)

@@ -2,6 +2,7 @@
 // Forces here are fractions of the weight.
 
 import vectors { Vec2, vec2 }
+import ./load_rules
 
 pub data Strut {
   // The unit direction in which the limb can move the hips.
@@ -24,13 +25,20 @@ const slack = 0.0002
 // Returns each limb's force, or none if it finds no way to hold the weight up. A limb that would
 // slip gives what it can, and the others share the rest.
 pub fn share_weight(struts: [Strut; 4]) -> [F64; 4]? {
+  claim if result is some(forces) {
+    load_rules.are_balanced(
+      [struts[0].direction, struts[1].direction, struts[2].direction, struts[3].direction],
+      forces,
+    )
+  }
+
   var open = struts, forces = [0.0; 4], needed = vec2(0.0, 1.0)
   loop {
     shares = cheapest_shares(open, needed)
     slipping = first_to_slip(open, shares) else {
-      if (needed - total(open, shares)).length() > max_imbalance { return none }
       for i in 0..4 { forces[i] += shares[i] }
-      return forces
+      imbalance = (vec2(0.0, 1.0) - total(struts, forces)).length()
+      return if imbalance <= max_imbalance { forces } else { none }
     }
 
     forces[slipping] = open[slipping].limit

@@ -67,11 +67,11 @@ pub spec fn after_shakes(from: Instant, shakes: [Phase], count: Int) -> Instant 
   if 1 <= count <= shakes.size { end_of(shakes[count - 1]) } else { from }
 }
 
-// Each shake takes 5 s. The left hand is free in the first, the right in the second, and so on.
+// Each shake takes 5 s, and frees one hand.
 pub spec fn Terms.are_shakes_from(self, from: Instant, shakes: [Phase]) -> Bool {
   every at in 0..shakes.size {
     @is_phase_from(after_shakes(from, shakes, at), 5000, shakes[at])
-      and rules.carries_nothing(shakes[at].pose, if at % 2 == 0 { :left_hand } else { :right_hand })
+      and rules.carries_nothing(shakes[at].pose, rules.shaken_hand(at))
   }
 }
 
