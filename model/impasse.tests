@@ -48,16 +48,56 @@ fn draw_climber(edit dice: random.Rng) -> Climber {
 
 data Stuck { climber: Climber, score: Int, stopped: Stance, impasse: Impasse }
 
+// The same, with three more holds near the top, and numbers that skip, repeat and come in any
+// order.
+fn draw_climber_of_odd_numbers(edit dice: random.Rng) -> Climber {
+  var climber = draw_climber(edit dice)
+  for _ in 0..3 {
+    climber.route.holds.push(draw_hold(edit dice, 1, 2200, 3600))
+  }
+
+  for edit hold in climber.route.holds[2..] {
+    if hold.score() > 0 {
+      hold.role = :numbered(if dice.chance(0.6) { 9 } else { 4 * dice.between(1, 3) })
+    }
+  }
+
+  if dice.chance(0.2) {
+    for edit hold in climber.route.holds[..2] { hold.role = :unnumbered }
+  }
+
+  climber
+}
+
+const ample_patience = 100_000
+
 // Draws climbers until one finds no move.
-fn draw_stuck_climber(seed: Int) -> Stuck {
+fn draw_stuck_climber(
+  seed: Int,
+  draw: fn(edit random.Rng) -> Climber,
+  patience: Int = ample_patience,
+) -> Stuck {
   var dice = random.new(seed)
   loop {
-    climber = draw_climber(edit dice)
-    go = climb(climber.route, climber.body, Options { attempts: 1, seed, patience: 100_000 })[0]
+    climber = draw(edit dice)
+    go = climb(climber.route, climber.body, Options { attempts: 1, seed, patience })[0]
     :no_move_found(found) = go.ending else continue
     stopped = go.moves.last()?.settle.pose.stance else climber.route.start
     return Stuck { climber, score: go.score, stopped, impasse: found }
   }
+}
+
+// The holds with the lowest number above the score.
+fn Stuck.next_holds(self) -> List<Size> {
+  holds = @climber.route.holds
+  var found = List<Size>()
+  for index, hold in holds {
+    if hold.score() > @score and not holds.any(other => @score < other.score() < hold.score()) {
+      found.push(index)
+    }
+  }
+
+  found
 }
 
 const hands = [Limb.left_hand, Limb.right_hand]
@@ -93,19 +133,31 @@ fn can_touch(climber: Climber, stance: Stance, center: Point, distance: Int) -> 
 // Millimeters allowed for rounding the trial holds' places.
 const rounding = 3
 
-test "the reason for an impasse is true of the body, from where it stopped" (seed: Int) {
-  Stuck { climber, stopped, impasse: stuck, .. } = draw_stuck_climber(seed)
+// The reason is true of the hold that it names, and no other with that number is a nearer miss.
+fn Stuck.expect_true_reason(self) {
+  Stuck { climber, stopped, impasse: stuck, .. } = self
   target = climber.route.holds[stuck.next]
+  expect @next_holds().has(stuck.next)
   can_let_go = hands.any(hand => climber.easiest_pose(stopped, hand) is not none)
   expect can_let_go == (stuck.obstacle != :cannot_let_go)
   expect can_touch(climber, stopped, target.at, 0)
     == (stuck.obstacle is :too_hard | :wrong_direction)
   expect can_grab(climber, stopped, [target]) == (stuck.obstacle == :too_hard)
-
   if stuck.obstacle is :out_of_reach(gap) {
     expect can_touch(climber, stopped, target.at, gap + rounding)
-    expect not can_touch(climber, stopped, target.at, max(gap - rounding, 0))
   }
+
+  for rival in @next_holds().map(index => climber.route.holds[index]) {
+    if stuck.obstacle != :too_hard { expect not can_grab(climber, stopped, [rival]) }
+    if stuck.obstacle is :out_of_reach(gap) {
+      expect not can_touch(climber, stopped, rival.at, 0)
+      expect not can_touch(climber, stopped, rival.at, max(gap - rounding, 0))
+    }
+  }
+}
+
+test "the reason for an impasse is true of the body, from where it stopped" (seed: Int) {
+  draw_stuck_climber(seed, draw_climber).expect_true_reason()
 }
 
 // Every stance that can be got to from `starts`, by the steps that are allowed.
@@ -125,19 +177,52 @@ fn flood(edit moves: Repertoire, starts: [Stance], is_allowed: fn(Step) -> Bool)
   found.keys()
 }
 
-test "a stuck climber stops at the nearest stance that their best number leads to" (seed: Int) {
-  Stuck { climber, score, stopped, impasse: stuck } = draw_stuck_climber(seed)
-  course = climber.route
-  var moves = Repertoire(climber)
-  highest = flood(edit moves, [course.start], _ => true).filter(at => course.score(at) >= score)
+// No stance has a higher score, and none that the best number leads to is a nearer miss.
+fn Stuck.expect_nearest_stance(self) {
+  course = @climber.route
+  var moves = Repertoire(@climber)
+  highest = flood(edit moves, [course.start], _ => true).filter(at => course.score(at) >= @score)
   onward = flood(edit moves, highest, step => {
     not (step.limb.is_hand() and step.to is some(index) and course.holds[index].score() > 0)
   })
 
-  expect onward.has(stopped) and highest.all(stance => course.score(stance) == score)
-  for stance in onward {
-    for hand in hands {
-      expect moves.obstacle(stance, hand, stuck.next).remoteness() >= stuck.obstacle.remoteness()
+  expect onward.has(@stopped) and highest.all(stance => course.score(stance) == @score)
+  for next in @next_holds() {
+    for stance in onward {
+      for hand in hands {
+        expect moves.obstacle(stance, hand, next).remoteness() >= @impasse.obstacle.remoteness()
+      }
+    }
+  }
+}
+
+test "a stuck climber stops at the nearest stance that their best number leads to" (seed: Int) {
+  draw_stuck_climber(seed, draw_climber).expect_nearest_stance()
+}
+
+test "the reason and the stance are right when numbers skip or repeat" (seed: Int) {
+  stuck = draw_stuck_climber(seed, draw_climber_of_odd_numbers)
+  expect not stuck.impasse.is_cut_short
+  stuck.expect_true_reason()
+  stuck.expect_nearest_stance()
+}
+
+type LittlePatience = Int where 0 <= it <= 60
+
+test "an impatient climber's reason is true, and they own up to any stance that they missed" (
+  seed: Int,
+  patience: LittlePatience,
+) {
+  stuck = draw_stuck_climber(seed, draw_climber_of_odd_numbers, patience)
+  stuck.expect_true_reason()
+  if not stuck.impasse.is_cut_short { stuck.expect_nearest_stance() }
+
+  // However soon they give up, it's never with a higher number one move away.
+  var moves = Repertoire(stuck.climber)
+  for hand in hands {
+    for choice in moves.choices(stuck.stopped, hand) {
+      next = stuck.stopped.after(choice.step)
+      expect stuck.climber.route.score(next) <= stuck.score or moves.settling_effort(next) is none
     }
   }
 }
