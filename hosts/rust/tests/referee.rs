@@ -9,7 +9,8 @@ fn holds_of(stance: &Stance) -> [Option<usize>; 4] {
 }
 
 /// Limbs are numbered as in `Pose::loads`, so 0 and 1 are the hands.
-fn check_contact(body: &Body, limb: usize, (x, y): (f64, f64), hold: &Hold) {
+/// Returns the newtons that the limb can put on the hold when it's fresh.
+fn check_contact(body: &Body, limb: usize, (x, y): (f64, f64), hold: &Hold) -> f64 {
     let (dx, dy) = (hold.at.x as f64 - x, hold.at.y as f64 - y);
     let (shoulder, torso) = (body.shoulder as f64, body.torso as f64);
     let (distance, length, heading) = match limb {
@@ -22,18 +23,61 @@ fn check_contact(body: &Body, limb: usize, (x, y): (f64, f64), hold: &Hold) {
     let off = (heading.to_degrees() - hold.pull.toward as f64 + 180.0).rem_euclid(360.0) - 180.0;
     assert!(off.abs() <= hold.pull.spread as f64 + SLOP, "outside the pulling direction");
     assert!(limb >= 2 || hold.role != Role::Foothold, "a hand on a foothold");
+
+    let bend = 1.0 - distance / length as f64;
+    let on_a_jug = match limb {
+        0 | 1 => body.grip as f64 * (1.0 - 0.3 * bend),
+        _ => 2.5 * weight_of(body) * (1.0 - 0.6 * bend),
+    };
+    on_a_jug * hold.quality as f64 / 100.0 * (off / 2.0).to_radians().cos().powi(2)
 }
 
-fn check_phase(route: &Route, body: &Body, phase: &Phase) {
+fn weight_of(body: &Body) -> f64 {
+    body.mass as f64 * 9.81
+}
+
+/// Rounding moves a force's two parts by half a newton each, and a strain by half a unit.
+fn check_strain(load: &Load, strength: f64) {
+    let force = (load.along as f64).hypot(load.outward as f64);
+    let implied = load.strain as f64 / 10_000.0 * strength;
+    let rounding = 0.71 + 0.00006 * strength;
+    assert!((force - implied).abs() <= rounding, "a strain that its load doesn't give");
+}
+
+/// The hands that are at work pull in equally, and hard enough to stop the body from tipping.
+fn check_tipping(route: &Route, body: &Body, pose: &Pose, idle: Option<usize>) {
+    let height = |limbs: [usize; 2]| {
+        let working = limbs.into_iter().filter(|limb| Some(*limb) != idle);
+        let holds: Vec<_> = working.filter_map(|limb| holds_of(&pose.stance)[limb]).collect();
+        let sum: f64 = holds.iter().map(|&index| route.holds[index].at.y as f64).sum();
+        (!holds.is_empty()).then(|| sum / holds.len() as f64)
+    };
+    let (sine, cosine) = (route.overhang as f64).to_radians().sin_cos();
+    let standoff = body.leg as f64 / 5.0;
+    let share = height([2, 3]).map_or(sine, |feet| {
+        let moment = standoff * cosine + (pose.hips.y as f64 - feet) * sine;
+        moment / (height([0, 1]).unwrap() - feet).max(standoff)
+    });
+
+    let hands: Vec<_> = (0..2).filter(|limb| Some(*limb) != idle).collect();
+    let each = weight_of(body) * share.max(0.1) / hands.len() as f64;
+    for (limb, load) in pose.loads.iter().enumerate() {
+        let expected = if hands.contains(&limb) { each } else { 0.0 };
+        assert!((load.outward as f64 - expected).abs() <= 0.55, "the wrong pull toward the wall");
+    }
+}
+
+fn check_phase(route: &Route, body: &Body, phase: &Phase, idle: Option<usize>) {
     let Pose { stance, hips, loads } = &phase.pose;
-    let weight = body.mass as f64 * 9.81 * (route.overhang as f64).to_radians().cos();
+    let weight = weight_of(body) * (route.overhang as f64).to_radians().cos();
     let (mut across, mut up) = (0.0, -weight);
     for (limb, index) in holds_of(stance).into_iter().enumerate() {
         let Some(hold) = index.map(|index| &route.holds[index]) else {
             assert_eq!(loads[limb], Load::with_defaults(), "a load on a foot that's off");
             continue;
         };
-        check_contact(body, limb, (hips.x as f64, hips.y as f64), hold);
+        let strength = check_contact(body, limb, (hips.x as f64, hips.y as f64), hold);
+        check_strain(&loads[limb], strength);
         let sharing = holds_of(stance).iter().filter(|other| **other == index).count();
         assert!(sharing as i64 <= hold.room, "an overcrowded hold");
 
@@ -42,6 +86,12 @@ fn check_phase(route: &Route, body: &Body, phase: &Phase) {
         across += tension * dx / dx.hypot(dy);
         up += tension * dy / dx.hypot(dy);
     }
+
+    if let Some(limb) = idle {
+        assert_eq!(loads[limb], Load::with_defaults(), "a load on a limb that's idle");
+    }
+
+    check_tipping(route, body, &phase.pose, idle);
 
     // Each of the four loads is rounded to a newton.
     assert!(across.hypot(up) <= 0.04 * weight + 2.0, "the weight isn't carried");
@@ -67,29 +117,72 @@ fn check_shift(route: &Route, body: &Body, from: &Pose, to: &Pose) {
     }
 }
 
-fn timeline(attempt: &Attempt) -> Vec<&Phase> {
-    let mut phases: Vec<_> = attempt.start.iter().collect();
+/// Every phase in order, with the limb that's idle in it.
+fn timeline(attempt: &Attempt) -> Vec<(&Phase, Option<usize>)> {
+    let mut phases: Vec<_> = attempt.start.iter().map(|start| (start, None)).collect();
     for done in 0..=attempt.moves.len() {
-        let rests = attempt.rests.iter().filter(|rest| rest.after_moves == done);
-        phases.extend(rests.flat_map(|rest| &rest.shakes));
+        for rest in attempt.rests.iter().filter(|rest| rest.after_moves == done) {
+            phases.extend(rest.shakes.iter().enumerate().map(|(at, shake)| (shake, Some(at % 2))));
+        }
+
         if let Some(next) = attempt.moves.get(done) {
-            phases.extend([&next.release, &next.reach, &next.settle]);
+            let limbs = [Limb::LeftHand, Limb::RightHand, Limb::LeftFoot, Limb::RightFoot];
+            let idle = limbs.iter().position(|limb| *limb == next.limb);
+            phases.extend([(&next.release, idle), (&next.reach, idle), (&next.settle, None)]);
         }
     }
 
     phases
 }
 
+/// Whether each forearm's pump follows from its last, for a climber who squeezes this percentage
+/// harder than they need to.
+fn is_tired_by(body: &Body, overgrip: usize, phases: &[&Phase]) -> bool {
+    let (mut time, mut pumps) = (0, [0, 0]);
+    phases.iter().all(|phase| {
+        let seconds = (phase.ends_at - time) as f64 / 1000.0;
+        let before = pumps;
+        (time, pumps) = (phase.ends_at, [phase.forearms.left, phase.forearms.right]);
+        (0..2).all(|hand| {
+            let squeeze = (phase.pose.loads[hand].strain * (100 + overgrip) / 100).min(10_000);
+            let excess = squeeze as f64 - 1500.0;
+            let scale = if excess > 0.0 { 8500 * body.endurance } else { 1500 * body.recovery };
+            let expected = before[hand] as f64 + 10_000.0 * seconds * excess / scale as f64;
+            (pumps[hand] as f64 - expected.clamp(0.0, 10_000.0)).abs() <= 1.0
+        })
+    })
+}
+
+/// The hand that opened was on the hold that's named, or had just been moved to it.
+fn check_fall(route: &Route, attempt: &Attempt, fall: &Fall) {
+    let stance = attempt.moves.last().map_or(&route.start, |last| &last.settle.pose.stance);
+    let held = match fall.hand {
+        Limb::LeftHand => stance.left_hand,
+        Limb::RightHand => stance.right_hand,
+        _ => panic!("a foot opened"),
+    };
+    let taken = fall.trying.as_ref().filter(|step| step.limb == fall.hand).and_then(|step| step.to);
+    assert!(fall.hold == held || Some(fall.hold) == taken, "a fall from another hold");
+    assert_eq!(fall.trying.is_some(), attempt.start.is_some());
+}
+
 fn check_attempt(route: &Route, body: &Body, options: &Options, attempt: &Attempt) {
-    let phases = timeline(attempt);
-    for phase in &phases {
-        check_phase(route, body, phase);
+    let mut phases = Vec::new();
+    for (phase, idle) in timeline(attempt) {
+        check_phase(route, body, phase, idle);
         assert!(phase.ends_at as i64 <= options.time_limit * 1000, "over the time limit");
+        phases.push(phase);
     }
 
     for pair in phases.windows(2) {
         assert!(pair[0].ends_at < pair[1].ends_at, "time ran backward");
         check_shift(route, body, &pair[0].pose, &pair[1].pose);
+    }
+
+    let mut overgrips = 0..=100 - body.skill as usize;
+    assert!(overgrips.any(|overgrip| is_tired_by(body, overgrip, &phases)), "the wrong pump");
+    if let Ending::Fell(fall) = &attempt.ending {
+        check_fall(route, attempt, fall);
     }
 
     let number = |hold: &Hold| if let Role::Numbered(number) = hold.role { number } else { 0 };
