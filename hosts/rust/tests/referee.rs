@@ -1,4 +1,7 @@
 //! Judges attempts against the spec's rules, with its own trigonometry and none of the library's.
+mod drawn;
+
+use drawn::{random_route, Dice};
 use forerun::{sample_field, sample_route};
 use stet_climbers::*;
 
@@ -202,38 +205,6 @@ fn judge(route: &Route, body: &Body, options: &Options) -> Vec<Attempt> {
     assert_eq!(attempts.len(), options.attempts);
     attempts.iter().for_each(|attempt| check_attempt(route, body, options, attempt));
     attempts
-}
-
-struct Dice(u64);
-
-impl Dice {
-    fn between(&mut self, low: i64, high: i64) -> i64 {
-        self.0 = self.0.wrapping_mul(6364136223846793005).wrapping_add(1442695040888963407);
-        low + (self.0 >> 33) as i64 % (high - low + 1)
-    }
-}
-
-/// Holds of every kind in a strip, above a start on jugs. Numbers rise roughly, and may tie.
-fn random_route(dice: &mut Dice, count: i64, half_width: i64, rise: i64) -> Route {
-    let pull = Pull { toward: 0, spread: 90 };
-    let mut holds: Vec<_> = [(-200, 1300), (200, 1300), (-200, 0), (200, 0)]
-        .map(|(x, y)| Hold::with_defaults(Point { x, y }, Role::Numbered(1), pull, 100))
-        .into();
-    for index in 0..count {
-        let at = Point { x: dice.between(-half_width, half_width), y: 300 + index * rise };
-        let role = match dice.between(0, 5) {
-            0 => Role::Foothold,
-            1 => Role::Unnumbered,
-            _ => Role::Numbered(index + dice.between(1, 3)),
-        };
-        let turn = if dice.between(0, 3) == 0 { 180 } else { 40 };
-        let pull = Pull { toward: dice.between(-turn, turn), spread: dice.between(20, 90) };
-        let hold = Hold::with_defaults(at, role, pull, dice.between(10, 100));
-        holds.push(Hold { room: dice.between(1, 3), ..hold });
-    }
-
-    let start = Stance { left_hand: 0, right_hand: 1, left_foot: Some(2), right_foot: Some(3) };
-    Route { holds, overhang: dice.between(-20, 60), start }
 }
 
 #[test]
