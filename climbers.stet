@@ -36,6 +36,7 @@ pub data Comparison {
 
 // Sends every body up a route, and reports what a setter should look at.
 export fn compare(route: Route, bodies: [Body], options: Options) -> Comparison fails BadRoute {
+  claim fails == not rules.is_well_set(route)
   claim if succeeds {
     result.attempts.size == bodies.size and every index in 0..bodies.size {
       every go in result.attempts[index] {
@@ -87,6 +88,7 @@ fn unfair_reach(
   goes: [Attempt],
 ) -> UnfairReach? {
   require index < bodies.size
+  claim if fails { not rules.is_well_set(route) }
   claim if succeeds {
     if result is some(reach) {
       reach.body == index and finding_rules.is_unfair(route, bodies, options, goes, reach)
@@ -114,6 +116,7 @@ fn try_longer_limbs(
   score: Int,
   options: Options,
 ) -> Size? {
+  claim if fails { not rules.is_well_set(route) }
   claim if succeeds and result is some(index) {
     index < bodies.size and would_pass(route, options, stuck, bodies[index], score)
   }
@@ -141,6 +144,7 @@ fn try_longer_limbs(
 
 // Returns one body's attempts on a route.
 export fn climb(route: Route, body: Body, options: Options) -> List<Attempt> fails BadRoute {
+  claim fails == not rules.is_well_set(route)
   claim if succeeds { result.size == options.attempts }
   claim if succeeds {
     every go in result { rules.keeps_the_rules(route, body, go) }

@@ -213,6 +213,13 @@ fn Go.move(self, from: Phase, step: Step) -> Move {
 fn Go.hold(self, previous: Phase, pose: Pose, spell: Spell, trying: Step?) -> Phase {
   claim if succeeds { @terms().is_phase_from(end_of(previous), spell, result) }
 
+  // Nobody falls with strength to spare.
+  claim if fails :fell(fall) {
+    pump = if fall.hand == :left_hand { previous.forearms.left } else { previous.forearms.right }
+    strain = pose.loads[Int(fall.hand)].strain
+    not rules.has_strength_for(strain, @terms().pump_after(pump, strain, spell))
+  }
+
   ends_at = previous.ends_at + spell
   if ends_at > @time_limit * 1000 { fail Ending.out_of_time }
 

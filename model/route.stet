@@ -94,6 +94,8 @@ BadRoute is Shown {
 
 // Fails for a mistake in the route itself, so that it isn't blamed on the climbers.
 pub fn Route.check(self) fails BadRoute {
+  claim fails == not rules.is_well_set(self)
+
   if @top() == 0 { fail :nothing_numbered }
 
   for limb in Limb.all {

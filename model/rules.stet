@@ -66,7 +66,9 @@ pub spec fn is_legal_pose(course: Route, build: Body, pose: Pose) -> Bool {
 }
 
 // A forearm loses 85% of its strength as it empties. Rounding may be in its favor by one unit.
-spec fn has_strength_for(strain: Int, pump: Int) -> Bool { 100 * strain + 85 * pump < 100 * 10_001 }
+pub spec fn has_strength_for(strain: Int, pump: Int) -> Bool {
+  100 * strain + 85 * pump < 100 * 10_001
+}
 
 // The pose is legal, and both hands still have the strength for it when it ends.
 pub spec fn is_held(course: Route, build: Body, phase: Phase) -> Bool {
@@ -202,4 +204,18 @@ pub spec fn keeps_the_rules(course: Route, build: Body, go: Attempt) -> Bool {
     and are_legal_rests(course, build, go.moves, go.rests)
     and go.score == highest_controlled(course, go.moves)
     and is_ending_from(course, stance_after(course, go.moves, go.moves.size), go.score, go.ending)
+}
+
+spec fn is_handhold(course: Route, index: Int) -> Bool {
+  course.holds.get(index) is some(hold) and hold.role != :foothold
+}
+
+// The route has a top, and a start whose holds exist, suit their limbs and have room for them.
+pub spec fn is_well_set(course: Route) -> Bool {
+  not is_top_score(course, 0)
+    and is_handhold(course, course.start.left_hand)
+    and is_handhold(course, course.start.right_hand)
+    and (if course.start.left_foot is some(left) { left < course.holds.size })
+    and (if course.start.right_foot is some(right) { right < course.holds.size })
+    and is_uncrowded(course, course.start)
 }
