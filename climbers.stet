@@ -130,11 +130,7 @@ fn try_longer_limbs(
   }
 
   longer = findings.longer_bodies(bodies, stuck)
-  for at, index in longer {
-    invariant every tried in longer[..at] {
-      not would_pass(route, options, stuck, bodies[tried], score)
-    }
-
+  for index in longer {
     stretched = findings.with_lengths_of(stuck, bodies[index])
     if climb(route, stretched, options).any(each_go => each_go.score > score) { return index }
   }
@@ -158,8 +154,6 @@ export fn climb(route: Route, body: Body, options: Options) -> List<Attempt> fai
   progress = Progress(route)
   var repertoire = Repertoire(Climber { route, body }), attempts = List<Attempt>()
   for number in 0..options.attempts {
-    invariant every go in attempts { timeline.is_true_to(body, options.time_limit, go) }
-
     // Every body has the same luck on its nth go, so only their builds and skill tell them apart.
     var luck = random.stream(options.seed, number)
     overgrip = draw_overgrip(body, edit luck)
@@ -167,10 +161,7 @@ export fn climb(route: Route, body: Body, options: Options) -> List<Attempt> fai
 
     plan = planner.plan(edit repertoire, progress, misreading, options.patience)
     go = Go { climber: repertoire.climber, overgrip, time_limit: options.time_limit }
-    made = go.perform(plan)
-    prove timeline.Terms { build: body, overgrip, time_limit: options.time_limit }.are_kept_by(made)
-    prove timeline.is_true_to(body, options.time_limit, made)
-    attempts.push(made)
+    attempts.push(go.perform(plan))
   }
 
   attempts

@@ -69,6 +69,7 @@ fn Ascent.follow(edit self, go: Go, plan: Plan) -> Ending {
 
   top = go.climber.route.top()
   for at, step in plan.steps {
+    // Whenever the climber comes off, the record so far keeps the rules.
     invariant @is_sound(go) and @start == old @start
 
     if @score == top { break }

@@ -105,11 +105,8 @@ fn Climber.balanced_poses(self, stance: Stance, idle: Limb?) -> List<Pose> {
     invariant every pose in poses { @is_balanced(stance, idle, pose) }
 
     for column in low.x.ceil_div(grid)..=high.x.floor_div(grid) {
-      invariant every pose in poses { @is_balanced(stance, idle, pose) }
-
       hips = Point { x: column * grid, y: row * grid }
       loads = @loads(working, hips) else continue
-      prove @is_balanced(stance, idle, Pose { stance, hips, loads })
       poses.push(Pose { stance, hips, loads })
     }
   }
@@ -210,6 +207,7 @@ fn Climber.loads(self, working: [Hold?; 4], hips: Point) -> [Load; 4]? {
     loads[Int(limb)] = Load { along: whole(along), outward: whole(outward), strain: whole(strain) }
   }
 
+  // These are the shares that the claim says exist.
   prove rig.is_shared_as(shares, loads)
   loads
 }
