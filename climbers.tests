@@ -20,6 +20,18 @@ test "perfect skill leaves nothing to luck" {
   expect attempts[0] == attempts[1]
 }
 
+test "an unskilled climber grips too hard, and so tires more on the same holds" {
+  route = ladder(2, overhang: 60)
+  (skilled, clumsy) = (pump_on_the_start(route, 100), pump_on_the_start(route, 0))
+  expect clumsy.min() is some(least) and skilled.all(pump => pump <= least)
+  expect clumsy.sum() > skilled.sum()
+}
+
+fn pump_on_the_start(route: Route, skill: Int) -> List<Int> {
+  climb(route, Body { ..average, grip: 500, skill }, Options {})
+    .map(go => (go.start else panic("no start")).forearms.total())
+}
+
 test "a start on the top hold is a top" {
   [only] = climb(ladder(2), average, Options { attempts: 1 }) else panic("one was asked for")
   expect only.ending == :topped and only.score == 2 and only.moves.is_empty()

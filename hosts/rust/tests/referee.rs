@@ -81,6 +81,7 @@ fn check_phase(route: &Route, body: &Body, phase: &Phase, idle: Option<usize>) {
         };
         let strength = check_contact(body, limb, (hips.x as f64, hips.y as f64), hold);
         check_strain(&loads[limb], strength);
+        assert!(loads[limb].strain <= 10_000, "more load than the limb can put on its hold");
         let sharing = holds_of(stance).iter().filter(|other| **other == index).count();
         assert!(sharing as i64 <= hold.room, "an overcrowded hold");
 
