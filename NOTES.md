@@ -1,6 +1,7 @@
 # Notes
 
 ## Open questions about the spec
+- **On an overhang, may the feet hold the climber in to the wall for nothing?** Taken as yes, as it has been from the start. The hands only stop the body from tipping, and the rest of the pull off the wall is in no limb's load or strain. On a roof, a 589 N climber on four holds has loads of just 190 N in all, so rule 6 is only met in full along the wall. Giving that pull to the hands would make every overhang harder, and change the scores and distances on it.
 - **May a stuck climber go back to a lower number, to get nearer the next one?** Taken as no. They keep a hand on their best number, or go on from it over unnumbered holds. So where that number is a dead end, a line that skips it may come nearer than the distance that's reported.
 
 ## What must always hold
@@ -26,7 +27,7 @@
 - Hands that are on share the pull toward the wall equally, and together it's never under a tenth of the weight.
 - A hand's move takes 3.6 s, a foot's 1.5 s, and getting onto the start 2 s. A move that a fall or the clock cuts short isn't listed, and doesn't score.
 - A forearm drains above 15% strain and recovers below it. An empty one has 15% of its strength.
-- One hand on the highest number is a top. Numbers may skip or repeat.
+- One hand on the highest number is a top, and ends the attempt. Numbers may skip or repeat.
 - A climber who finds no way to the top goes to the stance that comes nearest to the next number, and stops there. Nearness goes by the reasons in README.md's table, nearest first, and then by the distance. If they fall or run out of time on the way there, that's the ending.
 - A rest is taken only if it sheds a twentieth of one forearm's capacity in all, and leaves time for the planned moves. A climber will go one move out of their way for it.
 - Less skill means misjudging holds and gripping too hard. Every body has the same luck on its nth attempt, and starts it fresh.

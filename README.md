@@ -69,24 +69,49 @@ A reach is **unfair** if a body's best attempt ended because it found no move (o
 The sample takes about a second. One body's five attempts on a crowded wall of 1,000 holds take about 3 s and 270 MB.
 
 ## The model
-The wall is one flat plane at one angle, and the torso stays upright. Hands pull toward the hips and feet push from them. A limb is weaker when it's bent, on a poor hold, or loaded off the hold's best direction. The climber reads the whole route as if fresh, then climbs it and tires, and shakes out where that helps. There are no jumps, hooks, knee bars, smears or clips, and the constants are plausible guesses and not measurements. So use it to compare bodies, and don't take a failure as proof that a person would fail.
+The wall is one flat plane at one angle, and the torso stays upright. Hands pull toward the hips and feet push from them. On an overhang, the hands stop the body from tipping about its feet, and the feet stay on at no cost, so steep routes come out easier than they are. A limb is weaker when it's bent, on a poor hold, or loaded off the hold's best direction. The climber reads the whole route as if fresh, then climbs it and tires, and shakes out where that helps. There are no jumps, hooks, knee bars, smears or clips, and the constants are plausible guesses and not measurements. So use it to compare bodies, and don't take a failure as proof that a person would fail.
 
 ## What's proved
-For every attempt that `climb` or `compare` returns (the rules are in model/rules.stet):
-- In every pose, each hold in use is within its limb's reach, and is pulled or pushed in a direction that it allows. Both also hold at each whole-millimeter point of the hips' straight shift between poses (proved.stet). The table that turns degrees into directions is only tested.
-- Each move changes the hold of no limb but its own, which carries nothing as it leaves and arrives. Each move or rest begins on the holds where the last move ended.
-- No pose asks more of a hand than its forearm has left, going by the strain and pump that the attempt reports.
-- The score is the highest number that a hand was on, at the start or once a move had settled. An attempt is called a top only if no hold has a higher number.
+The proofs cover every call that returns. They don't say that a climber gets anywhere, or that a call ends or never panics.
 
-Also, `describe` ends everything but a top by saying that it isn't proof, and a harder grip never leaves a forearm fresher.
+**Holds and moves,** in every attempt that `climb` or `compare` returns (model/rules.stet):
+- In every pose, each hold in use is within its limb's reach, and is pulled or pushed in a direction that it allows. Both also hold at each whole-millimeter point of the hips' straight shift between poses (proved.stet). The table that turns degrees into directions is only tested.
+- No hand is on a foothold, and no hold has more limbs than it has room for.
+- Each move changes the hold of no limb but its own, which carries nothing as it leaves and arrives. Each move or rest begins on the holds where the last move ended.
+- The score is the highest number that a hand was on, at the start or once a move had settled.
+
+**Weight and strain,** in every pose (model/load_rules.stet). These are about the forces before they're rounded to whole numbers, and the reported numbers are proved to be those, rounded.
+- The limbs' loads add up to the part of the weight that acts along the wall, to within 4%.
+- The hands that are on pull in to the wall equally, by what the model says will stop the body from tipping, and together by at least a tenth of the weight. On an overhang, the rest of the pull off the wall is left to the feet, and is neither listed nor checked (see NOTES.md).
+- Each limb's strain is its force over its strength, which the model works out from the body, the bend of the limb, and the hold's quality and direction.
+
+**Forearms and the clock** (model/timeline.stet):
+- An attempt starts fresh. Each phase's pump follows from the one before it, its strain and its length, through every move and rest. The climber squeezes too hard by the same percentage throughout, which is at most the skill that they lack.
+- No pose asks more of a hand than its forearm has left, and a hand only opens in a pose that does.
+- A grip of 15% strain or more never refreshes a forearm, a harder grip never leaves it fresher, and it never recovers faster than the body's `recovery` allows.
+- Each phase takes its set time, and ends within the time limit.
+- A rest frees each hand in turn, and sheds what it reports, which is at least a twentieth of one forearm's capacity.
+
+**Endings:**
+- A climber who gets onto the start is said to have topped exactly when no hold has a higher number than their score.
+- A fall names a hand, and the hold that it was on or was just being moved to.
+- An attempt only runs out of time with less than a hand's move (3.6 s) left.
+- `describe` ends everything but a top by saying that it isn't proof.
+- `BadRoute` is given exactly when nothing is numbered or the start is broken.
+
+**What `compare` reports** (model/finding_rules.stet):
+- Each body's attempts are those that `climb` gives it alone, so a seed repeats them whoever else is in the field.
+- The unfair reaches are exactly those that the definition above gives, and each names a shortest body whose lengths pass. A body's length is its arm, leg, torso and shoulder added together. This goes by the attempts that `climb` makes, so it's only as good as the search.
+- The unintended rests are exactly the pairs of holds, with neither a planned rest, where someone rested. Each has all the bodies that rested there and no others, and the most that one of them shed.
 
 ## What's only tested
-The proofs don't say that a climber gets anywhere, or that a call never panics. These are tested:
-- That the search finds tops.
-- That a stuck climber's reason is true, and its distance right to 3 mm with the hips on their 50 mm grid. model/impasse.tests checks this on drawn routes, by offering them trial holds.
+- That the search finds tops and starts, and that less skill means a harder grip.
+- That a stuck climber is told of a hold with the next number, that the reason is true, and that its distance is right to 3 mm with the hips on their 50 mm grid. model/impasse.tests checks this by offering trial holds, on drawn routes whose numbers may skip or repeat, with ample patience and with little.
 - That a stuck climber stops at the nearest stance that their best number leads to. If the ending says "stopped looking", it's only the nearest that they considered.
-- That the loads carry the weight (to within 4%), how hard each hold is, and how fast forearms drain and recover.
-- Rests, the time limit, room on holds, the unfair reaches and the unintended rests.
-- That a seed repeats its attempts, whoever else is in the field.
+- That a climber rests where it helps, and leaves time for their moves.
+- That a foot keeps its distance from the hips, and isn't given more load than its hold takes.
+- That `describe` names the right hand, hold and reason, and that `BadRoute` names the right mistake.
 
-test/hosts.sh runs the Rust tests. They include a referee with its own geometry, which judges attempts on random, crowded and extreme routes.
+The ranges of the arguments are checked on every call. So is that each planned move has its poses, and the call panics if one doesn't.
+
+test/hosts.sh runs the Rust tests. They include a referee with its own geometry, which works out the loads, strains and pumps of attempts on random, crowded and extreme routes, and a plain reckoning of the unfair reaches and unintended rests on random routes.
