@@ -213,6 +213,13 @@ test "a climber who can pull up on one arm reaches farther" {
   expect tops(example(2350), Body { ..short, grip: 900 })
 }
 
+test "a climber pulls up on one arm wherever the hold is" {
+  var route = example(2350)
+  across = each(5, 10, 25)
+  for edit hold in route.holds { hold.at.x += across }
+  expect tops(route, Body { ..short, grip: 900 })
+}
+
 test "a hold that a hand can touch is too hard, or faces the wrong way" {
   var route = example(2000)
   route.holds[3].quality = 1
