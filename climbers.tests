@@ -1,3 +1,4 @@
+import ./model/attempt { Phase }
 import ./model/body { body_of_height }
 import ./model/impasse { Obstacle }
 import ./model/route { Stance }
@@ -256,4 +257,38 @@ fn boulder(top_height: Int) -> Route {
 test "a stuck climber goes on over unnumbered holds, to where the next number is nearest" {
   expect is_stopped_by(boulder(5300), average, found => found is :out_of_reach(1..=300))
   expect tops(boulder(5000), average)
+}
+
+fn Phase.move_by(edit self, x: Int, y: Int) {
+  @pose.hips = Point { x: @pose.hips.x + x, y: @pose.hips.y + y }
+}
+
+fn Attempt.move_by(edit self, x: Int, y: Int) {
+  if edit @start is some(start) { start.move_by(x, y) }
+  for edit move in @moves {
+    move.release.move_by(x, y)
+    move.reach.move_by(x, y)
+    move.settle.move_by(x, y)
+  }
+
+  for edit rest in @rests {
+    for edit shake in rest.shakes { shake.move_by(x, y) }
+  }
+}
+
+test "the attempts are the same wherever on the wall the route is drawn" (seed: Int) {
+  var dice = random.new(seed), route = ladder(6, overhang: 30)
+  for edit hold in route.holds {
+    hold.at = Point { x: hold.at.x + dice.between(-99, 99), y: hold.at.y + dice.between(-99, 99) }
+    hold.quality = dice.between(40, 100)
+  }
+
+  route.holds.push(jug(7, 0, dice.between(3300, 4300)))
+  options = Options { attempts: 1, seed, patience: 50 }
+  var expected = climb(route, quick_to_tire, options)[0]
+
+  (x, y) = (dice.between(-9000, 9000), dice.between(-9000, 9000))
+  for edit hold in route.holds { hold.at = Point { x: hold.at.x + x, y: hold.at.y + y } }
+  expected.move_by(x, y)
+  expect climb(route, quick_to_tire, options) == [expected]
 }

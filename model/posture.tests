@@ -1,3 +1,4 @@
+import random
 import ./route { Overhang }
 import ./samples { average, foothold, jug }
 import ./wall { Pull }
@@ -91,5 +92,34 @@ test "the loads of every pose add up to the weight" (overhang: Overhang, idle: L
 
     // Each of the four loads is rounded to a newton.
     expect sum.length() <= 0.04 * weight + 2.0
+  }
+}
+
+// Whether each working limb could still use its hold if the hips were a little way off.
+fn Climber.has_leeway(self, stance: Stance, hips: Point) -> Bool {
+  [-60, 0, 60].all(across => [-60, 0, 60].all(up => {
+    near = Point { x: hips.x + across, y: hips.y + up }
+    [Limb.right_hand, Limb.left_foot].all(limb => @can_use(limb, near, stance.hold(limb)))
+  }))
+}
+
+test "wherever the hips can easily be, a pose is found within 50 mm each way" (seed: Int) {
+  var dice = random.new(seed), climber = on_four_holds()
+  climber.body.grip = dice.between(200, 2000)
+  climber.route.holds[1].at = Point { x: dice.between(-400, 400), y: dice.between(400, 1700) }
+  climber.route.holds[2].at = Point { x: dice.between(-400, 400), y: dice.between(-99, 99) }
+
+  // One hand is on, and perhaps one foot.
+  stance = Stance { ..hanging, left_foot: if dice.chance(0.7) { 2 } else { none } }
+  working = climber.working_holds(stance, :left_hand)
+  poses = climber.holdable_poses(stance, :left_hand)
+  for _ in 0..5000 {
+    hips = Point { x: dice.between(-600, 600), y: dice.between(-600, 1700) }
+    loads = climber.loads(working, hips) else continue
+    if loads.any(load => load.strain > full / 2) or not climber.has_leeway(stance, hips) {
+      continue
+    }
+
+    expect poses.any(pose => max((pose.hips.x - hips.x).abs(), (pose.hips.y - hips.y).abs()) <= 50)
   }
 }
