@@ -11,7 +11,7 @@
 4. The score is the highest numbered hold that the climber really controlled.
 5. A failed attempt is never presented as proof that the route is impossible.
 6. The limbs carry the climber's weight, and nobody hangs on with more grip than they have left.
-7. The same route, body and seed give the same attempts, whoever else is climbing.
+7. The same route, body and seed give the same attempts, whoever else is climbing, and wherever on the wall the route is drawn.
 8. If a hold is said to be N mm out of reach, then from where the climber stopped, a hand can touch a point N mm nearer, in a pose that they can hold when fresh, and no point much farther out.
 9. A hold is never called "in reach" unless a hand that can let go can touch it from such a pose.
 
@@ -23,7 +23,7 @@
 - The setter gives the starting holds for all four limbs, and may leave a foot off. There's no floor.
 - A foot may use any hold, or hang free. It can't come nearer the hips than 30% of the leg's length.
 - A pull spreads at most 90 degrees to each side, and a force at exactly a right angle to it isn't allowed.
-- The hips are placed on a 50 mm grid, so a reach can be misjudged by about that much. Balance is checked in each pose, and not between them.
+- The hips are placed on a 50 mm grid through each working hand's hold, so a reach can be misjudged by about that much. Balance is checked in each pose, and not between them.
 - Hands that are on share the pull toward the wall equally, and together it's never under a tenth of the weight.
 - A hand's move takes 3.6 s, a foot's 1.5 s, and getting onto the start 2 s. A move that a fall or the clock cuts short isn't listed, and doesn't score.
 - A forearm drains above 15% strain and recovers below it. An empty one has 15% of its strength.

@@ -82,9 +82,6 @@ pub fn Climber.holdable_poses(self, stance: Stance, idle: Limb) -> List<Pose> {
   @balanced_poses(stance, idle).filter(pose => pose.is_holdable())
 }
 
-// The hips are tried on a grid with this many millimeters between its lines.
-const grid = 50
-
 spec fn Climber.is_balanced(self, stance: Stance, idle: Limb?, pose: Pose) -> Bool {
   opaque
 
@@ -99,16 +96,12 @@ fn Climber.balanced_poses(self, stance: Stance, idle: Limb?) -> List<Pose> {
   claim every pose in result { @is_balanced(stance, idle, pose) }
 
   working = @working_holds(stance, idle)
-  (low, high) = @bounds_of_hips(working)
   var poses = List<Pose>()
-  for row in low.y.ceil_div(grid)..=high.y.floor_div(grid) {
+  for hips in @places_for_hips(working) {
     invariant every pose in poses { @is_balanced(stance, idle, pose) }
 
-    for column in low.x.ceil_div(grid)..=high.x.floor_div(grid) {
-      hips = Point { x: column * grid, y: row * grid }
-      loads = @loads(working, hips) else continue
-      poses.push(Pose { stance, hips, loads })
-    }
+    loads = @loads(working, hips) else continue
+    poses.push(Pose { stance, hips, loads })
   }
 
   poses.sort_by(pose => pose.effort())
@@ -128,6 +121,33 @@ fn Climber.working_holds(self, stance: Stance, idle: Limb?) -> [Hold?; 4] {
   if idle is some(limb) { working[Int(limb)] = none }
   working
 }
+
+// The hips are tried on a grid with this many millimeters between its lines.
+const grid = 50
+
+// Each working hand has a grid through its own hold, since a pull on one arm needs the hips almost
+// straight below it, in a strip that's narrower than the grid. With both hands on, both grids are
+// tried, so that the hips can settle wherever they reached from.
+fn Climber.places_for_hips(self, working: [Hold?; 4]) -> List<Point> {
+  (low, high) = @bounds_of_hips(working)
+  var corners = List<(Int, Int)>()
+  for hand in working[..2] {
+    hold = hand else continue
+    corners.push_unique((first_line(low.x, hold.at.x), first_line(low.y, hold.at.y)))
+  }
+
+  var places = List<Point>()
+  for (left, bottom) in corners {
+    for y in bottom..=high.y by grid {
+      for x in left..=high.x by grid { places.push(Point { x, y }) }
+    }
+  }
+
+  places
+}
+
+// The first line at or after `from`, of a grid that has one at `through`.
+fn first_line(from: Int, through: Int) -> Int { from + (through - from).floor_mod(grid) }
 
 // The corners of a box that the hips can't leave without pulling a working limb off.
 fn Climber.bounds_of_hips(self, working: [Hold?; 4]) -> (Point, Point) {

@@ -51,7 +51,8 @@ fn distance(from: Hold, to: Hold) -> F64 { from.at.to(to.at).length() }
 // hands, plus its depth below them, which is `hanging_depth` for a foot that's off.
 pub fn Progress.remaining(self, route: Route, stance: Stance, hanging_depth: Int) -> F64 {
   hands = @to_go[stance.left_hand] + @to_go[stance.right_hand]
-  hands_height = (route.holds[stance.left_hand].at.y + route.holds[stance.right_hand].at.y) / 2
+  hands_height =
+    (route.holds[stance.left_hand].at.y + route.holds[stance.right_hand].at.y).floor_div(2)
   depths = [stance.left_foot, stance.right_foot].sum(foot => {
     if foot is some(index) { hands_height - route.holds[index].at.y } else { hanging_depth }
   })

@@ -16,3 +16,11 @@ test "raising a hand or a foot is progress" {
   higher = each(Stance { ..route.start, left_hand: 6 }, Stance { ..route.start, left_foot: 3 })
   expect progress.remaining(route, higher, 2000) < progress.remaining(route, route.start, 2000)
 }
+
+test "as much is left below the wall's origin as above it" {
+  var route = ladder(6)
+  route.holds[2].at.y += 1
+  above = Progress(route).remaining(route, route.start, 2000)
+  for edit hold in route.holds { hold.at.y -= 9000 }
+  expect Progress(route).remaining(route, route.start, 2000) == above
+}
