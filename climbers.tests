@@ -292,3 +292,20 @@ test "the attempts are the same wherever on the wall the route is drawn" (seed: 
   expected.move_by(x, y)
   expect climb(route, quick_to_tire, options) == [expected]
 }
+
+// A wall of unnumbered jugs, with these holds at its top.
+fn wall_below(tops: [Hold]) -> Route {
+  var route = ladder(2)
+  for x in -2000..=2000 by 500 {
+    for y in 400..3500 by 500 { route.holds.push(Hold { ..jug(1, x, y), role: :unnumbered }) }
+  }
+
+  route.holds.extend(tops)
+  route
+}
+
+test "of two tops with one number, the near one is climbed whichever is listed first" {
+  (near, far) = (jug(3, 2000, 3900), jug(3, -2000, 6000))
+  route = wall_below(each([near, far], [far, near]))
+  expect climb(route, average, one_go)[0].ending == :topped
+}
