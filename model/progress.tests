@@ -1,3 +1,4 @@
+import random
 import ./samples { foothold, jug, ladder }
 
 test "the distance follows the numbers, and not the height" {
@@ -23,4 +24,20 @@ test "as much is left below the wall's origin as above it" {
   above = Progress(route).remaining(route, route.start, 2000)
   for edit hold in route.holds { hold.at.y -= 9000 }
   expect Progress(route).remaining(route, route.start, 2000) == above
+}
+
+test "nothing is left from any top, and the order of the holds makes no difference" (seed: Int) {
+  var dice = random.new(seed)
+  var holds: List<Hold> = [jug(1, 0, 0), foothold(0, 2000)]
+  for _ in 0..8 {
+    holds.push(jug(dice.between(1, 4), dice.between(-2000, 2000), dice.between(0, 4000)))
+  }
+
+  route = Route { ..ladder(2), holds }
+  to_go = Progress(route).to_go
+  for index, hold in holds {
+    if hold.score() == route.top() { expect to_go[index] == 0.0 }
+  }
+
+  expect Progress(Route { ..route, holds: holds.reversed() }).to_go == to_go.reversed()
 }
