@@ -4,7 +4,7 @@
 import ./route { Route, Stance }
 import ./wall { Hold }
 
-// For each hold, the millimeters from it to the top.
+// For each hold, the millimeters from it to the nearest top.
 pub type Progress { to_go: List<F64> }
 
 // The route has to have a numbered hold.
@@ -19,8 +19,7 @@ pub fn Progress.new(route: Route) -> Progress {
 
   Progress {
     to_go: route.holds.map(hold => {
-      nearest = line.min_by(other => distance(hold, other)) else panic("a hold is numbered")
-      distance_via_next(line, along_line, hold, nearest.score())
+      distance_via_next(line, along_line, hold, nearest_to(hold, line).score())
     }),
   }
 }
@@ -32,7 +31,10 @@ const shortcut = 1000.0
 // The distance from `hold` to the top, by way of a hold that's numbered above `number`.
 fn distance_via_next(line: [Hold], along_line: [F64], hold: Hold, number: Int) -> F64 {
   higher = line.partition_point(other => other.score() > number)
-  if higher == 0 { return distance(hold, line[0]) }
+  if higher == 0 {
+    tops = line[..line.partition_point(other => other.score() == number)]
+    return distance(hold, nearest_to(hold, tops))
+  }
 
   var shortest = F64.infinity()
   for at, other in line[..higher] {
@@ -43,6 +45,10 @@ fn distance_via_next(line: [Hold], along_line: [F64], hold: Hold, number: Int) -
   }
 
   shortest
+}
+
+fn nearest_to(hold: Hold, numbered: [Hold]) -> Hold {
+  numbered.min_by(other => distance(hold, other)) else panic("a hold is numbered")
 }
 
 fn distance(from: Hold, to: Hold) -> F64 { from.at.to(to.at).length() }
