@@ -64,18 +64,18 @@ A climber who finds no move is given one of four reasons, from the stance where 
 | N mm out of reach | That's the least distance by which such a hand falls short. More strength may shorten it, as well as longer limbs. |
 | Neither hand could let go | There's no such hand, for want of balance or of strength. |
 
-A reach is **unfair** if a body's best attempt ended because it found no move (or no start), and it gets higher when it's given the lengths of a longer body in the field, and nothing else. A long move that a short climber can make but falls from shows only in the scores. A rest is **unintended** if neither hand is on a hold marked `is_planned_rest`.
+A reach is **unfair** if a body's best attempt ended because it found no move (or no start), and it gets higher when it's given the lengths of a longer body in the field, and nothing else. A fall never counts, so a long move that a short climber tries and falls from shows only in the scores. A rest is **unintended** if neither hand is on a hold marked `is_planned_rest`.
 
 The sample takes about a second. One body's five attempts on a crowded wall of 1,000 holds take about 3 s and 270 MB.
 
 ## The model
-The wall is one flat plane at one angle, and the torso stays upright. Hands pull toward the hips and feet push from them. On an overhang, the hands stop the body from tipping about its feet, and the feet stay on at no cost, so steep routes come out easier than they are. A limb is weaker when it's bent, on a poor hold, or loaded off the hold's best direction. The climber reads the whole route as if fresh, then climbs it and tires, and shakes out where that helps. There are no jumps, hooks, knee bars, smears or clips, and the constants are plausible guesses and not measurements. So use it to compare bodies, and don't take a failure as proof that a person would fail.
+The wall is one flat plane at one angle, and the torso stays upright. Hands pull toward the hips and feet push from them. On an overhang, the hands stop the body from tipping about its feet, and the feet stay on at no cost, so steep routes come out easier than they are. Past about 45° they stop getting harder, and a roof comes out easier than a 15° wall, so don't rely on the scores or rests there. A limb is weaker when it's bent, on a poor hold, or loaded off the hold's best direction. The climber reads the whole route as if fresh, then climbs it and tires, and shakes out where that helps. There are no jumps, hooks, knee bars, smears or clips, and the constants are plausible guesses and not measurements. So use it to compare bodies, and don't take a failure as proof that a person would fail.
 
 ## What's proved
 The proofs cover every call that returns. They don't say that a climber gets anywhere, or that a call ends or never panics.
 
 **Holds and moves,** in every attempt that `climb` or `compare` returns (model/rules.stet):
-- In every pose, each hold in use is within its limb's reach, and is pulled or pushed in a direction that it allows. Both also hold at each whole-millimeter point of the hips' straight shift between poses (proved.stet). The table that turns degrees into directions is only tested.
+- In every pose, each hold in use is within its limb's reach, and is pulled or pushed in a direction that it allows. For a limb that stays on its hold, both are also true at each whole-millimeter point of the hips' straight shift between poses (proved.stet). The table that turns degrees into directions is only tested.
 - No hand is on a foothold, and no hold has more limbs than it has room for.
 - Each move changes the hold of no limb but its own, which carries nothing as it leaves and arrives. Each move or rest begins on the holds where the last move ended.
 - The score is the highest number that a hand was on, at the start or once a move had settled.
@@ -87,7 +87,7 @@ The proofs cover every call that returns. They don't say that a climber gets any
 
 **Forearms and the clock** (model/timeline.stet):
 - An attempt starts fresh. Each phase's pump follows from the one before it, its strain and its length, through every move and rest. The climber squeezes too hard by the same percentage throughout, which is at most the skill that they lack.
-- No pose asks more of a hand than its forearm has left, and a hand only opens in a pose that does.
+- No pose asks more of a hand than its forearm has left. The step that holds a pose only opens a hand that's asked for more, but it isn't proved that every fall comes from that step.
 - A grip of 15% strain or more never refreshes a forearm, a harder grip never leaves it fresher, and it never recovers faster than the body's `recovery` allows.
 - Each phase takes its set time, and ends within the time limit.
 - A rest frees each hand in turn, and sheds what it reports, which is at least a twentieth of one forearm's capacity.
@@ -105,11 +105,12 @@ The proofs cover every call that returns. They don't say that a climber gets any
 - The unintended rests are exactly the pairs of holds, with neither a planned rest, where someone rested. Each has all the bodies that rested there and no others, and the most that one of them shed.
 
 ## What's only tested
-- That the search finds tops and starts, and that less skill means a harder grip.
+- That the search finds tops and starts, even where two holds share the top number, and that less skill means a harder grip.
+- That a route gives the same attempts wherever on the wall it's drawn, and that the hips' grid misses no easy one-handed pose by more than 50 mm.
 - That a stuck climber is told of a hold with the next number, that the reason is true, and that its distance is right to 3 mm with the hips on their 50 mm grid. model/impasse.tests checks this by offering trial holds, on drawn routes whose numbers may skip or repeat, with ample patience and with little.
 - That a stuck climber stops at the nearest stance that their best number leads to. If the ending says "stopped looking", it's only the nearest that they considered.
 - That a climber rests where it helps, and leaves time for their moves.
-- That a foot keeps its distance from the hips, and isn't given more load than its hold takes.
+- That in each pose a foot keeps its distance from the hips, and isn't given more load than its hold takes.
 - That `describe` names the right hand, hold and reason, and that `BadRoute` names the right mistake.
 
 The ranges of the arguments are checked on every call. So is that each planned move has its poses, and the call panics if one doesn't.
