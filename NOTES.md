@@ -4,8 +4,6 @@
 - **On an overhang, may the feet hold the climber in to the wall for nothing?** Taken as yes, so rule 6 is only met in full along the wall. It makes a roof easier than a 15° wall. On a ladder of jugs, a 60 kg climber needs a grip of 140 N when it's vertical, 220 N at 15°, 280 N from 45° to 75°, and 160 N on a roof, where the listed loads can be 98 N of their 589 N. If the hands took all the pull off the wall, they'd need 140 N, 240 N, 640 N at 45°, and 860 N. But the sample's best score would drop from 30 to 22, and its short climbers would fall before the long reach.
 - **Should a fall at a long reach count as an unfair reach?** Taken as no, so some go unreported. In README.md's example, the short climber's reach is unfair with a grip of 400 N. With 600 N it isn't, since they try a one-arm pull that they always fall from. The alternative is to try longer limbs after a fall too, which would also report falls where height only saves some strength.
 - **Should a stuck climber risk a fall to get to the nearest stance?** Taken as yes. On 200 random routes with a top that nobody can reach, 14 climbers fell only because they went there, and 5 of them lost 2 to 5 numbers by it. If all of a body's best attempts end that way, its unfair reach goes unreported. Stopping at the easiest stance on their best number would avoid that, but would overstate the distances.
-- **May a stuck climber go back to a lower number, to get nearer the next one?** Taken as no. They keep a hand on their best number, or go on from it over unnumbered holds. Where that number is a dead end, a hold can be called 777 mm out of reach, though a line that skips the dead end tops once it comes down 100 mm.
-- **Must the climber be balanced between poses?** Taken as no. On random routes, about 1 move in 20 shifts the hips through a place where the limbs couldn't carry the weight, and 1 in 50 takes them nearer a foot than a leg can fold. Refusing those would stop some moves that a person makes with a swing, or with a curved shift.
 
 ## What must always hold
 1. A climber never uses a hold that's beyond their reach.
@@ -33,5 +31,7 @@
 - One hand on the highest number is a top, and ends the attempt. Numbers may skip or repeat.
 - A climber takes the first good way that they find, which may not be the easiest. So they sometimes fall where another sequence would have held.
 - A climber who finds no way to the top goes to the stance that comes nearest to the next number, and stops there. Nearness goes by the reasons in README.md's table, nearest first, and then by the distance. If they fall or run out of time on the way there, that's the ending.
+- A stuck climber doesn't go back to a lower number to get nearer the next one. They keep a hand on their best number, or go on from it over unnumbered holds.
+- Balance is judged only in poses, and not while the hips shift between them.
 - A rest is taken only if it sheds a twentieth of one forearm's capacity in all, and leaves time for the planned moves. A climber will go one move out of their way for it.
 - Less skill means misjudging holds and gripping too hard. Every body has the same luck on its nth attempt, and starts it fresh.

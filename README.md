@@ -71,6 +71,10 @@ The sample takes about a second. One body's five attempts on a crowded wall of 1
 ## The model
 The wall is one flat plane at one angle, and the torso stays upright. Hands pull toward the hips and feet push from them. On an overhang, the hands stop the body from tipping about its feet, and the feet stay on at no cost, so steep routes come out easier than they are. Past about 45° they stop getting harder, and a roof comes out easier than a 15° wall, so don't rely on the scores or rests there. A limb is weaker when it's bent, on a poor hold, or loaded off the hold's best direction. The climber reads the whole route as if fresh, then climbs it and tires, and shakes out where that helps. There are no jumps, hooks, knee bars, smears or clips, and the constants are plausible guesses and not measurements. So use it to compare bodies, and don't take a failure as proof that a person would fail.
 
+Two more limits:
+- A stuck climber never goes back to a lower number. So where their best number is a dead end, a distance can be much overstated. One hold was called 777 mm out of reach, though a line that skips the dead end topped once it came down 100 mm.
+- Balance is judged only in poses. Between two of them, the hips may pass through a place where the limbs couldn't carry the weight, or nearer a foot than a leg can fold.
+
 ## What's proved
 The proofs cover every call that returns. They don't say that a climber gets anywhere, or that a call ends or never panics.
 
