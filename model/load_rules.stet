@@ -116,6 +116,13 @@ pub spec fn Rig.is_borne_by(self, loads: [Load; 4]) -> Bool {
   any shares: [F64; 4] { @is_shared_as(shares, loads) }
 }
 
+// The loads as they're listed hold the climber in against all of the weight that pulls off the
+// wall, however they're shared. Each of the four is rounded by up to half a newton.
+pub spec fn Rig.is_held_in_by(self, loads: [Load; 4]) -> Bool {
+  listed = loads[0].outward + loads[1].outward + loads[2].outward + loads[3].outward
+  F64(listed) >= @weight() * @sine() - 2.01
+}
+
 spec fn loaded_hold(course: Route, index: Size?, is_idle: Bool) -> Hold? {
   if index is some(at) and not is_idle { course.holds.get(at) } else { none }
 }
@@ -134,5 +141,6 @@ pub spec fn is_borne(course: Route, build: Body, pose: Pose, idle: Limb?) -> Boo
   opaque
 
   holds = loaded_holds(course, pose.stance, idle)
-  Rig { build, overhang: course.overhang, hips: pose.hips, holds }.is_borne_by(pose.loads)
+  rig = Rig { build, overhang: course.overhang, hips: pose.hips, holds }
+  rig.is_borne_by(pose.loads) and rig.is_held_in_by(pose.loads)
 }

@@ -184,6 +184,7 @@ fn Climber.loads(self, working: [Hold?; 4], hips: Point) -> [Load; 4]? {
   }
 
   claim if result is some(found) { @rig(working, hips).is_borne_by(found) }
+  claim if result is some(found) { @rig(working, hips).is_held_in_by(found) }
 
   for limb in Limb.all {
     if working[Int(limb)] is some(hold) and not @body.can_use(limb, hips, hold) { return none }

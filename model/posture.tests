@@ -1,7 +1,8 @@
 import random
+import ./body { Kilograms }
 import ./route { Overhang }
 import ./samples { average, foothold, jug }
-import ./wall { Pull }
+import ./wall { Pull, Quality }
 
 const standing = Stance { left_hand: 0, right_hand: 1, left_foot: 2, right_foot: 3 }
 const hanging = Stance { ..standing, left_foot: none, right_foot: none }
@@ -92,6 +93,23 @@ test "the loads of every pose add up to the weight" (overhang: Overhang, idle: L
 
     // Each of the four loads is rounded to a newton.
     expect sum.length() <= 0.04 * weight + 2.0
+  }
+}
+
+test "every pose holds the climber in to the wall, and overloads no foot" (
+  overhang: Overhang,
+  idle: Limb?,
+  qualities: [Quality; 4],
+  mass: Kilograms,
+) {
+  var climber = on_four_holds(overhang)
+  climber.body.mass = mass
+  for at, quality in qualities { climber.route.holds[at].quality = quality }
+
+  pull_off = F64(mass) * 9.81 * F64(overhang).to_radians().sin()
+  for pose in climber.balanced_poses(standing, idle) {
+    expect F64(pose.loads.sum(load => load.outward)) >= pull_off - 2.0
+    expect pose.strain(:left_foot) <= full and pose.strain(:right_foot) <= full
   }
 }
 

@@ -99,6 +99,9 @@ fn check_phase(route: &Route, body: &Body, phase: &Phase, idle: Option<usize>) {
 
     // Each of the four loads is rounded to a newton.
     assert!(across.hypot(up) <= 0.04 * weight + 2.0, "the weight isn't carried");
+    let pull_off = weight_of(body) * (route.overhang as f64).to_radians().sin();
+    let held_in: usize = loads.iter().map(|load| load.outward).sum();
+    assert!(held_in as f64 >= pull_off - 2.0, "the climber isn't held in to the wall");
     for (load, pump) in loads.iter().zip([phase.forearms.left, phase.forearms.right]) {
         assert!(load.strain as f64 <= 10_001.0 - 0.85 * pump as f64, "more grip than is left");
     }
