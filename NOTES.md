@@ -1,7 +1,6 @@
 # Notes
 
 ## Open questions about the spec
-- **On an overhang, may the feet hold the climber in to the wall for nothing?** Taken as yes, so rule 6 is only met in full along the wall. It makes a roof easier than a 15° wall. On a ladder of jugs, a 60 kg climber needs a grip of 140 N when it's vertical, 220 N at 15°, 280 N from 45° to 75°, and 160 N on a roof, where the listed loads can be 98 N of their 589 N. If the hands took all the pull off the wall, they'd need 140 N, 240 N, 640 N at 45°, and 860 N. But the sample's best score would drop from 30 to 22, and its short climbers would fall before the long reach.
 - **Should a fall at a long reach count as an unfair reach?** Taken as no, so some go unreported. In README.md's example, the short climber's reach is unfair with a grip of 400 N. With 600 N it isn't, since they try a one-arm pull that they always fall from. The alternative is to try longer limbs after a fall too, which would also report falls where height only saves some strength.
 - **Should a stuck climber risk a fall to get to the nearest stance?** Taken as yes. On 200 random routes with a top that nobody can reach, 14 climbers fell only because they went there, and 5 of them lost 2 to 5 numbers by it. If all of a body's best attempts end that way, its unfair reach goes unreported. Stopping at the easiest stance on their best number would avoid that, but would overstate the distances.
 
@@ -11,7 +10,7 @@
 3. Only one limb moves at a time.
 4. The score is the highest numbered hold that the climber really controlled.
 5. A failed attempt is never presented as proof that the route is impossible.
-6. The limbs carry the climber's weight, and nobody hangs on with more grip than they have left.
+6. In every pose, the listed loads carry the whole weight, off the wall as well as along it. Nobody hangs on with more grip than they have left.
 7. The same route, body and seed give the same attempts, whoever else is climbing, and wherever on the wall the route is drawn.
 8. If a hold is said to be N mm out of reach, then from where the climber stopped, a hand can touch a point N mm nearer, in a pose that they can hold when fresh, and no point much farther out.
 9. A hold is never called "in reach" unless a hand that can let go can touch it from such a pose.
@@ -26,6 +25,7 @@
 - A pull spreads at most 90 degrees to each side, and a force at exactly a right angle to it isn't allowed.
 - The hips are placed on a 50 mm grid through each working hand's hold, so a reach can be misjudged by about that much. A move with less leeway than that can be missed, as can one to a hold whose spread is only a degree or two.
 - Hands that are on share the pull toward the wall equally, and together it's never under a tenth of the weight.
+- A foot's part of the pull off the wall counts in its strain, and leaves it less to push with. It never overloads its hold.
 - A hand's move takes 3.6 s, a foot's 1.5 s, and getting onto the start 2 s. A move that a fall or the clock cuts short isn't listed, and doesn't score.
 - A forearm drains above 15% strain and recovers below it. An empty one has 15% of its strength.
 - One hand on the highest number is a top, and ends the attempt. Numbers may skip or repeat.

@@ -69,7 +69,9 @@ A reach is **unfair** if a body's best attempt ended because it found no move (o
 The sample takes about a second. One body's five attempts on a crowded wall of 1,000 holds take about 3 s and 270 MB.
 
 ## The model
-The wall is one flat plane at one angle, and the torso stays upright. Hands pull toward the hips and feet push from them. On an overhang, the hands stop the body from tipping about its feet, and the feet stay on at no cost, so steep routes come out easier than they are. Past about 45° they stop getting harder, and a roof comes out easier than a 15° wall, so don't rely on the scores or rests there. A limb is weaker when it's bent, on a poor hold, or loaded off the hold's best direction. The climber reads the whole route as if fresh, then climbs it and tires, and shakes out where that helps. There are no jumps, hooks, knee bars, smears or clips, and the constants are plausible guesses and not measurements. So use it to compare bodies, and don't take a failure as proof that a person would fail.
+The wall is one flat plane at one angle, and the torso stays upright. Hands pull toward the hips and feet push from them. A limb is weaker when it's bent, on a poor hold, or loaded off the hold's best direction. The climber reads the whole route as if fresh, then climbs it and tires, and shakes out where that helps. There are no jumps, hooks, knee bars, smears or clips, and the constants are plausible guesses and not measurements. So use it to compare bodies, and don't take a failure as proof that a person would fail.
+
+The hands pull in to the wall by what stops the body from tipping about its feet. On an overhang, that may be less than the pull off the wall, which is the weight times the sine of the angle. **Each foot that's on takes 15% of the difference, times its hold's quality, and the hands share the rest.** So on a ladder of jugs, a 60 kg climber needs a grip of 140 N when it's vertical, 220 N at 15°, 540 N at 45° and 700 N on a roof.
 
 Two more limits:
 - A stuck climber never goes back to a lower number. So where their best number is a dead end, a distance can be much overstated. One hold was called 777 mm out of reach, though a line that skips the dead end topped once it came down 100 mm.
@@ -86,7 +88,8 @@ The proofs cover every call that returns. They don't say that a climber gets any
 
 **Weight and strain,** in every pose (model/load_rules.stet). These are about the forces before they're rounded to whole numbers, and the reported numbers are proved to be those, rounded.
 - The limbs' loads add up to the part of the weight that acts along the wall, to within 4%.
-- The hands that are on pull in to the wall equally, by what the model says will stop the body from tipping, and together by at least a tenth of the weight. On an overhang, the rest of the pull off the wall is left to the feet, and is neither listed nor checked (see NOTES.md).
+- The outward loads, as they're listed, add up to at least the part of the weight that pulls off the wall, less about 2 N for rounding.
+- The hands and feet share that pull by the model's rule. The hands that are on pull equally, and together by at least a tenth of the weight.
 - Each limb's strain is its force over its strength, which the model works out from the body, the bend of the limb, and the hold's quality and direction.
 
 **Forearms and the clock** (model/timeline.stet):

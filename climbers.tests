@@ -57,7 +57,7 @@ test "a mistake in the route is refused" {
 
 // Steep crimps, with a pair of jugs halfway up if `has_jugs`.
 fn pumpy_route(has_jugs: Bool) -> Route {
-  var route = ladder(24, overhang: 25)
+  var route = ladder(24, overhang: 14)
   for edit hold in route.holds {
     if hold.score() > 0 and not (has_jugs and hold.score() is 12 | 13) { hold.quality = 36 }
   }

@@ -54,7 +54,7 @@ test "a numbered hold under a foot doesn't score" {
 
 test "a hold that's touched but not held doesn't score" {
   var route = ladder(4, overhang: 30)
-  route.holds[8].quality = 10
+  route.holds[8].quality = 16
   attempt = perform(up_four_rungs, route, Body { ..average, endurance: 8 })
   expect attempt.ending == :fell(Fall { hand: :right_hand, hold: 8, trying: up_four_rungs[3] })
   expect attempt.score == 3 and attempt.moves.size == 3

@@ -57,10 +57,9 @@ spec fn mean_height(left: Hold?, right: Hold?) -> F64? {
   F64(first.at.y + (right else first).at.y) / 2.0
 }
 
-// The fraction of the weight with which each hand that's on pulls in to the wall. Together they
-// stop the body from tipping about its feet, or hold it up if it has none on, and never take less
-// than a tenth.
-pub spec fn Rig.outward_share(self) -> F64 {
+// The fraction of the weight with which the hands together stop the body from tipping about its
+// feet, or hold it in if it has none on. It's never less than a tenth.
+pub spec fn Rig.steadying_share(self) -> F64 {
   opaque
 
   hands = mean_height(@holds[0], @holds[1]) else return 0.0
@@ -71,7 +70,22 @@ pub spec fn Rig.outward_share(self) -> F64 {
     @sine()
   }
 
-  max(share, 0.1) / F64(if @holds[0] is none or @holds[1] is none { 1 } else { 2 })
+  max(share, 0.1)
+}
+
+// The fraction of the weight with which a limb that's on holds the climber in to the wall. Of the
+// pull off the wall that steadying leaves, a foot takes 15% times its hold's quality. The hands
+// share all the rest.
+pub spec fn Rig.outward_share(self, limb: Limb) -> F64 {
+  remaining = max(@sine() - @steadying_share(), 0.0)
+  left = remaining * (0.15 * F64(@holds[2]?.quality else 0) / 100.0)
+  right = remaining * (0.15 * F64(@holds[3]?.quality else 0) / 100.0)
+  hands = if @holds[0] is none or @holds[1] is none { 1 } else { 2 }
+  match limb {
+    :left_foot => left
+    :right_foot => right
+    :left_hand | :right_hand => max(@steadying_share(), @sine() - left - right) / F64(hands)
+  }
 }
 
 // Each limb's thrust, times its share of the weight, adds up to the weight to within 4%.
@@ -91,7 +105,7 @@ spec fn rounds_to(amount: F64, whole: Int) -> Bool { amount.round().to_int() == 
 pub spec fn Rig.is_load_of(self, limb: Limb, share: F64, load: Load) -> Bool {
   hold = @holds[Int(limb)] else return load.along == 0 and load.outward == 0 and load.strain == 0
   along = share * @weight() * @cosine()
-  outward = if is_hand(limb) { @weight() * @outward_share() } else { 0.0 }
+  outward = @weight() * @outward_share(limb)
   strain = (along * along + outward * outward).sqrt() / @strength(limb, hold) * 10_000.0
   rounds_to(along, load.along)
     and rounds_to(outward, load.outward)
@@ -143,4 +157,55 @@ pub spec fn is_borne(course: Route, build: Body, pose: Pose, idle: Limb?) -> Boo
   holds = loaded_holds(course, pose.stance, idle)
   rig = Rig { build, overhang: course.overhang, hips: pose.hips, holds }
   rig.is_borne_by(pose.loads) and rig.is_held_in_by(pose.loads)
+}
+
+// Loads that follow the rule for sharing the pull off the wall do add up to it.
+pub proof fn shares_hold_the_climber_in(rig: Rig, shares: [F64; 4], loads: [Load; 4]) {
+  require rig.holds[0] is not none or rig.holds[1] is not none
+  require rig.is_shared_as(shares, loads)
+  claim rig.is_held_in_by(loads)
+
+  spec (left, right) = (rig.outward_share(:left_foot), rig.outward_share(:right_foot))
+  prove -3.0 <= rig.sine() <= 3.0
+  prove 9.0 <= rig.weight() <= 9811.0
+  prove 0.1 <= rig.steadying_share() <= 1e8
+  prove 0.0 <= left <= 1.0 and 0.0 <= right <= 1.0
+  spec hands = max(rig.steadying_share(), rig.sine() - left - right)
+  prove 0.1 <= hands <= 1e8
+  prove hands >= rig.sine() - left - right
+  spec weight = rig.weight()
+  spec hand = rig.outward_share(:left_hand)
+  prove 0.0 <= hand <= 1e8
+  if rig.holds[0] is not none { rounding_loses_little(weight, hand, loads[0]) }
+  if rig.holds[1] is not none { rounding_loses_little(weight, hand, loads[1]) }
+  prove lists_part(weight, left, loads[2]) by {
+    if rig.holds[2] is not none { rounding_loses_little(weight, left, loads[2]) }
+  }
+
+  prove lists_part(weight, right, loads[3]) by {
+    if rig.holds[3] is not none { rounding_loses_little(weight, right, loads[3]) }
+  }
+
+  parts_add_up(weight, rig.sine(), hands, left, right, loads)
+}
+
+// The outward load is no less than this part of the weight, but for rounding.
+spec fn lists_part(weight: F64, part: F64, load: Load) -> Bool {
+  F64(load.outward) >= weight * part - 0.501
+}
+
+proof fn rounding_loses_little(weight: F64, part: F64, load: Load) {
+  require 9.0 <= weight <= 9811.0, 0.0 <= part <= 1e8, rounds_to(weight * part, load.outward)
+  claim lists_part(weight, part, load)
+}
+
+proof fn parts_add_up(weight: F64, sine: F64, hands: F64, left: F64, right: F64, loads: [Load; 4]) {
+  require 9.0 <= weight <= 9811.0, -3.0 <= sine <= 3.0, 0.0 <= left <= 1.0, 0.0 <= right <= 1.0
+  require 0.1 <= hands <= 1e8, hands >= sine - left - right
+  require lists_part(weight, left, loads[2]), lists_part(weight, right, loads[3])
+  require lists_part(weight, hands / 1.0, loads[0])
+    or lists_part(weight, hands / 1.0, loads[1])
+    or (lists_part(weight, hands / 2.0, loads[0]) and lists_part(weight, hands / 2.0, loads[1]))
+  claim F64(loads[0].outward + loads[1].outward + loads[2].outward + loads[3].outward)
+    >= weight * sine - 2.01
 }

@@ -15,7 +15,7 @@ pub const full = 10_000
 pub data Load {
   // Newtons along the wall, on the line between the hold and the hips.
   along: Size = 0,
-  // Newtons with which a hand keeps the climber from tipping off the wall.
+  // Newtons with which the limb holds the climber in to the wall.
   outward: Size = 0,
   // How much of its fresh strength the limb is using here, where 10,000 is all of it.
   strain: Size = 0,
@@ -193,6 +193,7 @@ fn Climber.loads(self, working: [Hold?; 4], hips: Point) -> [Load; 4]? {
   var struts = [statics.unused; 4], strengths = [0.0; 4]
   weight = F64(@body.mass) * gravity
   (_, cosine) = @tilt()
+  outward_shares = @outward_shares(working, hips)
   spec rig = @rig(working, hips)
   for at, limb in Limb.all {
     invariant every done: Limb {
@@ -206,11 +207,11 @@ fn Climber.loads(self, working: [Hold?; 4], hips: Point) -> [Load; 4]? {
 
     hold = working[Int(limb)] else continue
     strengths[Int(limb)] = @strength(limb, hips, hold)
-    struts[Int(limb)] = strut(limb, hips, hold, strengths[Int(limb)] / weight, cosine)
+    struts[Int(limb)] =
+      strut(limb, hips, hold, strengths[Int(limb)] / weight, outward_shares[Int(limb)], cosine)
   }
 
   shares = try statics.share_weight(struts)
-  outward_each = weight * @outward_share(working, hips)
   var loads = [Load {}; 4]
   for at, limb in Limb.all {
     invariant every done: Limb {
@@ -223,13 +224,14 @@ fn Climber.loads(self, working: [Hold?; 4], hips: Point) -> [Load; 4]? {
 
     if working[Int(limb)] is none { continue }
     along = shares[Int(limb)] * weight * cosine
-    outward = if limb.is_hand() { outward_each } else { 0.0 }
+    outward = weight * outward_shares[Int(limb)]
     strain = (along * along + outward * outward).sqrt() / strengths[Int(limb)] * F64(full)
     loads[Int(limb)] = Load { along: whole(along), outward: whole(outward), strain: whole(strain) }
   }
 
   // These are the shares that the claim says exist.
   prove rig.is_shared_as(shares, loads)
+  proof load_rules.shares_hold_the_climber_in(rig, shares, loads)
   loads
 }
 
@@ -258,17 +260,42 @@ fn Climber.strength(self, limb: Limb, hips: Point, hold: Hold) -> F64 {
   at_best * F64(hold.quality) / 100.0 * (0.5 + 0.5 * alignment)
 }
 
-// `strength` is in body weights, and `to_share` is how much of the weight acts along the wall. A
-// hand has no limit here, since whether it opens depends on how tired it is.
-fn strut(limb: Limb, hips: Point, hold: Hold, strength: F64, to_share: F64) -> Strut {
+// `strength` and `outward` are in body weights, and `to_share` is how much of the weight acts along
+// the wall. A foot can push with the strength that its outward load leaves. A hand has no limit
+// here, since whether it opens depends on how tired it is.
+fn strut(limb: Limb, hips: Point, hold: Hold, strength: F64, outward: F64, to_share: F64) -> Strut {
   line = limb.force_line(hips, hold.at)
   direction = -vec2(F64(line.x), F64(line.y)) / line.length()
   if limb.is_hand() {
     Strut { direction, ease: strength * strength, limit: F64.infinity() }
   } else {
-    Strut { direction, ease: strength * strength / leg_effort, limit: strength / to_share }
+    spare = (strength * strength - outward * outward).sqrt()
+    Strut { direction, ease: strength * strength / leg_effort, limit: spare / to_share }
   }
 }
+
+// The fraction of the body's weight with which each limb holds the climber in to the wall. The
+// hands steady the body. Each foot takes its part of whatever pull off the wall that leaves, and
+// the hands take the rest. They share equally, so that nobody scores a hold by merely touching it.
+fn Climber.outward_shares(self, working: [Hold?; 4], hips: Point) -> [F64; 4] {
+  claim every limb: Limb {
+    identical(result[Int(limb)], @rig(working, hips).outward_share(limb))
+  }
+
+  (sine, _) = @tilt()
+  steadying = @steadying_share(working, hips)
+  remaining = max(sine - steadying, 0.0)
+  (left, right) = (remaining * foot_part(working[2]), remaining * foot_part(working[3]))
+  hands = max(steadying, sine - left - right)
+  each_hand = hands / F64(working[..2].count(hold => hold is not none))
+  [each_hand, each_hand, left, right]
+}
+
+// The part that a foot takes on a jug. However it's bent or turned, a leg on a jug is good for 0.72
+// of the weight, and quality scales both alike. So this never overloads a hold.
+const foot_part_on_a_jug = 0.15
+
+fn foot_part(hold: Hold?) -> F64 { foot_part_on_a_jug * F64(hold?.quality else 0) / 100.0 }
 
 // How far the hips are from the wall, as a fraction of the leg's length.
 const standoff = 0.2
@@ -276,10 +303,9 @@ const standoff = 0.2
 // Even on a slab or in a dead hang, the hands pull in with this much of the weight to stay steady.
 const least_outward_share = 0.1
 
-// The fraction of the body's weight with which each working hand has to pull in to the wall. The
-// hands take equal parts, so that a climber can't score a hold by merely touching it.
-fn Climber.outward_share(self, working: [Hold?; 4], hips: Point) -> F64 {
-  claim identical(result, @rig(working, hips).outward_share())
+// The fraction of the body's weight with which the hands together stop it from tipping.
+fn Climber.steadying_share(self, working: [Hold?; 4], hips: Point) -> F64 {
+  claim identical(result, @rig(working, hips).steadying_share())
 
   (sine, cosine) = @tilt()
   hands = mean_height(working[0], working[1]) else panic("at most one hand is idle")
@@ -292,7 +318,7 @@ fn Climber.outward_share(self, working: [Hold?; 4], hips: Point) -> F64 {
     sine
   }
 
-  max(share, least_outward_share) / F64(working[..2].count(hold => hold is not none))
+  max(share, least_outward_share)
 }
 
 fn mean_height(left: Hold?, right: Hold?) -> F64? {

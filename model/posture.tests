@@ -34,6 +34,18 @@ test "one hand alone holds the whole weight, on any overhang" {
   expect F64(pose.loads[1].outward).is_near(outward * 60.0 * 9.81, 1.0)
 }
 
+test "on a roof, a foot takes a modest part by its hold's quality, and is strained by it" {
+  var climber = on_four_holds(90)
+  climber.route.holds[3].quality = 40
+  Pose { hips, loads, .. } = climber.pose(standing)
+
+  // The hands are 1,700 mm past the feet, and steadying leaves the part that's beyond the hips.
+  remaining = 60.0 * 9.81 * F64(1700 - hips.y) / 1700.0
+  expect F64(loads[2].outward).is_near(0.12 * remaining, 0.5)
+  expect F64(loads[3].outward).is_near(0.06 * remaining, 0.5)
+  expect loads.all(load => load.along == 0 and load.strain > 0)
+}
+
 test "the hips shift toward the foot that stays on" {
   climber = on_four_holds()
   expect climber.pose(standing, :left_foot).hips.x > 0

@@ -48,7 +48,7 @@ pub fn sample_route() -> Route {
         left_foot: Some(first_foothold),
         right_foot: Some(first_foothold + 1),
     };
-    Route { holds, overhang: 25, start }
+    Route { holds, overhang: 15, start }
 }
 
 /// Three heights at two levels. Within a level, each has the same grip for their weight.

@@ -70,7 +70,7 @@ fn random_body(dice: &mut Dice) -> Body {
 fn the_findings_on_random_routes_are_those_that_the_attempts_show() {
     let mut dice = Dice(4);
     let (mut reaches, mut shared_rests, mut planned_rests) = (0, 0, 0);
-    for seed in 0..25 {
+    for seed in 0..40 {
         let mut route = random_route(&mut dice, 18, 600, 220);
         for hold in &mut route.holds {
             hold.is_planned_rest = dice.between(0, 4) == 0;

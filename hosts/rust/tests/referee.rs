@@ -47,8 +47,9 @@ fn check_strain(load: &Load, strength: f64) {
     assert!((force - implied).abs() <= rounding, "a strain that its load doesn't give");
 }
 
-/// The hands that are at work pull in equally, and hard enough to stop the body from tipping.
-fn check_tipping(route: &Route, body: &Body, pose: &Pose, idle: Option<usize>) {
+/// The hands that are at work pull in equally, and hard enough to stop the body from tipping. They
+/// also take the rest of the pull off the wall, but for the feet's parts of it.
+fn check_outward(route: &Route, body: &Body, pose: &Pose, idle: Option<usize>) {
     let height = |limbs: [usize; 2]| {
         let working = limbs.into_iter().filter(|limb| Some(*limb) != idle);
         let holds: Vec<_> = working.filter_map(|limb| holds_of(&pose.stance)[limb]).collect();
@@ -62,10 +63,20 @@ fn check_tipping(route: &Route, body: &Body, pose: &Pose, idle: Option<usize>) {
         moment / (height([0, 1]).unwrap() - feet).max(standoff)
     });
 
+    let remaining = (sine - share.max(0.1)).max(0.0);
+    let foot = |limb: usize| {
+        let hold = holds_of(&pose.stance)[limb].filter(|_| Some(limb) != idle);
+        hold.map_or(0.0, |index| remaining * 0.0015 * route.holds[index].quality as f64)
+    };
     let hands: Vec<_> = (0..2).filter(|limb| Some(*limb) != idle).collect();
-    let each = weight_of(body) * share.max(0.1) / hands.len() as f64;
+    let each = (share.max(0.1).max(sine) - foot(2) - foot(3)) / hands.len() as f64;
     for (limb, load) in pose.loads.iter().enumerate() {
-        let expected = if hands.contains(&limb) { each } else { 0.0 };
+        let part = match limb {
+            0 | 1 if hands.contains(&limb) => each,
+            0 | 1 => 0.0,
+            _ => foot(limb),
+        };
+        let expected = weight_of(body) * part;
         assert!((load.outward as f64 - expected).abs() <= 0.55, "the wrong pull toward the wall");
     }
 }
@@ -95,7 +106,7 @@ fn check_phase(route: &Route, body: &Body, phase: &Phase, idle: Option<usize>) {
         assert_eq!(loads[limb], Load::with_defaults(), "a load on a limb that's idle");
     }
 
-    check_tipping(route, body, &phase.pose, idle);
+    check_outward(route, body, &phase.pose, idle);
 
     // Each of the four loads is rounded to a newton.
     assert!(across.hypot(up) <= 0.04 * weight + 2.0, "the weight isn't carried");
