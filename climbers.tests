@@ -309,3 +309,35 @@ test "of two tops with one number, the near one is climbed whichever is listed f
   route = wall_below(each([near, far], [far, near]))
   expect climb(route, average, one_go)[0].ending == :topped
 }
+
+// One move leads to hold 2, and a high foothold leads nearer to hold 3, which is far above.
+fn step(has_third: Bool) -> Route {
+  var route = Route { ..example(1700), overhang: 0 }
+  route.holds[3].at.x = -300
+  route.holds.push(Hold { ..route.holds[1], at: Point { x: 200, y: 1000 } })
+  if has_third {
+    route.holds.push(Hold { ..route.holds[3], at: Point { x: 0, y: 3700 }, role: :numbered(3) })
+  }
+
+  route
+}
+
+test "a stuck climber who has no time to get nearer stops where they are" {
+  body = Body { ..body_of_height(1700, 60, 900), skill: 100 }
+  leisurely = climb(step(has_third: true), body, one_go)[0]
+  expect leisurely.score == 2
+  expect leisurely.ending is :no_move_found(stuck) and stuck.obstacle == :out_of_reach(900)
+
+  hurried = climb(step(has_third: true), body, Options { attempts: 1, time_limit: 7 })[0]
+  expect hurried.ending is :no_move_found(stuck) and stuck.next == 5
+  expect hurried.score == 2
+}
+
+test "a hold that's out of reach doesn't cost a climber the one below it" {
+  body = Body { ..body_of_height(1700, 60, 600), skill: 100 }
+  expect tops(step(has_third: false), body)
+  for go in climb(step(has_third: true), body, Options {}) {
+    expect go.ending is :no_move_found(stuck) and stuck.next == 5
+    expect go.score == 2
+  }
+}
