@@ -22,6 +22,22 @@ pub fn plan(
   misreading: [F64],
   patience: Patience,
 ) -> Plan {
+  var search = explore(edit repertoire, progress, misreading, patience)
+  cheapest = search.finalists.first() else return Plan { steps: [], impasse: none }
+  if search.best_score == search.top { return search.plan_to(edit repertoire, cheapest, none) }
+
+  search.go_on_from_finalists(edit repertoire)
+  (last, impasse) = search.nearest_miss(edit repertoire)
+  search.plan_to(edit repertoire, last, impasse)
+}
+
+// Searches until the top is found or patience runs out. The cheapest finalist comes first.
+fn explore(
+  edit repertoire: Repertoire,
+  progress: Progress,
+  misreading: [F64],
+  patience: Patience,
+) -> Search {
   start = repertoire.climber.route.start
   var search = Search { progress, misreading, top: repertoire.climber.route.top() }
   search.offer(repertoire, Node { stance: start, cost: 0.0, came_by: none })
@@ -35,12 +51,7 @@ pub fn plan(
   }
 
   search.finalists.sort_by(id => search.nodes[id].cost)
-  cheapest = search.finalists.first() else return Plan { steps: [], impasse: none }
-  if search.best_score == search.top { return search.plan_to(edit repertoire, cheapest, none) }
-
-  search.go_on_from_finalists(edit repertoire)
-  (last, impasse) = search.nearest_miss(edit repertoire)
-  search.plan_to(edit repertoire, last, impasse)
+  search
 }
 
 // A stance, and the way to it.

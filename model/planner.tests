@@ -1,3 +1,8 @@
+import random
+import ../climbers { Options, climb }
+import ./ascent { Go }
+import ./attempt { Ending }
+import ./body { Body, body_of_height }
 import ./posture { Climber }
 import ./samples { average, foothold, jug, ladder }
 import ./wall { Hold, Pull }
@@ -94,4 +99,54 @@ test "a hold that looks bad is avoided" {
   var misreading = [1.0; 64]
   misreading[used] = 100.0
   expect plan_on(route, misreading).steps.all(step => step.to != used)
+}
+
+// A few holds below a top that nobody can reach, and a climber who may soon tire. With perfect
+// skill, nothing is left to luck.
+fn draw_stuck_climber(edit dice: random.Rng) -> Climber {
+  var route = ladder(2, overhang: dice.between(-10, 20))
+  for number in 3..=5 {
+    hold = jug(number, dice.between(-500, 500), dice.between(1500, 2500))
+    role = if dice.chance(0.3) { :unnumbered } else { hold.role }
+    route.holds.push(Hold { ..hold, role, quality: dice.between(30, 100) })
+  }
+
+  route.holds.push(jug(6, dice.between(-2000, 2000), 5000))
+  build = body_of_height(dice.between(1400, 1900), 60, dice.between(300, 900))
+  Climber { route, body: Body { ..build, endurance: dice.between(1, 20), skill: 100 } }
+}
+
+test "getting nearer to a hold that they can't take costs a climber nothing" (seed: Int) {
+  var dice = random.new(seed)
+  climber = draw_stuck_climber(edit dice)
+  time_limit = if dice.chance(0.5) { 360 } else { dice.between(2, 25) }
+  attempt = climb(climber.route, climber.body, Options { attempts: 1, time_limit })[0]
+  if attempt.start is none { return }
+
+  // Try every way that was found to the best number or on from it, each with a new attempt.
+  var repertoire = Repertoire(climber)
+  (progress, misreading) = (Progress(climber.route), [1.0; 64])
+  var search = explore(edit repertoire, progress, misreading, 2000)
+  search.go_on_from_finalists(edit repertoire)
+  next = climber.route.next_holds(search.best_score)[0]
+  tries = search.finalists.map(id => {
+    obstacle = [Limb.left_hand, Limb.right_hand]
+        .map(hand => repertoire.obstacle(search.nodes[id].stance, hand, next))
+        .min_by(each_obstacle => each_obstacle.remoteness())
+      else panic("there are two hands")
+    way = search.plan_to(edit repertoire, id, Impasse { next, obstacle, is_cut_short: false })
+    Go { climber, overgrip: 0, time_limit }.perform(way)
+  })
+
+  nearest_safe = tries.filter_map(each_try => remoteness_at_end(each_try.ending)).min()
+  expect remoteness_at_end(attempt.ending) == nearest_safe
+  if nearest_safe is none {
+    expect attempt == tries[0]
+  } else {
+    expect attempt.score == search.best_score
+  }
+}
+
+fn remoteness_at_end(ending: Ending) -> (Int, Int)? {
+  if ending is :no_move_found(stuck) { stuck.obstacle.remoteness() } else { none }
 }
