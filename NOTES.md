@@ -2,7 +2,6 @@
 
 ## Open questions about the spec
 - **Should a fall at a long reach count as an unfair reach?** Taken as no, so some go unreported. In README.md's example, the short climber's reach is unfair with a grip of 400 N. With 600 N it isn't, since they try a one-arm pull that they always fall from. The alternative is to try longer limbs after a fall too, which would also report falls where height only saves some strength.
-- **Should a stuck climber risk a fall to get to the nearest stance?** Taken as yes. On 200 random routes with a top that nobody can reach, 14 climbers fell only because they went there, and 5 of them lost 2 to 5 numbers by it. If all of a body's best attempts end that way, its unfair reach goes unreported. Stopping at the easiest stance on their best number would avoid that, but would overstate the distances.
 
 ## What must always hold
 1. A climber never uses a hold that's beyond their reach.
@@ -14,6 +13,7 @@
 7. The same route, body and seed give the same attempts, whoever else is climbing, and wherever on the wall the route is drawn.
 8. If a hold is said to be N mm out of reach, then from where the climber stopped, a hand can touch a point N mm nearer, in a pose that they can hold when fresh, and no point much farther out.
 9. A hold is never called "in reach" unless a hand that can let go can touch it from such a pose.
+10. Getting nearer to a hold that they can't take never costs a climber a number, or a fall.
 
 ## Other rules
 - Every move is static, with no jumps. A route with a jump stops a body that can't span it, and the attempt says how far short it was.
@@ -30,7 +30,8 @@
 - A forearm drains above 15% strain and recovers below it. An empty one has 15% of its strength.
 - One hand on the highest number is a top, and ends the attempt. Numbers may skip or repeat.
 - A climber takes the first good way that they find, which may not be the easiest. So they sometimes fall where another sequence would have held.
-- A climber who finds no way to the top goes to the stance that comes nearest to the next number, and stops there. Nearness goes by the reasons in README.md's table, nearest first, and then by the distance. If they fall or run out of time on the way there, that's the ending.
+- A climber who finds no way to the top stops at the stance nearest the next number that they can get to without a fall and in time. The reason and the distance are judged from there. Nearness goes by the reasons in README.md's table, nearest first, and then by the distance. Each stance is tried only by the one way that they found to it.
+- If they can't get safely to any stance on their best number, they take the easiest way that they found to it, and its fall or the clock ends the attempt.
 - A stuck climber doesn't go back to a lower number to get nearer the next one. They keep a hand on their best number, or go on from it over unnumbered holds.
 - Balance is judged only in poses, and not while the hips shift between them.
 - A rest is taken only if it sheds a twentieth of one forearm's capacity in all, and leaves time for the planned moves. A climber will go one move out of their way for it.

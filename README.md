@@ -55,6 +55,8 @@ It prints:
 
 `cargo doc` gives every field's unit and range. A number out of range is refused, and a broken start or a route with no numbers fails with `BadRoute`.
 
+A climber who sees no way to the top stops as near the next number as they can get without a fall and in time. They only fall or run out of time if the easiest way that they found to their best number ends so too, and then that's the way they take.
+
 A climber who finds no move is given one of four reasons, from the stance where they stopped. It's judged only for a hand that can let go, and only from poses that the body, when fresh, can hold with that hand off.
 
 | Reason | What it means |
@@ -115,7 +117,8 @@ The proofs cover every call that returns. They don't say that a climber gets any
 - That the search finds tops and starts, even where two holds share the top number, and that less skill means a harder grip.
 - That a route gives the same attempts wherever on the wall it's drawn, and that the hips' grid misses no easy one-handed pose by more than 50 mm.
 - That a stuck climber is told of a hold with the next number, that the reason is true, and that its distance is right to 3 mm with the hips on their 50 mm grid. model/impasse.tests checks this by offering trial holds, on drawn routes whose numbers may skip or repeat, with ample patience and with little.
-- That a stuck climber stops at the nearest stance that their best number leads to. If the ending says "stopped looking", it's only the nearest that they considered.
+- That a stuck climber who never tires stops at the nearest stance that their best number leads to. If the ending says "stopped looking", it's only the nearest that they considered.
+- That one who tires or is short of time stops at the nearest that they can get to safely by the ways that they found, or else does just what the easiest way gives.
 - That a climber rests where it helps, and leaves time for their moves.
 - That in each pose a foot keeps its distance from the hips, and isn't given more load than its hold takes.
 - That `describe` names the right hand, hold and reason, and that `BadRoute` names the right mistake.

@@ -152,15 +152,19 @@ export fn climb(route: Route, body: Body, options: Options) -> List<Attempt> fai
 
   route.check()
   progress = Progress(route)
-  var repertoire = Repertoire(Climber { route, body }), attempts = List<Attempt>()
+  climber = Climber { route, body }
+  var repertoire = Repertoire(climber), attempts = List<Attempt>()
   for number in 0..options.attempts {
     // Every body has the same luck on its nth go, so only their builds and skill tell them apart.
     var luck = random.stream(options.seed, number)
     overgrip = draw_overgrip(body, edit luck)
     misreading = misread(route, body, edit luck)
 
-    plan = planner.plan(edit repertoire, progress, misreading, options.patience)
-    go = Go { climber: repertoire.climber, overgrip, time_limit: options.time_limit }
+    go = Go { climber, overgrip, time_limit: options.time_limit }
+    plan = planner.plan(edit repertoire, progress, misreading, options.patience, way => {
+      go.perform(way).ending is :no_move_found(_)
+    })
+
     attempts.push(go.perform(plan))
   }
 

@@ -46,7 +46,7 @@ fn draw_climber(edit dice: random.Rng) -> Climber {
   }
 }
 
-data Stuck { climber: Climber, score: Int, stopped: Stance, impasse: Impasse }
+data Stuck { climber: Climber, options: Options, score: Int, stopped: Stance, impasse: Impasse }
 
 // The same, with three more holds near the top, and numbers that skip, repeat and come in any
 // order.
@@ -71,6 +71,13 @@ fn draw_climber_of_odd_numbers(edit dice: random.Rng) -> Climber {
 
 const ample_patience = 100_000
 
+fn stuck_on_one_go(climber: Climber, options: Options) -> Stuck? {
+  go = climb(climber.route, climber.body, options)[0]
+  :no_move_found(found) = go.ending else return none
+  stopped = go.moves.last()?.settle.pose.stance else climber.route.start
+  Stuck { climber, options, score: go.score, stopped, impasse: found }
+}
+
 // Draws climbers until one finds no move.
 fn draw_stuck_climber(
   seed: Int,
@@ -79,12 +86,15 @@ fn draw_stuck_climber(
 ) -> Stuck {
   var dice = random.new(seed)
   loop {
-    climber = draw(edit dice)
-    go = climb(climber.route, climber.body, Options { attempts: 1, seed, patience })[0]
-    :no_move_found(found) = go.ending else continue
-    stopped = go.moves.last()?.settle.pose.stance else climber.route.start
-    return Stuck { climber, score: go.score, stopped, impasse: found }
+    options = Options { attempts: 1, seed, patience }
+    if stuck_on_one_go(draw(edit dice), options) is some(stuck) { return stuck }
   }
+}
+
+// The same go by a climber who never tires, and so has no reason to stop short.
+fn Stuck.if_tireless(self) -> Stuck {
+  body = Body { ..@climber.body, endurance: 86_400 }
+  stuck_on_one_go(Climber { ..@climber, body }, @options) else panic("they're as stuck as before")
 }
 
 // The holds with the lowest number above the score.
@@ -196,15 +206,15 @@ fn Stuck.expect_nearest_stance(self) {
   }
 }
 
-test "a stuck climber stops at the nearest stance that their best number leads to" (seed: Int) {
-  draw_stuck_climber(seed, draw_climber).expect_nearest_stance()
+test "a tireless climber stops at the nearest stance that their best number leads to" (seed: Int) {
+  draw_stuck_climber(seed, draw_climber).if_tireless().expect_nearest_stance()
 }
 
 test "the reason and the stance are right when numbers skip or repeat" (seed: Int) {
   stuck = draw_stuck_climber(seed, draw_climber_of_odd_numbers)
   expect not stuck.impasse.is_cut_short
   stuck.expect_true_reason()
-  stuck.expect_nearest_stance()
+  stuck.if_tireless().expect_nearest_stance()
 }
 
 type LittlePatience = Int where 0 <= it <= 60
@@ -215,7 +225,7 @@ test "an impatient climber's reason is true, and they own up to any stance that 
 ) {
   stuck = draw_stuck_climber(seed, draw_climber_of_odd_numbers, patience)
   stuck.expect_true_reason()
-  if not stuck.impasse.is_cut_short { stuck.expect_nearest_stance() }
+  if not stuck.impasse.is_cut_short { stuck.if_tireless().expect_nearest_stance() }
 
   // However soon they give up, it's never with a higher number one move away.
   var moves = Repertoire(stuck.climber)

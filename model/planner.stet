@@ -16,19 +16,27 @@ import ./route { Route, Stance, Step }
 pub type Patience = Int where it >= 0
 
 // `misreading` has a factor for each hold, by which this climber misjudges the cost of going to it.
+// `is_safe` says whether they'd get to the end of a plan, without a fall and in time.
 pub fn plan(
   edit repertoire: Repertoire,
   progress: Progress,
   misreading: [F64],
   patience: Patience,
+  is_safe: fn(Plan) -> Bool,
 ) -> Plan {
   var search = explore(edit repertoire, progress, misreading, patience)
   cheapest = search.finalists.first() else return Plan { steps: [], impasse: none }
   if search.best_score == search.top { return search.plan_to(edit repertoire, cheapest, none) }
 
   search.go_on_from_finalists(edit repertoire)
-  (last, impasse) = search.nearest_miss(edit repertoire)
-  search.plan_to(edit repertoire, last, impasse)
+  misses = search.misses(edit repertoire)
+  for last, impasse in misses {
+    way = search.plan_to(edit repertoire, last, impasse)
+    if is_safe(way) { return way }
+  }
+
+  // Every way ends badly, and getting nearer mustn't make that worse.
+  search.plan_to(edit repertoire, cheapest, misses.get(cheapest))
 }
 
 // Searches until the top is found or patience runs out. The cheapest finalist comes first.
@@ -219,8 +227,8 @@ fn Search.leads_on(self, route: Route, node: Node) -> Bool {
   not takes_a_number and route.score(node.stance) < @best_score and @tried.has(node.stance)
 }
 
-// Returns the first finalist among those that come nearest to the next hold, and what stops it.
-fn Search.nearest_miss(self, edit repertoire: Repertoire) -> (NodeId, Impasse) {
+// Returns what stops each finalist, starting with those that come nearest to the next hold.
+fn Search.misses(self, edit repertoire: Repertoire) -> Map<NodeId, Impasse> {
   var misses = List<(NodeId, Impasse)>()
   for next in repertoire.climber.route.next_holds(@best_score) {
     for id in @finalists {
@@ -231,7 +239,12 @@ fn Search.nearest_miss(self, edit repertoire: Repertoire) -> (NodeId, Impasse) {
     }
   }
 
-  misses.min_by(((_, miss)) => miss.obstacle.remoteness()) else panic("a higher hold exists")
+  var nearest = Map<NodeId, Impasse>()
+  for (id, miss) in misses.sorted_by(((_, each_miss)) => each_miss.obstacle.remoteness()) {
+    if not nearest.has(id) { nearest[id] = miss }
+  }
+
+  nearest
 }
 
 // Nobody steps aside to rest if they'd get as good a rest within this many steps anyway.

@@ -9,7 +9,7 @@ import ./wall { Hold, Pull }
 
 fn plan_on(route: Route, misreading: [F64] = [1.0; 64], patience: Patience = 2000) -> Plan {
   var repertoire = Repertoire(Climber { route, body: average })
-  plan(edit repertoire, Progress(route), misreading, patience)
+  plan(edit repertoire, Progress(route), misreading, patience, _ => true)
 }
 
 fn last_stance(route: Route, steps: [Step]) -> Stance {
