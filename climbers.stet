@@ -11,6 +11,7 @@ import ./model/body { Body, Seconds }
 import ./model/findings { UnfairReach, UnintendedRest }
 import ./model/forearms { Overgrip }
 import ./model/planner { Patience }
+import ./model/pose_book { PoseBook }
 import ./model/posture { Climber }
 import ./model/progress { Progress }
 import ./model/repertoire { Repertoire }
@@ -160,7 +161,7 @@ export fn climb(route: Route, body: Body, options: Options) -> List<Attempt> fai
     overgrip = draw_overgrip(body, edit luck)
     misreading = misread(route, body, edit luck)
 
-    go = Go { climber, overgrip, time_limit: options.time_limit }
+    var go = Go { poses: PoseBook(climber), overgrip, time_limit: options.time_limit }
     plan = planner.plan(edit repertoire, progress, misreading, options.patience, way => {
       go.perform(way).ending is :no_move_found(_)
     })

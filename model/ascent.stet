@@ -4,16 +4,17 @@ import ./attempt { Attempt, Ending, Fall, Move, Phase, Rest }
 import ./body { Limb, Seconds }
 import ./forearms { Forearms, Overgrip, Spell }
 import ./impasse { Impasse }
-import ./posture { Climber, Pose }
+import ./pose_book { PoseBook }
+import ./posture { Pose }
 import ./route { Stance, Step }
 import ./rules
 import ./timeline { Terms, end_of }
 
-// All that stays the same during one attempt.
-pub data Go { climber: read Climber, overgrip: Overgrip, time_limit: Seconds }
+// The conditions of one attempt. Only the book changes, as it fills.
+pub data Go { poses: PoseBook, overgrip: Overgrip, time_limit: Seconds }
 
 pub spec fn Go.terms(self) -> Terms {
-  Terms { build: @climber.body, overgrip: @overgrip, time_limit: @time_limit }
+  Terms { build: @poses.climber.body, overgrip: @overgrip, time_limit: @time_limit }
 }
 
 // How long each of a move's three phases takes.
@@ -31,23 +32,23 @@ pub data Plan {
   impasse: Impasse?,
 }
 
-pub fn Go.perform(self, plan: Plan) -> Attempt {
-  claim rules.keeps_the_rules(@climber.route, @climber.body, result)
+pub fn Go.perform(edit self, plan: Plan) -> Attempt {
+  claim rules.keeps_the_rules(@poses.climber.route, @poses.climber.body, result)
   claim @terms().are_kept_by(result)
 
   start = @get_on() catch ending {
     return Attempt { start: none, moves: [], rests: [], score: 0, ending }
   }
 
-  var ascent = Ascent { start, now: start, score: @climber.route.score(start.pose.stance) }
-  ending = ascent.follow(self, plan) catch early { early }
+  var ascent = Ascent { start, now: start, score: @poses.climber.route.score(start.pose.stance) }
+  ending = ascent.follow(edit self, plan) catch early { early }
   Attempt { start, moves: ascent.moves, rests: ascent.rests, score: ascent.score, ending }
 }
 
 type Ascent { start: Phase, now: Phase, moves: List<Move> = [], rests: List<Rest> = [], score: Int }
 
 spec fn Ascent.is_sound(self, go: Go) -> Bool {
-  climber = go.climber
+  climber = go.poses.climber
   rules.are_legal_moves(climber.route, climber.body, @moves)
     and rules.are_legal_rests(climber.route, climber.body, @moves, @rests)
     and @now.pose.stance == rules.stance_after(climber.route, @moves, @moves.size)
@@ -57,17 +58,17 @@ spec fn Ascent.is_sound(self, go: Go) -> Bool {
 }
 
 spec fn Ascent.may_end_by(self, go: Go, ending: Ending) -> Bool {
-  rules.is_ending_from(go.climber.route, @now.pose.stance, @score, ending)
+  rules.is_ending_from(go.poses.climber.route, @now.pose.stance, @score, ending)
     and if ending == :out_of_time { @now.ends_at + 3600 > go.time_limit * 1000 }
 }
 
-fn Ascent.follow(edit self, go: Go, plan: Plan) -> Ending {
+fn Ascent.follow(edit self, edit go: Go, plan: Plan) -> Ending {
   proved require @is_sound(go)
   claim @is_sound(go) and @start == old @start
   claim if succeeds { @may_end_by(go, result) }
   claim if fails early { @may_end_by(go, early) }
 
-  top = go.climber.route.top()
+  top = go.poses.climber.route.top()
   for at, step in plan.steps {
     // Whenever the climber comes off, the record so far keeps the rules.
     invariant @is_sound(go) and @start == old @start
@@ -86,7 +87,8 @@ fn Ascent.follow(edit self, go: Go, plan: Plan) -> Ending {
     }
 
     // A move that fails partway leaves no trace, so a hold that was only touched never scores.
-    @add_move(go, go.move(@now, step))
+    move = go.move(@now, step)
+    @add_move(go, move)
   }
 
   if @score == top { return :topped }
@@ -98,7 +100,7 @@ fn Ascent.add_move(edit self, go: Go, move: Move) {
   claim @is_sound(go) and @now == move.settle and @start == old @start
 
   @now = move.settle
-  @score = max(@score, go.climber.route.score(move.settle.pose.stance))
+  @score = max(@score, go.poses.climber.route.score(move.settle.pose.stance))
   @moves.push(move)
 }
 
@@ -120,16 +122,18 @@ const least_gain_of_a_rest = 500
 
 // Shakes out for as long as that helps. Returns none if this is no place to rest, or there's no
 // need.
-fn Go.shake_out(self, from: Phase, deadline: Int) -> List<Phase>? {
+fn Go.shake_out(edit self, from: Phase, deadline: Int) -> List<Phase>? {
   claim if result is some(shakes) { @is_rest_from(from, shakes) }
 
   if from.forearms.total() < least_gain_of_a_rest { return none }
-  left_free = try @climber.easiest_pose(from.pose.stance, :left_hand)
-  right_free = try @climber.easiest_pose(from.pose.stance, :right_hand)
+  left_free = try @poses.easiest(from.pose.stance, :left_hand)
+  right_free = try @poses.easiest(from.pose.stance, :right_hand)
 
   var shakes = List<Phase>(), now = from
   while now.ends_at + 2 * shake_spell <= deadline {
-    invariant rules.are_legal_shakes(@climber.route, @climber.body, from.pose.stance, shakes)
+    invariant rules.are_legal_shakes(
+      @poses.climber.route, @poses.climber.body, from.pose.stance, shakes,
+    )
     invariant @terms().are_shakes_from(end_of(from), shakes) and shakes.size % 2 == 0
     invariant end_of(now) == timeline.after_shakes(end_of(from), shakes, shakes.size)
 
@@ -149,7 +153,7 @@ fn Go.shake_out(self, from: Phase, deadline: Int) -> List<Phase>? {
 data Detour { out: Move, shakes: List<Phase>, back: Move }
 
 // Steps aside, rests and steps back. Returns none unless the climber would be fresher for all that.
-fn Go.detour(self, from: Phase, aside: Step, deadline: Int) -> Detour? {
+fn Go.detour(edit self, from: Phase, aside: Step, deadline: Int) -> Detour? {
   claim if result is some(detour) {
     @is_move_from(from, detour.out)
       and @is_rest_from(detour.out.settle, detour.shakes)
@@ -172,24 +176,24 @@ fn is_fresher(after: Forearms, before: Forearms, gain: Int) -> Bool {
     and max(after.left, after.right) <= max(before.left, before.right)
 }
 
-fn Go.get_on(self) -> Phase {
-  pose = @climber.easiest_pose(@climber.route.start) else fail Ending.no_start_found
+fn Go.get_on(edit self) -> Phase {
+  pose = @poses.easiest(@poses.climber.route.start) else fail Ending.no_start_found
   @hold(Phase { pose, forearms: Forearms {}, ends_at: 0 }, pose, start_spell, none)
 }
 
 spec fn Go.is_move_from(self, from: Phase, move: Move) -> Bool {
-  rules.is_legal_move(@climber.route, @climber.body, move)
+  rules.is_legal_move(@poses.climber.route, @poses.climber.body, move)
     and move.release.pose.stance == from.pose.stance
     and @terms().is_move_from(end_of(from), move)
 }
 
 spec fn Go.is_rest_from(self, from: Phase, shakes: [Phase]) -> Bool {
-  rules.are_legal_shakes(@climber.route, @climber.body, from.pose.stance, shakes)
+  rules.are_legal_shakes(@poses.climber.route, @poses.climber.body, from.pose.stance, shakes)
     and @terms().are_shakes_from(end_of(from), shakes)
     and timeline.pump_shed(end_of(from), shakes) >= 500
 }
 
-fn Go.move(self, from: Phase, step: Step) -> Move {
+fn Go.move(edit self, from: Phase, step: Step) -> Move {
   claim if succeeds { @is_move_from(from, result) }
   claim if fails ending {
     (ending == :out_of_time and from.ends_at + 3600 > @time_limit * 1000)
@@ -200,9 +204,9 @@ fn Go.move(self, from: Phase, step: Step) -> Move {
 
   before = from.pose.stance
   after = before.after(step)
-  leaving = @climber.easiest_pose(before, step.limb) else panic("a planned limb can let go")
-  arriving = @climber.easiest_pose(after, step.limb) else panic("a planned hold can be reached")
-  settled = @climber.easiest_pose(after) else panic("a planned stance can be held")
+  leaving = @poses.easiest(before, step.limb) else panic("a planned limb can let go")
+  arriving = @poses.easiest(after, step.limb) else panic("a planned hold can be reached")
+  settled = @poses.easiest(after) else panic("a planned stance can be held")
 
   spell = phase_spell(step.limb)
   release = @hold(from, leaving, spell, step)
@@ -224,7 +228,7 @@ fn Go.hold(self, previous: Phase, pose: Pose, spell: Spell, trying: Step?) -> Ph
   ends_at = previous.ends_at + spell
   if ends_at > @time_limit * 1000 { fail Ending.out_of_time }
 
-  tired = previous.forearms.after(@climber.body, pose, spell, @overgrip)
+  tired = previous.forearms.after(@poses.climber.body, pose, spell, @overgrip)
   if tired.opening_hand(pose) is some(hand) {
     hold = if hand == :left_hand { pose.stance.left_hand } else { pose.stance.right_hand }
     fail Ending.fell(Fall { hand, hold, trying })

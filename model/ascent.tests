@@ -1,4 +1,5 @@
 import ./body { Body }
+import ./posture { Climber }
 import ./route { Route }
 import ./samples { average, ladder }
 
@@ -10,8 +11,8 @@ fn perform(
   body: Body = average,
   time_limit: Seconds = 360,
 ) -> Attempt {
-  climber = Climber { route, body }
-  Go { climber, overgrip: 0, time_limit }.perform(Plan { steps, impasse: stuck })
+  var go = Go { poses: PoseBook(Climber { route, body }), overgrip: 0, time_limit }
+  go.perform(Plan { steps, impasse: stuck })
 }
 
 const up_four_rungs: List<Step> = [
@@ -73,10 +74,8 @@ test "a body that doesn't fit the start scores nothing" {
 fn tired_on_the_start(route: Route, forearms: Forearms, deadline: Int = 360_000) -> List<Phase>? {
   climber = Climber { route, body: average }
   pose = climber.easiest_pose(route.start) else panic("no start")
-  Go { climber, overgrip: 0, time_limit: 360 }.shake_out(
-    Phase { pose, forearms, ends_at: 0 },
-    deadline,
-  )
+  var go = Go { poses: PoseBook(climber), overgrip: 0, time_limit: 360 }
+  go.shake_out(Phase { pose, forearms, ends_at: 0 }, deadline)
 }
 
 const pumped = Forearms { left: 4000, right: 4000 }

@@ -3,6 +3,7 @@ import ../climbers { Options, climb }
 import ./ascent { Go }
 import ./attempt { Ending }
 import ./body { Body, body_of_height }
+import ./pose_book { PoseBook }
 import ./posture { Climber }
 import ./samples { average, foothold, jug, ladder }
 import ./wall { Hold, Pull }
@@ -123,8 +124,9 @@ test "getting nearer to a hold that they can't take costs a climber nothing" (se
   attempt = climb(climber.route, climber.body, Options { attempts: 1, time_limit })[0]
   if attempt.start is none { return }
 
-  // Try every way that was found to the best number or on from it, each with a new attempt.
+  // Try every way that was found to the best number or on from it.
   var repertoire = Repertoire(climber)
+  var go = Go { poses: PoseBook(climber), overgrip: 0, time_limit }
   (progress, misreading) = (Progress(climber.route), [1.0; 64])
   var search = explore(edit repertoire, progress, misreading, 2000)
   search.go_on_from_finalists(edit repertoire)
@@ -135,7 +137,7 @@ test "getting nearer to a hold that they can't take costs a climber nothing" (se
         .min_by(each_obstacle => each_obstacle.remoteness())
       else panic("there are two hands")
     way = search.plan_to(edit repertoire, id, Impasse { next, obstacle, is_cut_short: false })
-    Go { climber, overgrip: 0, time_limit }.perform(way)
+    go.perform(way)
   })
 
   nearest_safe = tries.filter_map(each_try => remoteness_at_end(each_try.ending)).min()

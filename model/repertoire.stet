@@ -11,6 +11,7 @@ pub type Repertoire {
   // Keyed by `support`, since where the moving limb starts from makes no difference.
   placements: Map<(Stance, Limb), List<Placement>> = Map(),
   settling_efforts: Map<Stance, F64?> = Map(),
+  shelters: Map<Stance, Shelter?> = Map(),
   obstacles: Map<((Stance, Limb), Size), Obstacle> = Map(),
 }
 
@@ -56,22 +57,35 @@ const shelter_margin = 500
 // Returns the step to the neighboring stance that's best for shaking out, if that's clearly better
 // than all of `rivals`. It never raises the score, and the climber can take it back afterward.
 pub fn Repertoire.step_to_shelter(edit self, stance: Stance, rivals: [Stance]) -> Step? {
-  var best: Step? = none, lowest = Int.max_value()
+  shelter = try @best_shelter(stance)
   for rival in rivals {
-    if @shaking_strain(rival) is some(strain) { lowest = min(lowest, strain - shelter_margin) }
+    if @shaking_strain(rival) is some(strain) and shelter.strain >= strain - shelter_margin {
+      return none
+    }
   }
 
+  shelter.step
+}
+
+// A step aside, and the strain of shaking out after it.
+data Shelter { step: Step, strain: Int }
+
+fn Repertoire.best_shelter(edit self, stance: Stance) -> Shelter? {
+  if @shelters.get(stance) is some(known) { return known }
+
+  var best: Shelter? = none
   for limb in Limb.all {
     for choice in @choices(stance, limb) {
-      shelter = stance.after(choice.step)
-      if @climber.route.score(shelter) > @climber.route.score(stance) { continue }
-      strain = @shaking_strain(shelter) else continue
-      if strain < lowest and @settling_effort(shelter) is not none {
-        (best, lowest) = (choice.step, strain)
+      aside = stance.after(choice.step)
+      if @climber.route.score(aside) > @climber.route.score(stance) { continue }
+      strain = @shaking_strain(aside) else continue
+      if strain < (best?.strain else Int.max_value()) and @settling_effort(aside) is not none {
+        best = Shelter { step: choice.step, strain }
       }
     }
   }
 
+  @shelters[stance] = best
   best
 }
 

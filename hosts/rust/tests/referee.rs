@@ -258,6 +258,17 @@ fn a_crowded_wall_of_a_thousand_holds_is_topped_in_modest_memory() {
 }
 
 #[test]
+fn a_climber_who_is_stuck_and_short_of_time_tries_every_way_on_a_crowded_wall() {
+    let mut route = Route { overhang: 15, ..random_route(&mut Dice(2), 1000, 1500, 15) };
+    let far = Point { x: 0, y: 20_000 };
+    route.holds.push(Hold { at: far, role: Role::Numbered(2000), ..route.holds[0].clone() });
+    let body = body_of_height(1700, 60, 900).unwrap();
+    let options = Options { attempts: 1, time_limit: 60, ..Options::with_defaults() };
+    let attempts = stet::Limits::new().memory(512 << 20).run(|| judge(&route, &body, &options));
+    assert_eq!(attempts[0].ending, Ending::OutOfTime);
+}
+
+#[test]
 fn bodies_and_walls_at_the_ends_of_their_ranges_keep_the_rules() {
     let mut route = random_route(&mut Dice(3), 8, 600, 300);
     for hold in &mut route.holds {
