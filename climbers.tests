@@ -341,3 +341,30 @@ test "a hold that's out of reach doesn't cost a climber the one below it" {
     expect go.score == 2
   }
 }
+
+fn reach() -> Route { Route { ..example(2350), overhang: 0 } }
+
+test "a long reach is unfair to a short climber who finds no move" {
+  [found] = compare(reach(), [short, tall], Options {}).unfair_reaches else panic("not just one")
+  expect (found.body, found.score, found.passed_with_lengths_of) == (0, 1, 1)
+  expect found.ending is :no_move_found(stuck)
+    and stuck.next == 3
+    and stuck.obstacle == :out_of_reach(316)
+}
+
+test "a long reach is unfair to a short climber who tries it and falls" {
+  report = compare(reach(), [Body { ..short, grip: 600 }, tall], Options {})
+  expect report.attempts[0].all(go => go.score == 1 and go.ending is :fell(_))
+  expect report.unfair_reaches.map(found => (found.body, found.score, found.passed_with_lengths_of))
+    == [(0, 1, 1)]
+  expect report.unfair_reaches[0].ending is :fell(_)
+}
+
+test "a fall isn't unfair if longer limbs get no higher" {
+  var route = reach()
+  route.start = Stance { ..route.start, left_foot: none, right_foot: none }
+  bodies = [1450, 1800].map(height => Body { ..body_of_height(height, 42, 400), endurance: 1 })
+  report = compare(route, bodies, Options {})
+  expect report.attempts.all(goes => goes.all(go => go.score == 0 and go.ending is :fell(_)))
+  expect report.unfair_reaches.is_empty()
+}
