@@ -7,10 +7,18 @@ import ./body { Body }
 import ./findings { UnfairReach, UnintendedRest }
 import ./route { Route }
 
-// This is one of the best of the attempts, and it ended for want of a move or a start.
+pub spec fn found_no_way(go: Attempt) -> Bool { go.ending is :no_move_found(_) | :no_start_found }
+
+// This is one of the best of the attempts, and it ended in a fall or for want of a move or a start.
 pub spec fn is_stuck_at_best(goes: [Attempt], go: Attempt) -> Bool {
-  go.ending is :no_move_found(_) | :no_start_found
-    and every other in goes { other.score <= go.score }
+  (found_no_way(go) or go.ending is :fell(_)) and every other in goes { other.score <= go.score }
+}
+
+// A finding may give this attempt's ending. It only gives a fall if no best attempt found no way.
+pub spec fn is_the_one_to_give(goes: [Attempt], go: Attempt) -> Bool {
+  is_stuck_at_best(goes, go)
+    and (found_no_way(go)
+      or every other in goes { other.score < go.score or not found_no_way(other) })
 }
 
 pub spec fn length_of(build: Body) -> Int { build.arm + build.leg + build.torso + build.shoulder }
@@ -48,7 +56,7 @@ pub spec fn is_unfair(
   stuck = bodies.get(reach.body) else return false
   longer = bodies.get(reach.passed_with_lengths_of) else return false
   (any go in goes {
-    is_stuck_at_best(goes, go) and go.score == reach.score and go.ending == reach.ending
+    is_the_one_to_give(goes, go) and go.score == reach.score and go.ending == reach.ending
   })
     and would_pass(course, options, stuck, longer, reach.score)
     and every other in bodies {

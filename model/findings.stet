@@ -29,7 +29,7 @@ pub data UnintendedRest {
 // Returns a best attempt that ended for want of a move or a start, if there is one.
 pub fn stuck_attempt(attempts: [Attempt]) -> read Attempt? {
   claim if result is some(go) {
-    attempts.has(go) and is_stuck_at_best(attempts, go)
+    attempts.has(go) and finding_rules.is_the_one_to_give(attempts, go)
   } else {
     every go in attempts { not is_stuck_at_best(attempts, go) }
   }

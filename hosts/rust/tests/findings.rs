@@ -18,9 +18,10 @@ fn unfair_reach(
     let body = &field[index];
     let goes = climb(route, body, options).unwrap();
     let score = goes.iter().map(|go| go.score).max()?;
-    let stuck = goes.iter().find(|go| {
-        go.score == score && matches!(go.ending, Ending::NoMoveFound(_) | Ending::NoStartFound)
-    })?;
+    let best = || goes.iter().filter(|go| go.score == score);
+    let stuck = best()
+        .find(|go| matches!(go.ending, Ending::NoMoveFound(_) | Ending::NoStartFound))
+        .or_else(|| best().find(|go| matches!(go.ending, Ending::Fell(_))))?;
 
     let longer = (0..field.len()).filter(|&other| length_of(&field[other]) > length_of(body));
     let passing = longer.filter(|&other| {
@@ -69,7 +70,7 @@ fn random_body(dice: &mut Dice) -> Body {
 #[test]
 fn the_findings_on_random_routes_are_those_that_the_attempts_show() {
     let mut dice = Dice(4);
-    let (mut reaches, mut shared_rests, mut planned_rests) = (0, 0, 0);
+    let (mut reaches, mut falls, mut shared_rests, mut planned_rests) = (0, 0, 0, 0);
     for seed in 0..40 {
         let mut route = random_route(&mut dice, 18, 600, 220);
         for hold in &mut route.holds {
@@ -90,6 +91,8 @@ fn the_findings_on_random_routes_are_those_that_the_attempts_show() {
         );
 
         reaches += report.unfair_reaches.len();
+        let endings = report.unfair_reaches.iter().map(|reach| &reach.ending);
+        falls += endings.filter(|ending| matches!(ending, Ending::Fell(_))).count();
         shared_rests += report.unintended_rests.iter().filter(|rest| rest.bodies.len() > 1).count();
         let rests = report.attempts.iter().flatten().flat_map(|go| &go.rests);
         planned_rests +=
@@ -97,7 +100,7 @@ fn the_findings_on_random_routes_are_those_that_the_attempts_show() {
     }
 
     assert!(
-        reaches > 10 && shared_rests > 2 && planned_rests > 5,
+        reaches - falls > 10 && falls > 2 && shared_rests > 2 && planned_rests > 5,
         "the routes should show every case"
     );
 }
