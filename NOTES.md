@@ -1,7 +1,7 @@
 # Notes
 
 ## Open questions about the spec
-- **Should a fall at a long reach count as an unfair reach?** Taken as no, so some go unreported. In README.md's example, the short climber's reach is unfair with a grip of 400 N. With 600 N it isn't, since they try a one-arm pull that they always fall from. The alternative is to try longer limbs after a fall too, which would also report falls where height only saves some strength.
+None.
 
 ## What must always hold
 1. A climber never uses a hold that's beyond their reach.
@@ -14,6 +14,7 @@
 8. If a hold is said to be N mm out of reach, then from where the climber stopped, a hand can touch a point N mm nearer, in a pose that they can hold when fresh, and no point much farther out.
 9. A hold is never called "in reach" unless a hand that can let go can touch it from such a pose.
 10. Getting nearer to a hold that they can't take never costs a climber a number, or a fall.
+11. The unfair reaches are exactly those that README.md's definition gives, falls included.
 
 ## Other rules
 - Every move is static, with no jumps. A route with a jump stops a body that can't span it, and the attempt says how far short it was.

@@ -66,9 +66,11 @@ A climber who finds no move is given one of four reasons, from the stance where 
 | N mm out of reach | That's the least distance by which such a hand falls short. More strength may shorten it, as well as longer limbs. |
 | Neither hand could let go | There's no such hand, for want of balance or of strength. |
 
-A reach is **unfair** if a body's best attempt ended because it found no move (or no start), and it gets higher when it's given the lengths of a longer body in the field, and nothing else. A fall never counts, so a long move that a short climber tries and falls from shows only in the scores. A rest is **unintended** if neither hand is on a hold marked `is_planned_rest`.
+A reach is **unfair** if a body's best attempt ended in a fall, or for want of a move or a start, and it gets higher when it's given the lengths of a longer body in the field, and nothing else. Running out of time doesn't count. The finding carries the ending, and if best attempts ended both ways, it's the one that found no move. **A fall may only mean that height saves strength,** so look at the move before you reset it.
 
-The sample takes about a second. One body's five attempts on a crowded wall of 1,000 holds take about 3 s and 270 MB.
+A rest is **unintended** if neither hand is on a hold marked `is_planned_rest`.
+
+The sample takes about 2 s. One body's five attempts on a crowded wall of 1,000 holds take about 3 s and 270 MB.
 
 ## The model
 The wall is one flat plane at one angle, and the torso stays upright. Hands pull toward the hips and feet push from them. A limb is weaker when it's bent, on a poor hold, or loaded off the hold's best direction. The climber reads the whole route as if fresh, then climbs it and tires, and shakes out where that helps. There are no jumps, hooks, knee bars, smears or clips, and the constants are plausible guesses and not measurements. So use it to compare bodies, and don't take a failure as proof that a person would fail.

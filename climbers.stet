@@ -109,7 +109,7 @@ fn unfair_reach(
 }
 
 // Returns the shortest of the bodies whose lengths let `stuck` beat its score. Changing nothing
-// else shows that reach was the cause, and not strength or skill.
+// else shows that its lengths were the cause, and not its grip or skill.
 fn try_longer_limbs(
   route: Route,
   bodies: [Body],

@@ -22,6 +22,7 @@ fn main() -> Result<(), Box<dyn std::error::Error>> {
             "Unfair reach after hold {}: {stuck} passes with the limbs of {longer}",
             reach.score
         );
+        println!("  {}", describe(&route, &reach.ending)?);
     }
 
     for rest in &report.unintended_rests {

@@ -34,9 +34,13 @@ fn a_number_outside_its_range_is_refused() {
 fn both_flaws_of_the_sample_route_are_exposed() {
     let bodies: Vec<_> = sample_field().unwrap().into_iter().map(|(_, body)| body).collect();
     let report = compare(&sample_route(), &bodies, &Options::with_defaults()).unwrap();
-    let stuck: Vec<_> =
-        report.unfair_reaches.iter().map(|reach| (reach.body, reach.score)).collect();
-    assert_eq!(stuck, [(0, 16), (3, 16)]);
+    let reaches: Vec<_> = (report.unfair_reaches.iter())
+        .map(|reach| (reach.body, reach.score, matches!(reach.ending, Ending::Fell(_))))
+        .collect();
+
+    // The short find no move at the long reach. Those of middle height fall on the last crimps,
+    // where longer limbs would get them a little higher.
+    assert_eq!(reaches, [(0, 16, false), (1, 26, true), (3, 16, false), (4, 25, true)]);
     assert!(report.unintended_rests.iter().any(|rest| rest.holds == (10, 10)));
 }
 
