@@ -9,7 +9,7 @@ None.
 3. Only one limb moves at a time.
 4. The score is the highest numbered hold that the climber really controlled.
 5. A failed attempt is never presented as proof that the route is impossible.
-6. In every pose, the listed loads carry the whole weight, off the wall as well as along it. Nobody hangs on with more grip than they have left.
+6. In every pose, the listed loads carry the whole weight, off the wall as well as along it. Nobody hangs on with more grip than they have left, or falls with strength to spare.
 7. The same route, body and seed give the same attempts, whoever else is climbing, and wherever on the wall the route is drawn.
 8. If a hold is said to be N mm out of reach, then from where the climber stopped, a hand can touch a point N mm nearer, in a pose that they can hold when fresh, and no point much farther out.
 9. A hold is never called "in reach" unless a hand that can let go can touch it from such a pose.

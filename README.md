@@ -98,7 +98,8 @@ The proofs cover every call that returns. They don't say that a climber gets any
 
 **Forearms and the clock** (model/timeline.stet):
 - An attempt starts fresh. Each phase's pump follows from the one before it, its strain and its length, through every move and rest. The climber squeezes too hard by the same percentage throughout, which is at most the skill that they lack.
-- No pose asks more of a hand than its forearm has left. The step that holds a pose only opens a hand that's asked for more, but it isn't proved that every fall comes from that step.
+- No pose asks more of a hand than its forearm has left.
+- Nobody falls with strength to spare. In one of the poses of the move that they were trying, or of the start, the hand that's named was asked for more than its forearm had left. An attempt doesn't list those poses, so this goes by the ones that the model picks for that move, and that those are the easiest is only tested.
 - A grip of 15% strain or more never refreshes a forearm, a harder grip never leaves it fresher, and it never recovers faster than the body's `recovery` allows.
 - Each phase takes its set time, and ends within the time limit.
 - A rest frees each hand in turn, and sheds what it reports, which is at least a twentieth of one forearm's capacity.

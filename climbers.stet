@@ -42,7 +42,7 @@ export fn compare(route: Route, bodies: [Body], options: Options) -> Comparison 
     result.attempts.size == bodies.size and every index in 0..bodies.size {
       every go in result.attempts[index] {
         rules.keeps_the_rules(route, bodies[index], go)
-          and timeline.is_true_to(bodies[index], options.time_limit, go)
+          and timeline.is_true_to(route, bodies[index], options.time_limit, go)
       }
     }
   }
@@ -148,7 +148,7 @@ export fn climb(route: Route, body: Body, options: Options) -> List<Attempt> fai
   }
 
   claim if succeeds {
-    every go in result { timeline.is_true_to(body, options.time_limit, go) }
+    every go in result { timeline.is_true_to(route, body, options.time_limit, go) }
   }
 
   route.check()

@@ -368,3 +368,10 @@ test "a fall isn't unfair if longer limbs get no higher" {
   expect report.attempts.all(goes => goes.all(go => go.score == 0 and go.ending is :fell(_)))
   expect report.unfair_reaches.is_empty()
 }
+
+test "a climber holds a move that takes nearly all of their strength" {
+  attempts = climb(reach(), Body { ..short, grip: 620 }, Options {})
+  expect attempts.all(go => go.ending == :topped)
+  last = attempts[0].moves.last() else panic("no moves")
+  expect last.limb == :right_hand and last.reach.pose.strain(:left_hand) == 9162
+}

@@ -34,7 +34,7 @@ pub data Plan {
 
 pub fn Go.perform(edit self, plan: Plan) -> Attempt {
   claim rules.keeps_the_rules(@poses.climber.route, @poses.climber.body, result)
-  claim @terms().are_kept_by(result)
+  claim @terms().are_kept_by(@poses.climber.route, result)
 
   start = @get_on() catch ending {
     return Attempt { start: none, moves: [], rests: [], score: 0, ending }
@@ -59,7 +59,8 @@ spec fn Ascent.is_sound(self, go: Go) -> Bool {
 
 spec fn Ascent.may_end_by(self, go: Go, ending: Ending) -> Bool {
   rules.is_ending_from(go.poses.climber.route, @now.pose.stance, @score, ending)
-    and if ending == :out_of_time { @now.ends_at + 3600 > go.time_limit * 1000 }
+    and (if ending == :out_of_time { @now.ends_at + 3600 > go.time_limit * 1000 })
+    and if ending is :fell(fall) { go.calls_for(@now, fall) }
 }
 
 fn Ascent.follow(edit self, edit go: Go, plan: Plan) -> Ending {
@@ -187,6 +188,10 @@ spec fn Go.is_move_from(self, from: Phase, move: Move) -> Bool {
     and @terms().is_move_from(end_of(from), move)
 }
 
+spec fn Go.calls_for(self, from: Phase, fall: Fall) -> Bool {
+  @terms().calls_for(@poses.climber, end_of(from), from.pose.stance, fall)
+}
+
 spec fn Go.is_rest_from(self, from: Phase, shakes: [Phase]) -> Bool {
   rules.are_legal_shakes(@poses.climber.route, @poses.climber.body, from.pose.stance, shakes)
     and @terms().are_shakes_from(end_of(from), shakes)
@@ -199,7 +204,8 @@ fn Go.move(edit self, from: Phase, step: Step) -> Move {
     (ending == :out_of_time and from.ends_at + 3600 > @time_limit * 1000)
       or (ending is :fell(fall)
         and fall.trying == step
-        and rules.is_fall_from(from.pose.stance, fall))
+        and rules.is_fall_from(from.pose.stance, fall)
+        and @calls_for(from, fall))
   }
 
   before = from.pose.stance
@@ -219,11 +225,7 @@ fn Go.hold(self, previous: Phase, pose: Pose, spell: Spell, trying: Step?) -> Ph
   claim if succeeds { @terms().is_phase_from(end_of(previous), spell, result) }
 
   // Nobody falls with strength to spare.
-  claim if fails :fell(fall) {
-    pump = if fall.hand == :left_hand { previous.forearms.left } else { previous.forearms.right }
-    strain = pose.loads[Int(fall.hand)].strain
-    not rules.has_strength_for(strain, @terms().pump_after(pump, strain, spell))
-  }
+  claim if fails :fell(fall) { @terms().opens_hand(end_of(previous), spell, pose, fall) }
 
   ends_at = previous.ends_at + spell
   if ends_at > @time_limit * 1000 { fail Ending.out_of_time }

@@ -1,9 +1,12 @@
 // The rules that tie each phase of an attempt to the one before it, by the clock and the forearms.
-// They're stated apart from the code that follows them, and call none of it.
+// They're stated apart from the code that follows them. The only code that they call finds the
+// poses of a move that ended in a fall, since an attempt doesn't list those.
 
-import ./attempt { Attempt, Move, Phase, Rest }
+import ./attempt { Attempt, Fall, Move, Phase, Rest }
 import ./body { Body }
 import ./forearms { Overgrip, Pump, Spell }
+import ./posture { Climber, Pose }
+import ./route { Route, Stance }
 import ./rules
 
 // What stays the same during an attempt. The climber squeezes `overgrip` percent harder than they
@@ -115,17 +118,71 @@ pub spec fn Terms.is_unbroken(self, start: Phase, moves: [Move], rests: [Rest]) 
     and @is_move_from(latest(start, earlier_moves, rests), move)
 }
 
-// The attempt starts fresh and is unbroken, and only runs out of time when too little is left for a
-// hand's move, or for the start.
-pub spec fn Terms.are_kept_by(self, go: Attempt) -> Bool {
-  start = go.start else return go.ending != :out_of_time or 2000 > @time_limit * 1000
+// The clock and the forearms once a pose has been held for this many milliseconds.
+pub spec fn Terms.after_pose(self, from: Instant, spell: Int, pose: Pose) -> Instant {
+  Instant {
+    time: from.time + spell,
+    left: @pump_after(from.left, pose.loads[0].strain, spell),
+    right: @pump_after(from.right, pose.loads[1].strain, spell),
+  }
+}
+
+// By the end of the pose, which is within the time limit, it asks more of the hand that the fall
+// names than that forearm has left.
+pub spec fn Terms.opens_hand(self, from: Instant, spell: Int, pose: Pose, fall: Fall) -> Bool {
+  end = @after_pose(from, spell, pose)
+  end.time <= @time_limit * 1000 and match fall.hand {
+    :left_hand => fall.hold == pose.stance.left_hand
+      and not rules.has_strength_for(pose.loads[0].strain, end.left)
+    :right_hand => fall.hold == pose.stance.right_hand
+      and not rules.has_strength_for(pose.loads[1].strain, end.right)
+    :left_foot | :right_foot => false
+  }
+}
+
+// The hand opens in one of the three poses of the move that the climber was trying from this
+// stance, or in the starting pose if they weren't yet on.
+pub spec fn Terms.calls_for(
+  self,
+  climber: Climber,
+  from: Instant,
+  stance: Stance,
+  fall: Fall,
+) -> Bool {
+  step = fall.trying
+    else return climber.easiest_pose(stance) is some(pose) and @opens_hand(from, 2000, pose, fall)
+
+  spell = if step.limb is :left_hand | :right_hand { 1200 } else { 500 }
+  climber.easiest_pose(stance, step.limb) is some(release)
+    and climber.easiest_pose(stance.after(step), step.limb) is some(reach)
+    and climber.easiest_pose(stance.after(step)) is some(settle)
+    and {
+      released = @after_pose(from, spell, release)
+      @opens_hand(from, spell, release, fall)
+        or @opens_hand(released, spell, reach, fall)
+        or @opens_hand(@after_pose(released, spell, reach), spell, settle, fall)
+    }
+}
+
+// The attempt starts fresh and is unbroken. It only runs out of time when too little is left for a
+// hand's move, or for the start, and nobody falls with strength to spare.
+pub spec fn Terms.are_kept_by(self, course: Route, go: Attempt) -> Bool {
+  climber = Climber { route: course, body: @build }
+  start = go.start
+    else return (go.ending != :out_of_time or 2000 > @time_limit * 1000)
+      and if go.ending is :fell(fall) { @calls_for(climber, fresh(), course.start, fall) }
+
+  end = latest(start, go.moves, go.rests)
   @is_unbroken(start, go.moves, go.rests)
-    and if go.ending == :out_of_time {
-      latest(start, go.moves, go.rests).time + 3600 > @time_limit * 1000
+    and (if go.ending == :out_of_time { end.time + 3600 > @time_limit * 1000 })
+    and if go.ending is :fell(fall) {
+      @calls_for(climber, end, rules.stance_after(course, go.moves, go.moves.size), fall)
     }
 }
 
 // A climber squeezes too hard by at most the skill that they lack.
-pub spec fn is_true_to(build: Body, time_limit: Int, go: Attempt) -> Bool {
-  any overgrip in 0..=100 - build.skill { Terms { build, overgrip, time_limit }.are_kept_by(go) }
+pub spec fn is_true_to(course: Route, build: Body, time_limit: Int, go: Attempt) -> Bool {
+  any overgrip in 0..=100 - build.skill {
+    Terms { build, overgrip, time_limit }.are_kept_by(course, go)
+  }
 }
