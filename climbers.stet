@@ -66,6 +66,8 @@ export fn compare(route: Route, bodies: [Body], options: Options) -> Comparison 
   var attempts = List<List<Attempt>>(), unfair_reaches = List<UnfairReach>()
   for index, body in bodies {
     invariant attempts.size == index
+
+    // The list is right for the bodies that have climbed so far.
     invariant finding_rules.are_the_unfair_reaches(route, bodies, options, attempts, unfair_reaches)
 
     goes = climb(route, body, options)

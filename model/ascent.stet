@@ -132,6 +132,7 @@ fn Go.shake_out(edit self, from: Phase, deadline: Int) -> List<Phase>? {
 
   var shakes = List<Phase>(), now = from
   while now.ends_at + 2 * shake_spell <= deadline {
+    // The shakes so far would make a legal rest, since any round may be the last.
     invariant rules.are_legal_shakes(
       @poses.climber.route, @poses.climber.body, from.pose.stance, shakes,
     )

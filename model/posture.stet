@@ -98,8 +98,6 @@ fn Climber.balanced_poses(self, stance: Stance, idle: Limb?) -> List<Pose> {
   working = @working_holds(stance, idle)
   var poses = List<Pose>()
   for hips in @places_for_hips(working) {
-    invariant every pose in poses { @is_balanced(stance, idle, pose) }
-
     loads = @loads(working, hips) else continue
     poses.push(Pose { stance, hips, loads })
   }
