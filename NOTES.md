@@ -1,7 +1,7 @@
 # Notes
 
 ## Open questions about the spec
-None.
+- **Should a stuck climber who can finish none of their ways read the route again, as if their best number were the top?** Taken as no, since rule 10 goes by the ways that they found. But every numbered hold steers the search, so adding one can change which ways those are. On about 1 random route in 100, a hold far above the top still lowers a score that way. A second search should mend most of those, and would slow every such attempt.
 
 ## What must always hold
 1. A climber never uses a hold that's beyond their reach.
@@ -26,7 +26,7 @@ None.
 - A pull spreads at most 90 degrees to each side, and a force at exactly a right angle to it isn't allowed.
 - The hips are placed on a 50 mm grid through each working hand's hold, so a reach can be misjudged by about that much. A move with less leeway than that can be missed, as can one to a hold whose spread is only a degree or two.
 - Hands that are on share the pull toward the wall equally, and together it's never under a tenth of the weight.
-- A foot's part of the pull off the wall counts in its strain, and leaves it less to push with. It never overloads its hold.
+- A foot's part of the pull off the wall leaves it less to push with, so that it never overloads its hold.
 - A hand's move takes 3.6 s, a foot's 1.5 s, and getting onto the start 2 s. A move that a fall or the clock cuts short isn't listed, and doesn't score.
 - A forearm drains above 15% strain and recovers below it. An empty one has 15% of its strength.
 - One hand on the highest number is a top, and ends the attempt. Numbers may skip or repeat.

@@ -70,15 +70,16 @@ A reach is **unfair** if a body's best attempt ended in a fall, or for want of a
 
 A rest is **unintended** if neither hand is on a hold marked `is_planned_rest`.
 
-The sample takes about 2 s. One body's five attempts on a crowded wall of 1,000 holds take about 3 s and 270 MB.
+The sample takes about 2 s. One body's five attempts on a crowded wall of 1,000 holds take about 3 s and 270 MB. If few of them are numbered, and the climber is stuck and has to stop well short, that can be 10 s.
 
 ## The model
 The wall is one flat plane at one angle, and the torso stays upright. Hands pull toward the hips and feet push from them. A limb is weaker when it's bent, on a poor hold, or loaded off the hold's best direction. The climber reads the whole route as if fresh, then climbs it and tires, and shakes out where that helps. There are no jumps, hooks, knee bars, smears or clips, and the constants are plausible guesses and not measurements. So use it to compare bodies, and don't take a failure as proof that a person would fail.
 
-The hands pull in to the wall by what stops the body from tipping about its feet. On an overhang, that may be less than the pull off the wall, which is the weight times the sine of the angle. **Each foot that's on takes 15% of the difference, times its hold's quality, and the hands share the rest.** So on a ladder of jugs, a 60 kg climber needs a grip of 140 N when it's vertical, 220 N at 15°, 540 N at 45° and 700 N on a roof.
+The hands pull in to the wall by what stops the body from tipping about its feet, and by at least a tenth of the weight. On an overhang, that may be less than the pull off the wall, which is the weight times the sine of the angle. **Each foot that's on takes 15% of the difference, scaled by its hold's quality, and the hands share the rest.** A foot's part is listed, and counts in its strain. So on a ladder of jugs, a 60 kg climber needs a grip of 140 N when it's vertical, 220 N at 15°, 540 N at 45° and 700 N on a roof.
 
-Two more limits:
+More limits:
 - A stuck climber never goes back to a lower number. So where their best number is a dead end, a distance can be much overstated. One hold was called 777 mm out of reach, though a line that skips the dead end topped once it came down 100 mm.
+- A climber only tries the ways that their search found, and every numbered hold steers it. So now and then, adding a hold changes a score lower down.
 - Balance is judged only in poses. Between two of them, the hips may pass through a place where the limbs couldn't carry the weight, or nearer a foot than a leg can fold.
 
 ## What's proved
@@ -99,7 +100,7 @@ The proofs cover every call that returns. They don't say that a climber gets any
 **Forearms and the clock** (model/timeline.stet):
 - An attempt starts fresh. Each phase's pump follows from the one before it, its strain and its length, through every move and rest. The climber squeezes too hard by the same percentage throughout, which is at most the skill that they lack.
 - No pose asks more of a hand than its forearm has left.
-- Nobody falls with strength to spare. In one of the poses of the move that they were trying, or of the start, the hand that's named was asked for more than its forearm had left. An attempt doesn't list those poses, so this goes by the ones that the model picks for that move, and that those are the easiest is only tested.
+- Nobody falls with strength to spare. In one of the poses of the move that they were trying, or of the start, the hand that's named was asked for more than its forearm had left. An attempt doesn't list those poses, so this goes by the ones that the model picks for that move, and that those are the easiest is only tested. Nor does it list how hard the climber squeezed, so any percentage that fits their skill and their listed pumps will do.
 - A grip of 15% strain or more never refreshes a forearm, a harder grip never leaves it fresher, and it never recovers faster than the body's `recovery` allows.
 - Each phase takes its set time, and ends within the time limit.
 - A rest frees each hand in turn, and sheds what it reports, which is at least a twentieth of one forearm's capacity.
@@ -122,6 +123,7 @@ The proofs cover every call that returns. They don't say that a climber gets any
 - That a stuck climber is told of a hold with the next number, that the reason is true, and that its distance is right to 3 mm with the hips on their 50 mm grid. model/impasse.tests checks this by offering trial holds, on drawn routes whose numbers may skip or repeat, with ample patience and with little.
 - That a stuck climber who never tires stops at the nearest stance that their best number leads to. If the ending says "stopped looking", it's only the nearest that they considered.
 - That one who tires or is short of time stops at the nearest that they can get to safely by the ways that they found, or else does just what the easiest way gives.
+- That a ladder needs more grip as it steepens, to within 20 N, all the way to a roof.
 - That a climber rests where it helps, and leaves time for their moves.
 - That in each pose a foot keeps its distance from the hips, and isn't given more load than its hold takes.
 - That `describe` names the right hand, hold and reason, and that `BadRoute` names the right mistake.

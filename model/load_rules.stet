@@ -165,17 +165,19 @@ pub proof fn shares_hold_the_climber_in(rig: Rig, shares: [F64; 4], loads: [Load
   require rig.is_shared_as(shares, loads)
   claim rig.is_held_in_by(loads)
 
+  spec (weight, hand) = (rig.weight(), rig.outward_share(:left_hand))
   spec (left, right) = (rig.outward_share(:left_foot), rig.outward_share(:right_foot))
+  spec hands = max(rig.steadying_share(), rig.sine() - left - right)
+
+  // The prover needs a range for each float, and these loose ones are enough.
   prove -3.0 <= rig.sine() <= 3.0
-  prove 9.0 <= rig.weight() <= 9811.0
+  prove 9.0 <= weight <= 9811.0
   prove 0.1 <= rig.steadying_share() <= 1e8
   prove 0.0 <= left <= 1.0 and 0.0 <= right <= 1.0
-  spec hands = max(rig.steadying_share(), rig.sine() - left - right)
   prove 0.1 <= hands <= 1e8
   prove hands >= rig.sine() - left - right
-  spec weight = rig.weight()
-  spec hand = rig.outward_share(:left_hand)
   prove 0.0 <= hand <= 1e8
+
   if rig.holds[0] is not none { rounding_loses_little(weight, hand, loads[0]) }
   if rig.holds[1] is not none { rounding_loses_little(weight, hand, loads[1]) }
   prove lists_part(weight, left, loads[2]) by {

@@ -75,6 +75,13 @@ test "a climber who hangs from one hand can't settle by just touching a tiny hol
   expect climber.easiest_pose(hanging) is none
 }
 
+test "no pose that the climber can hold is easier than the one they pick" (overhang: Overhang) {
+  climber = on_four_holds(overhang)
+  picked = climber.pose(standing).effort()
+  expect climber.balanced_poses(standing, none)
+    .all(pose => not pose.is_holdable() or pose.effort() >= picked)
+}
+
 test "one desperate grip feels worse than three fairly hard ones" {
   var desperate = on_four_holds().pose(hanging), hard = on_four_holds().pose(hanging)
   desperate.loads = [Load { strain: 9500 }, Load {}, Load {}, Load {}]
