@@ -1,7 +1,8 @@
 # Notes
 
 ## Open questions about the spec
-- **Should a stuck climber who can finish none of their ways read the route again, as if their best number were the top?** Taken as no, since rule 10 goes by the ways that they found. But every numbered hold steers the search, so adding one can change which ways those are. On about 1 random route in 100, a hold far above the top still lowers a score that way. A second search should mend most of those, and would slow every such attempt.
+- **May rounding take a moved hold a fraction of a millimeter past the farthest move?** Taken as yes, by under half a millimeter, since the ticket calls a move of 60.4 mm "60 mm". So a move is measured to the nearest millimeter, and a step that then comes to more than the limit is skipped.
+- **Does a trial have to raise its body above the highest score that it has had, or only above its present one?** Taken as the present one, so the highest only measures harm. They differ only for a body that an earlier change cost some of the slack.
 
 ## What must always hold
 1. A climber never uses a hold that's beyond their reach.
@@ -15,6 +16,9 @@
 9. A hold is never called "in reach" unless a hand that can let go can touch it from such a pose.
 10. Getting nearer to a hold that they can't take never costs a climber a number, or a fall.
 11. The unfair reaches are exactly those that README.md's definition gives, falls included.
+12. Every suggestion is true. A setter who makes the changes in order, and compares after each, gets the scores that it gave, its body gets higher, and nobody is harmed.
+13. The changed route differs from the setter's only by the listed changes, and they keep the setter's limits and the 100 mm gap.
+14. "Nothing tried worked" is never presented as proof that there's no cure.
 
 ## Other rules
 - Every move is static, with no jumps. A route with a jump stops a body that can't span it, and the attempt says how far short it was.
@@ -32,8 +36,13 @@
 - One hand on the highest number is a top, and ends the attempt. Numbers may skip or repeat.
 - A climber takes the first good way that they find, which may not be the easiest. So they sometimes fall where another sequence would have held.
 - A climber who finds no way to the top stops at the stance nearest the next number that they can get to without a fall and in time. The reason and the distance are judged from there. Nearness goes by the reasons in README.md's table, nearest first, and then by the distance. Each stance is tried only by the one way that they found to it.
-- If they can't get safely to any stance on their best number, they take the easiest way that they found to it, and its fall or the clock ends the attempt.
+- If they can't get safely to any stance on their best number, they take the easiest way that they found to it, and its fall or the clock ends the attempt. They don't search a second time.
 - A stuck climber doesn't go back to a lower number to get nearer the next one. They keep a hand on their best number, or go on from it over unnumbered holds.
 - Balance is judged only in poses, and not while the hips shift between them.
 - A rest is taken only if it sheds a twentieth of one forearm's capacity in all, and leaves time for the planned moves. A climber will go one move out of their way for it.
 - Less skill means misjudging holds and gripping too hard. Every body has the same luck on its nth attempt, and starts it fresh.
+- A fall while getting onto the start is a reach "at the start", even when falls are treated.
+- In choosing among trials, every body with an unfair reach at that score counts, even one whose own reach is skipped.
+- A hold only moves by whole steps of 20 mm, so a farthest move of 50 tries 20 and 40. A hold that a foot starts on is a starting hold too.
+- The slack is a difference of scores, and not a count of holds.
+- Once the most changes are made, even if that's 0, a reach that could have been treated is left because the changes ran out, without being tried.
