@@ -1,0 +1,106 @@
+import ./attempt { Ending, Fall }
+import ./impasse { Impasse }
+import ./route { Stance, Step }
+import ./samples { foothold, jug }
+
+const no_move = Ending.no_move_found(Impasse { next: 1, obstacle: :too_hard, is_cut_short: false })
+
+const fell =
+  Ending.fell(Fall { hand: :left_hand, hold: 0, trying: Step { limb: :right_hand, to: 1 } })
+
+const moves_only = Limits { adds_footholds: false }
+
+// The climber hangs from the first of these holds.
+fn route_of(holds: [Hold]) -> Route {
+  start = Stance { left_hand: 0, right_hand: 0, left_foot: none, right_foot: none }
+  Route { holds, overhang: 0, start }
+}
+
+// The trials for a climber who got no farther than the start, as an index and a place.
+fn tried(
+  route: Route,
+  ending: Ending,
+  limits: Limits,
+  moved: [Size] = [],
+) -> List<(Int, Int, Int)> {
+  reach = UnfairReach { body: 0, score: 1, ending, passed_with_lengths_of: 1 }
+  go = Attempt { start: none, moves: [], rests: [], score: 1, ending }
+  for_reach(route, reach, [go], limits, moved).map(trial => (trial.hold, trial.to.x, trial.to.y))
+}
+
+test "footholds are tried from the deepest up, and then ever longer moves" {
+  all = tried(route_of([jug(1, 0, 0), jug(2, 300, 400)]), no_move, Limits { farthest_move: 50 })
+  expect all[..5]
+    == [(2, 0, -1200), (2, -200, -1200), (2, 200, -1200), (2, -400, -1200), (2, 400, -1200)]
+  expect [5, 10, 15, 20].map(at => all[at].2) == [-1000, -800, -600, -400]
+  expect all[25..] == [(1, 288, 384), (1, 276, 368)]
+}
+
+test "the anchor is rounded down, on either side of the origin" {
+  var route = route_of([jug(1, -101, -1), jug(2, 0, 900), jug(1, 100, 0)])
+  route.start.right_hand = 2
+  expect tried(route, no_move, Limits {})[0] == (3, -1, -1201)
+}
+
+test "a hold is moved as far as the anchor, and no farther" {
+  var route = route_of([jug(1, -300, 0), jug(2, 0, each(60, 79)), jug(1, 300, 0)])
+  route.start.right_hand = 2
+  expect tried(route, no_move, moves_only).size == 3
+
+  route.holds[1].at.y = 0
+  expect tried(route, no_move, moves_only).is_empty()
+}
+
+test "a move is measured against the limit to the nearest millimeter" {
+  // The first step comes to 20.2 mm here, and to 20.6 mm in the second route.
+  limits = Limits { ..moves_only, farthest_move: 20 }
+  expect tried(route_of([jug(1, 0, 0), jug(2, 150, 990)]), no_move, limits) == [(1, 147, 970)]
+
+  route = route_of([jug(1, 0, 0), jug(2, 630, 777)])
+  expect tried(route, no_move, limits).is_empty()
+  expect tried(route, no_move, Limits { ..limits, farthest_move: 21 }) == [(1, 617, 761)]
+}
+
+test "after a fall, the nearest hold with the next number moves, and the first of equals" {
+  route = route_of([jug(1, 0, 0), jug(4, 0, 500), jug(3, 0, 900), jug(3, 800, 0), jug(3, -800, 0)])
+  expect tried(route, fell, moves_only)[0] == (3, 780, 0)
+}
+
+test "a starting, locked or already moved hold stays put" {
+  var route = route_of([jug(1, 0, 0), jug(2, 0, -900)])
+  expect tried(route, no_move, moves_only).size == 15
+  expect tried(route, no_move, Limits { ..moves_only, locked: [1] }).is_empty()
+  expect tried(route, no_move, moves_only, moved: [1]).is_empty()
+
+  route.start.right_foot = 1
+  expect tried(route, no_move, moves_only).is_empty()
+}
+
+test "a place under 100 mm from another hold is skipped" {
+  route = route_of([jug(1, 0, 0), jug(2, 0, 900), foothold(0, 760), foothold(0, -1101)])
+  all = tried(route, no_move, Limits {})
+  expect all[0] == (4, -200, -1200) and all[4] == (4, 0, -1000)
+  expect all[24..].map(place => place.2) == [880, 860, 660, 640, 620, 600]
+}
+
+test "a place that's out of range is skipped" {
+  route = route_of([jug(1, 900_000, -899_600), jug(2, 900_000, -898_000)])
+  expect tried(route, no_move, Limits { farthest_move: 0 })
+    == [(2, 900_000, -900_000), (2, 899_800, -900_000), (2, 899_600, -900_000)]
+}
+
+test "a trial moves one hold, or adds a poor foothold after the rest" {
+  route = route_of([jug(1, 0, 0), jug(2, 0, 900)])
+  to = Point { x: 5, y: 700 }
+  expect Trial { hold: 1, to }.made_on(route) == route_of([jug(1, 0, 0), jug(2, 5, 700)])
+
+  added = Hold {
+    at: to,
+    role: :foothold,
+    pull: Pull { toward: 0, spread: 70 },
+    quality: 40,
+    room: 1,
+  }
+
+  expect Trial { hold: 2, to }.made_on(route) == route_of(route.holds + [added])
+}
