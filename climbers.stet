@@ -2,6 +2,7 @@
 
 import random
 import ./model/finding_rules { length_of, would_pass }
+import ./model/mending
 import ./model/rules
 import ./model/timeline
 import ./model/wording

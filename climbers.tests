@@ -2,7 +2,7 @@ import ./model/attempt { Phase }
 import ./model/body { body_of_height }
 import ./model/impasse { Obstacle }
 import ./model/route { Stance }
-import ./model/samples { average, jug, ladder }
+import ./model/samples { average, example, jug, ladder, reach, short, tall }
 import ./model/wall { Hold, Point, Pull, Role }
 
 test "an ordinary climber tops a ladder on every go" {
@@ -157,26 +157,6 @@ test "no bodies, or no attempts, give an empty report" {
     == Comparison { attempts: [], unfair_reaches: [], unintended_rests: [] }
   expect compare(ladder(4), [average], Options { attempts: 0 }).attempts == [[]]
 }
-
-// The README's example, with hold 2 at this height.
-fn example(height: Int) -> Route {
-  pull = Pull { toward: 0, spread: 60 }
-  places: List<(Int, Int, Role)> = [
-    (-200, 300, :foothold),
-    (200, 300, :foothold),
-    (0, 1500, :numbered(1)),
-    (100, height, :numbered(2)),
-  ]
-
-  Route {
-    holds: places.map(((x, y, role)) => Hold { at: Point { x, y }, role, pull, quality: 80 }),
-    overhang: 15,
-    start: Stance { left_hand: 2, right_hand: 2, left_foot: 0, right_foot: 1 },
-  }
-}
-
-const short = body_of_height(1450, 42, 400)
-const tall = body_of_height(1800, 70, 670)
 
 // Whether every attempt ends with an obstacle that passes the test.
 fn is_stopped_by(route: Route, body: Body, is_right: fn(Obstacle) -> Bool) -> Bool {
@@ -341,8 +321,6 @@ test "a hold that's out of reach doesn't cost a climber the one below it" {
     expect go.score == 2
   }
 }
-
-fn reach() -> Route { Route { ..example(2350), overhang: 0 } }
 
 test "a long reach is unfair to a short climber who finds no move" {
   [found] = compare(reach(), [short, tall], Options {}).unfair_reaches else panic("not just one")

@@ -64,7 +64,7 @@ pub fn longer_bodies(bodies: [Body], stuck: Body) -> List<Size> {
   longer.sorted_by(index => overall_length(bodies[index]))
 }
 
-fn overall_length(build: Body) -> Int { build.leg + build.torso + build.shoulder + build.arm }
+pub fn overall_length(build: Body) -> Int { build.leg + build.torso + build.shoulder + build.arm }
 
 pub fn with_lengths_of(build: Body, other: Body) -> Body {
   Body { ..build, arm: other.arm, leg: other.leg, torso: other.torso, shoulder: other.shoulder }

@@ -1,8 +1,8 @@
 // Bodies and holds that the tests share.
 
-import ./body { Body }
+import ./body { Body, body_of_height }
 import ./route { Overhang, Route, Stance }
-import ./wall { Coordinate, Hold, Number, Point, Pull }
+import ./wall { Coordinate, Hold, Number, Point, Pull, Role }
 
 pub const average = Body { arm: 660, leg: 900, torso: 500, shoulder: 170, mass: 60, grip: 900 }
 
@@ -32,3 +32,25 @@ pub fn ladder(rungs: Int, overhang: Overhang = 0) -> Route {
     start: Stance { left_hand: 2, right_hand: 4, left_foot: 0, right_foot: 1 },
   }
 }
+
+// The README's example, with hold 2 at this height.
+pub fn example(height: Int) -> Route {
+  pull = Pull { toward: 0, spread: 60 }
+  places: List<(Int, Int, Role)> = [
+    (-200, 300, :foothold),
+    (200, 300, :foothold),
+    (0, 1500, :numbered(1)),
+    (100, height, :numbered(2)),
+  ]
+
+  Route {
+    holds: places.map(((x, y, role)) => Hold { at: Point { x, y }, role, pull, quality: 80 }),
+    overhang: 15,
+    start: Stance { left_hand: 2, right_hand: 2, left_foot: 0, right_foot: 1 },
+  }
+}
+
+pub fn reach() -> Route { Route { ..example(2350), overhang: 0 } }
+
+pub const short = body_of_height(1450, 42, 400)
+pub const tall = body_of_height(1800, 70, 670)

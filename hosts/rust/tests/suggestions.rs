@@ -1,0 +1,60 @@
+//! What `suggest` makes of the sample, and what it refuses.
+use forerun::{sample_field, sample_route};
+use stet_climbers::*;
+
+fn suggest_for(route: &Route, limits: &Limits) -> Result<Suggestions, stet::Error<BadRoute>> {
+    let bodies: Vec<_> = sample_field().unwrap().into_iter().map(|(_, body)| body).collect();
+    suggest(route, &bodies, &Options::with_defaults(), limits)
+}
+
+fn hold_17_moved_to(x: i64, y: i64, scores_after: [i64; 6]) -> Change {
+    Change {
+        hold: 16,
+        from: Some(Point { x: 350, y: 7250 }),
+        to: Point { x, y },
+        body: 0,
+        scores_before: vec![16, 26, 30, 16, 25, 26],
+        scores_after: scores_after.into(),
+    }
+}
+
+#[test]
+fn the_sample_gets_the_move_that_raises_both_short_climbers() {
+    let found = suggest_for(&sample_route(), &Limits::with_defaults()).unwrap();
+    assert_eq!(found.changes, [hold_17_moved_to(370, 7193, [26, 26, 28, 17, 25, 26])]);
+}
+
+#[test]
+fn with_no_slack_the_sample_gets_a_move_that_costs_nobody_anything() {
+    let limits =
+        Limits { adds_footholds: false, farthest_move: 60, slack: 0, ..Limits::with_defaults() };
+    let found = suggest_for(&sample_route(), &limits).unwrap();
+    assert_eq!(found.changes, [hold_17_moved_to(363, 7212, [26, 26, 30, 16, 25, 26])]);
+}
+
+#[test]
+fn a_limit_out_of_range_or_a_lock_on_a_missing_hold_is_refused() {
+    let mut route = sample_route();
+    route.holds.truncate(4);
+    route.start = Stance { left_foot: None, right_foot: None, ..route.start };
+    let none = || Limits { most_changes: 0, ..Limits::with_defaults() };
+    for limits in [
+        Limits { locked: vec![0, 4], ..none() },
+        Limits { most_changes: 21, ..none() },
+        Limits { most_changes: -1, ..none() },
+        Limits { farthest_move: 1001, ..none() },
+        Limits { farthest_move: -1, ..none() },
+        Limits { slack: 101, ..none() },
+        Limits { slack: -1, ..none() },
+    ] {
+        let result = suggest_for(&route, &limits);
+        assert!(
+            matches!(result, Err(stet::Error::Call(error)) if error.kind == stet::ErrorKind::InvalidArgument),
+            "{limits:?}"
+        );
+    }
+
+    let widest =
+        Limits { most_changes: 20, farthest_move: 1000, slack: 100, locked: vec![3], ..none() };
+    assert!(suggest_for(&route, &widest).is_ok());
+}

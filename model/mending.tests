@@ -1,0 +1,151 @@
+import ./attempt { Ending, Fall }
+import ./impasse { Impasse }
+import ./samples { reach, short, tall }
+import ./wall { Hold, Pull }
+
+const field = [short, tall]
+const moves_only = Limits { adds_footholds: false }
+
+fn long_route() -> Route {
+  var route = reach()
+  route.holds.push(Hold { ..route.holds[3], at: Point { x: 0, y: 3300 }, role: :numbered(3) })
+  route
+}
+
+// A foothold at (0, 700) for body 0.
+fn foothold_at(index: Size, scores_before: [Int], scores_after: [Int]) -> Change {
+  Change {
+    hold: index,
+    from: none,
+    to: Point { x: 0, y: 700 },
+    body: 0,
+    scores_before,
+    scores_after,
+  }
+}
+
+// Hold 2 of the reach, moved so that both bodies top.
+fn hold_2_moved_to(x: Int, y: Int) -> Change {
+  Change { ..foothold_at(3, [1, 2], [2, 2]), from: Point { x: 100, y: 2350 }, to: Point { x, y } }
+}
+
+test "a foothold mends the reach" {
+  found = suggest(reach(), field, Options {}, Limits {})
+  expect found.changes == [foothold_at(4, [1, 2], [2, 2])]
+  expect found.route.holds[..4] == reach().holds and found.route.holds.size == 5
+  expect found.comparison == compare(found.route, field, Options {})
+  expect found.comparison.unfair_reaches.is_empty()
+}
+
+test "a fair route is left as it's drawn" {
+  var route = reach()
+  route.holds[3].at.y = 1900
+  found = suggest(route, field, Options {}, Limits {})
+  expect found.changes.is_empty() and found.route == route
+  expect found.comparison == compare(route, field, Options {})
+}
+
+test "without footholds, the hold has to come in by more than it was out of reach" {
+  found =
+    suggest(reach(), field, Options {}, Limits { ..moves_only, farthest_move: each(320, 400) })
+  expect found.changes == [hold_2_moved_to(63, 2032)]
+}
+
+test "nothing works if the hold can't move that far, or is locked" {
+  limits = each(moves_only, Limits { ..moves_only, farthest_move: 400, locked: [3] })
+  found = suggest(reach(), field, Options {}, limits)
+  expect found.changes.is_empty()
+}
+
+test "a hold is moved on past another that's in its way" {
+  var route = reach()
+  pull = Pull { toward: 180, spread: 0 }
+  route.holds.push(Hold {
+    at: Point { x: 63, y: 2032 },
+    role: :foothold,
+    pull,
+    quality: 1,
+    room: 1,
+  })
+
+  found = suggest(route, field, Options {}, Limits { ..moves_only, farthest_move: 500 })
+  expect found.changes == [hold_2_moved_to(49, 1913)]
+}
+
+test "one reach can hide another" {
+  (from, to) = (Point { x: 0, y: 3300 }, Point { x: 8, y: 3220 })
+  expect suggest(long_route(), field, Options {}, Limits {}).changes == [
+    foothold_at(5, [1, 3], [2, 3]),
+    Change { hold: 4, from, to, body: 0, scores_before: [2, 3], scores_after: [3, 3] },
+  ]
+}
+
+test "there are no more changes than the most that's allowed" {
+  found = suggest(long_route(), field, Options {}, Limits { most_changes: 1 })
+  expect found.changes == [foothold_at(5, [1, 3], [2, 3])]
+}
+
+test "a move that shuts someone else out of the next one isn't made" {
+  found = suggest(long_route(), field, Options {}, Limits { ..moves_only, farthest_move: 400 })
+  expect found.changes.is_empty()
+}
+
+test "a fall is only treated if that's asked for" {
+  bodies = [Body { ..short, grip: 600 }, tall]
+  found = suggest(reach(), bodies, Options {}, Limits {})
+  expect found.changes.is_empty()
+  expect suggest(reach(), bodies, Options {}, Limits { treats_falls: true }).changes
+    == [foothold_at(4, [1, 2], [2, 2])]
+}
+
+test "a reach at the start isn't treated" {
+  var route = reach()
+  route.holds[2].at.y = 2200
+  route.holds[3].at.y = 2500
+  found = suggest(route, field, Options {}, Limits { treats_falls: true })
+  expect found.changes.is_empty()
+}
+
+test "no bodies, or no attempts, need no changes" {
+  expect suggest(reach(), [], Options {}, Limits {}).changes.is_empty()
+  expect suggest(reach(), field, Options { attempts: 0 }, Limits {}).changes.is_empty()
+}
+
+test "a mistake in the route is refused" {
+  expect suggest(
+    Route { ..reach(), holds: [] },
+    field,
+    Options {},
+    Limits {},
+  ) fails :nothing_numbered
+}
+
+const fell = Ending.fell(Fall { hand: :left_hand, hold: 2, trying: none })
+const no_move = Ending.no_move_found(Impasse { next: 4, obstacle: :too_hard, is_cut_short: false })
+
+fn ended(score: Int, ending: Ending) -> Attempt {
+  Attempt { start: none, moves: [], rests: [], score, ending }
+}
+
+test "a drop is harm if it's more than the slack, or a best attempt found no way" {
+  expect not is_harm(10, [ended(8, each(fell, :out_of_time)), ended(7, no_move)], 2)
+  expect is_harm(10, [ended(7, fell)], 2)
+  expect is_harm(10, [ended(9, fell), ended(9, no_move)], 2)
+  expect is_harm(1, [ended(0, :no_start_found)], 100)
+  expect not is_harm(10, [ended(10, no_move)], 0)
+}
+
+test "the slack isn't given again with each change" {
+  draft = Draft {
+    route: reach(),
+    comparison: Comparison {
+      attempts: [[ended(9, fell)]],
+      unfair_reaches: [],
+      unintended_rests: [],
+    },
+    changes: [foothold_at(4, [5], [10]), foothold_at(5, [10], [9])],
+  }
+
+  expect draft.harms_nobody([[ended(8, fell)]], 2)
+  expect not draft.harms_nobody([[ended(7, fell)]], 2)
+}
