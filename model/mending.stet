@@ -3,7 +3,7 @@
 import ../climbers { Comparison, Options, climb, compare }
 import ./attempt { Attempt }
 import ./body { Body }
-import ./findings { UnfairReach }
+import ./findings { UnfairReach, UnintendedRest }
 import ./route { BadRoute, Route }
 import ./trials { Limits, Slack, Trial }
 import ./wall { Point }
@@ -23,12 +23,27 @@ pub data Change {
   scores_after: List<Int>,
 }
 
+// Why an unfair reach wasn't mended. It's the first of these that fits.
+pub type Reason =
+  // The climber never got onto the start.
+  | at_the_start
+  | untreated_fall
+  | changes_ran_out
+  // This isn't proof that there's no cure.
+  | nothing_worked
+
+pub data ReachLeft { reach: UnfairReach, reason: Reason }
+
 pub data Suggestions {
   // Each was tested with the ones before it in place.
   changes: List<Change>,
   // The route with all of the changes, and what `compare` gives for it.
   route: Route,
   comparison: Comparison,
+  // Its unintended rests whose pairs of holds weren't listed for the route as drawn.
+  new_rests: List<UnintendedRest>,
+  // Its unfair reaches, in the order of the field.
+  reaches_left: List<ReachLeft>,
 }
 
 // Looks for changes that get bodies past their unfair reaches, and harm nobody.
@@ -37,12 +52,31 @@ export fn suggest(route: Route, bodies: [Body], options: Options, limits: Limits
   require limits.locked.all(index => index < route.holds.size), "a locked hold doesn't exist"
 
   var draft = Draft { route, comparison: compare(route, bodies, options), changes: [] }
+  old_rests = draft.comparison.unintended_rests.map(rest => rest.holds)
   while draft.changes.size < limits.most_changes {
     (body, trial) = draft.next_change(bodies, options, limits) else break
     draft.make(trial, body, bodies, options)
   }
 
-  Suggestions { changes: draft.changes, route: draft.route, comparison: draft.comparison }
+  new_rests = draft.comparison.unintended_rests.filter(rest => not old_rests.has(rest.holds))
+  stopped_by: Reason = if draft.changes.size == limits.most_changes {
+    :changes_ran_out
+  } else {
+    :nothing_worked
+  }
+
+  reaches_left = draft.comparison.unfair_reaches.map(reach => ReachLeft {
+    reach,
+    reason: reason_to_skip(reach, limits) else stopped_by,
+  })
+
+  Suggestions {
+    changes: draft.changes,
+    route: draft.route,
+    comparison: draft.comparison,
+    new_rests,
+    reaches_left,
+  }
 }
 
 // The route with the changes so far.
@@ -69,15 +103,20 @@ fn Draft.next_change(self, bodies: [Body], options: Options, limits: Limits) -> 
     reach => (reach.score, findings.overall_length(bodies[reach.body]), reach.body)
   )
   for reach in reaches {
-    if is_at_the_start(reach) or (reach.ending is :fell(_) and not limits.treats_falls) { continue }
+    if reason_to_skip(reach, limits) is not none { continue }
     if @best_trial(reach, bodies, options, limits) is some(trial) { return (reach.body, trial) }
   }
 
   none
 }
 
-fn is_at_the_start(reach: UnfairReach) -> Bool {
-  reach.ending == :no_start_found or (reach.ending is :fell(fall) and fall.trying is none)
+fn reason_to_skip(reach: UnfairReach, limits: Limits) -> Reason? {
+  match reach.ending {
+    :no_start_found => :at_the_start
+    :fell(fall) if fall.trying is none => :at_the_start
+    :fell(_) if not limits.treats_falls => :untreated_fall
+    else => none
+  }
 }
 
 // Of the trials that work for this reach, returns the first that raises the most of the bodies

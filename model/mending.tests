@@ -29,12 +29,18 @@ fn hold_2_moved_to(x: Int, y: Int) -> Change {
   Change { ..foothold_at(3, [1, 2], [2, 2]), from: Point { x: 100, y: 2350 }, to: Point { x, y } }
 }
 
+// Each reach that's left, as its body, its score and the reason.
+fn Suggestions.left(self) -> List<(Int, Int, Reason)> {
+  @reaches_left.map(left => (left.reach.body, left.reach.score, left.reason))
+}
+
 test "a foothold mends the reach" {
   found = suggest(reach(), field, Options {}, Limits {})
   expect found.changes == [foothold_at(4, [1, 2], [2, 2])]
   expect found.route.holds[..4] == reach().holds and found.route.holds.size == 5
   expect found.comparison == compare(found.route, field, Options {})
   expect found.comparison.unfair_reaches.is_empty()
+  expect found.reaches_left.is_empty() and found.new_rests.is_empty()
 }
 
 test "a fair route is left as it's drawn" {
@@ -55,6 +61,7 @@ test "nothing works if the hold can't move that far, or is locked" {
   limits = each(moves_only, Limits { ..moves_only, farthest_move: 400, locked: [3] })
   found = suggest(reach(), field, Options {}, limits)
   expect found.changes.is_empty()
+  expect found.left() == [(0, 1, :nothing_worked)]
 }
 
 test "a hold is moved on past another that's in its way" {
@@ -83,17 +90,20 @@ test "one reach can hide another" {
 test "there are no more changes than the most that's allowed" {
   found = suggest(long_route(), field, Options {}, Limits { most_changes: 1 })
   expect found.changes == [foothold_at(5, [1, 3], [2, 3])]
+  expect found.left() == [(0, 2, :changes_ran_out)]
 }
 
 test "a move that shuts someone else out of the next one isn't made" {
   found = suggest(long_route(), field, Options {}, Limits { ..moves_only, farthest_move: 400 })
   expect found.changes.is_empty()
+  expect found.left() == [(0, 1, :nothing_worked)]
 }
 
 test "a fall is only treated if that's asked for" {
   bodies = [Body { ..short, grip: 600 }, tall]
   found = suggest(reach(), bodies, Options {}, Limits {})
   expect found.changes.is_empty()
+  expect found.left() == [(0, 1, :untreated_fall)]
   expect suggest(reach(), bodies, Options {}, Limits { treats_falls: true }).changes
     == [foothold_at(4, [1, 2], [2, 2])]
 }
@@ -104,6 +114,13 @@ test "a reach at the start isn't treated" {
   route.holds[3].at.y = 2500
   found = suggest(route, field, Options {}, Limits { treats_falls: true })
   expect found.changes.is_empty()
+  expect found.left() == [(0, 0, :at_the_start)]
+}
+
+test "with no changes allowed, a reach that would be skipped still gets that reason" {
+  bodies = [Body { ..short, grip: 600 }, short, tall]
+  expect suggest(reach(), bodies, Options {}, Limits { most_changes: 0 }).left()
+    == [(0, 1, :untreated_fall), (1, 1, :changes_ran_out)]
 }
 
 test "no bodies, or no attempts, need no changes" {
@@ -125,6 +142,11 @@ const no_move = Ending.no_move_found(Impasse { next: 4, obstacle: :too_hard, is_
 
 fn ended(score: Int, ending: Ending) -> Attempt {
   Attempt { start: none, moves: [], rests: [], score, ending }
+}
+
+test "a fall from the start is at the start, whether or not falls are treated" {
+  found = UnfairReach { body: 0, score: 0, ending: fell, passed_with_lengths_of: 1 }
+  expect reason_to_skip(found, Limits { treats_falls: each(false, true) }) == :at_the_start
 }
 
 test "a drop is harm if it's more than the slack, or a best attempt found no way" {

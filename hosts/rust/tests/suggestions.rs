@@ -22,6 +22,10 @@ fn hold_17_moved_to(x: i64, y: i64, scores_after: [i64; 6]) -> Change {
 fn the_sample_gets_the_move_that_raises_both_short_climbers() {
     let found = suggest_for(&sample_route(), &Limits::with_defaults()).unwrap();
     assert_eq!(found.changes, [hold_17_moved_to(370, 7193, [26, 26, 28, 17, 25, 26])]);
+
+    let left: Vec<_> =
+        found.reaches_left.iter().map(|left| (left.reach.body, left.reason)).collect();
+    assert_eq!(left, [0, 1, 3, 4].map(|body| (body, Reason::UntreatedFall)));
 }
 
 #[test]
