@@ -1,8 +1,10 @@
-// Puts the end of an attempt into words for a setter.
+// Puts the end of an attempt, and what's suggested for it, into words for a setter.
 
 import ./attempt { Ending }
 import ./impasse { Impasse }
+import ./mending { Change, Reason }
 import ./route { Route }
+import ./wall { Point }
 
 // Says why an attempt on this route ended. For anything but a top, it adds that this isn't proof
 // that the route can't be climbed.
@@ -44,11 +46,37 @@ fn impasse_text(route: Route, stuck: Impasse) -> Text {
   "Found no move to {hold_name(route, stuck.next)}, {obstacle}{effort}"
 }
 
-fn hold_name(route: Route, index: Size) -> Text {
-  hold = route.holds[index]
-  if hold.role is :numbered(number) {
-    "hold {number}"
+// Says what a change is, and what it does to the scores. The route may be as drawn or as changed.
+export fn describe_change(route: Route, change: Change) -> Text {
+  require change.from is none or change.hold < route.holds.size, "the change is from another route"
+
+  action = if change.from is some(from) {
+    length = from.to(change.to).length().to_fixed(0)
+    hold = hold_name(route, change.hold)
+    "Move {hold} by {length} mm, from {place_text(from)} to {place_text(change.to)}"
   } else {
-    "the hold at ({hold.at.x}, {hold.at.y})"
+    "Add a foothold at {place_text(change.to)}"
+  }
+
+  scores = "from {change.scores_before} to {change.scores_after}"
+  "{action}, for body {change.body}. The best scores go {scores}."
+}
+
+// Says why an unfair reach was left.
+export fn describe_reason(reason: Reason) -> Text {
+  claim if reason == :nothing_worked { result.ends_with("This isn't proof that there's no cure.") }
+
+  match reason {
+    :at_the_start => "It's at the start, where no changes are tried."
+    :untreated_fall => "It ended in a fall, and falls weren't to be treated."
+    :changes_ran_out => "The changes ran out."
+    :nothing_worked => "Nothing tried worked. This isn't proof that there's no cure."
   }
 }
+
+fn hold_name(route: Route, index: Size) -> Text {
+  hold = route.holds[index]
+  if hold.role is :numbered(number) { "hold {number}" } else { "the hold at {place_text(hold.at)}" }
+}
+
+fn place_text(place: Point) -> Text { "({place.x}, {place.y})" }

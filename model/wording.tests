@@ -23,3 +23,19 @@ test "an impasse gives its obstacle, and admits to a search that was cut short" 
   expect describe(ladder(4), :no_move_found(stuck))
     == "Found no move to hold 4, which was 35 mm out of reach, and stopped looking." + caveat
 }
+
+test "a change gives the hold, its places, the body and the scores" {
+  to = Point { x: -230, y: 1843 }
+  added = Change { hold: 10, from: none, to, body: 1, scores_before: [4, 2], scores_after: [3, 4] }
+  scores = " The best scores go from [4, 2] to [3, 4]."
+  expect describe_change(ladder(4), added) == "Add a foothold at (-230, 1843), for body 1." + scores
+  expect describe_change(ladder(4), Change { ..added, hold: 6, from: Point { x: -250, y: 1900 } })
+    == "Move hold 3 by 60 mm, from (-250, 1900) to (-230, 1843), for body 1." + scores
+}
+
+test describe_reason {
+  :at_the_start    => "It's at the start, where no changes are tried."
+  :untreated_fall  => "It ended in a fall, and falls weren't to be treated."
+  :changes_ran_out => "The changes ran out."
+  :nothing_worked  => "Nothing tried worked. This isn't proof that there's no cure."
+}

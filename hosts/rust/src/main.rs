@@ -1,6 +1,7 @@
 //! Sends a field of climbers up the sample route, and prints what its setter should know.
 use forerun::{sample_field, sample_route};
-use stet_climbers::{compare, describe, Options};
+use stet_climbers::{compare, describe, describe_change, describe_reason, suggest};
+use stet_climbers::{Limits, Options, UnintendedRest};
 
 fn main() -> Result<(), Box<dyn std::error::Error>> {
     let route = sample_route();
@@ -26,11 +27,29 @@ fn main() -> Result<(), Box<dyn std::error::Error>> {
     }
 
     for rest in &report.unintended_rests {
-        // The sample's handholds are listed in the order of their numbers.
-        let (first, second) = (rest.holds.0 + 1, rest.holds.1 + 1);
-        let count = rest.bodies.len();
-        println!("Unintended rest on holds {first} and {second}, used by {count} of the field");
+        println!("Unintended rest {}", rest_text(rest));
+    }
+
+    let found = suggest(&route, &bodies, &Options::with_defaults(), &Limits::with_defaults())?;
+    for change in &found.changes {
+        println!("Suggested for {}:", names[change.body]);
+        println!("  {}", describe_change(&route, change)?);
+    }
+
+    for rest in &found.new_rests {
+        println!("New unintended rest {}", rest_text(rest));
+    }
+
+    for left in &found.reaches_left {
+        println!("Unfair reach left after hold {}: {}", left.reach.score, names[left.reach.body]);
+        println!("  {}", describe_reason(left.reason)?);
     }
 
     Ok(())
+}
+
+fn rest_text(rest: &UnintendedRest) -> String {
+    // The sample's handholds are listed in the order of their numbers.
+    let (first, second) = (rest.holds.0 + 1, rest.holds.1 + 1);
+    format!("on holds {first} and {second}, used by {} of the field", rest.bodies.len())
 }
