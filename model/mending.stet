@@ -4,6 +4,8 @@ import ../climbers { Comparison, Options, climb, compare }
 import ./attempt { Attempt }
 import ./body { Body }
 import ./findings { UnfairReach, UnintendedRest }
+import ./mending_rules { best_of, is_permitted, is_unharmed }
+import ./rules
 import ./route { BadRoute, Route }
 import ./trials { Limits, Slack, Trial }
 import ./wall { Point }
@@ -50,12 +52,31 @@ pub data Suggestions {
 export fn suggest(route: Route, bodies: [Body], options: Options, limits: Limits) -> Suggestions
     fails BadRoute {
   require limits.locked.all(index => index < route.holds.size), "a locked hold doesn't exist"
+  claim fails == not rules.is_well_set(route)
+  claim if succeeds {
+    any routes: [Route] {
+      mending_rules.are_true(routes, bodies, options, limits, result.changes)
+        and routes.first() == route
+        and routes.last() == result.route
+    }
+  }
 
-  var draft = Draft { route, comparison: compare(route, bodies, options), changes: [] }
+  claim if succeeds { result.changes.size <= limits.most_changes }
+  claim if succeeds { result.comparison == compare(result.route, bodies, options) }
+
+  var draft = Draft { bodies, options, limits, route, comparison: compare(route, bodies, options) }
   old_rests = draft.comparison.unintended_rests.map(rest => rest.holds)
+
+  spec var stages: [Route] = [route]
   while draft.changes.size < limits.most_changes {
-    (body, trial) = draft.next_change(bodies, options, limits) else break
-    draft.make(trial, body, bodies, options)
+    invariant draft.is_sound() and draft.is_climbed() and draft.changes.size <= limits.most_changes
+    invariant compare(draft.route, bodies, options) returns report and report == draft.comparison
+    invariant mending_rules.are_true(stages, bodies, options, limits, draft.changes)
+    invariant stages.first() == route and stages.last() == draft.route
+
+    (body, trial) = draft.next_change() else break
+    draft.make(trial, body)
+    spec stages = stages + [draft.route]
   }
 
   new_rests = draft.comparison.unintended_rests.filter(rest => not old_rests.has(rest.holds))
@@ -79,12 +100,76 @@ export fn suggest(route: Route, bodies: [Body], options: Options, limits: Limits
   }
 }
 
-// The route with the changes so far.
-type Draft { route: Route, comparison: Comparison, changes: List<Change> }
+// What the setter asked for, and the route with the changes so far.
+type Draft {
+  bodies: [Body],
+  options: Options,
+  limits: Limits,
+  route: Route,
+  comparison: Comparison,
+  changes: List<Change> = [],
+}
 
-fn Draft.make(edit self, trial: Trial, body: Size, bodies: [Body], options: Options) {
+spec fn Draft.is_sound(self) -> Bool {
+  rules.is_well_set(@route) and every reach in @comparison.unfair_reaches { @is_at_best(reach) }
+}
+
+spec fn Draft.is_at_best(self, reach: UnfairReach) -> Bool {
+  @comparison.attempts.get(reach.body) is some(goes) and best_of(goes) == reach.score
+}
+
+// The comparison has the attempts on the route as it now is.
+spec fn Draft.is_climbed(self) -> Bool {
+  @comparison.attempts.size == @bodies.size and every index, build in @bodies {
+    climb(@route, build, @options) returns goes and goes == @comparison.attempts[index]
+  }
+}
+
+// These attempts would be no harm to the body at `index`, by any score that it has had.
+spec fn Draft.spares(self, index: Int, goes: [Attempt]) -> Bool {
+  @comparison.attempts.get(index) is some(present)
+    and is_unharmed(best_of(present), goes, @limits.slack)
+    and every change in @changes {
+      change.scores_before.get(index) is some(had) and is_unharmed(had, goes, @limits.slack)
+    }
+}
+
+// The trial is within the limits, and works for this body.
+spec fn Draft.is_helped_by(self, trial: Trial, body: Size) -> Bool {
+  is_permitted(@route, @limits, @changes.map(change => change.hold), trial.hold, trial.to)
+    and body < @bodies.size
+    and @comparison.attempts.get(body) is some(present)
+    and trial.made_on(@route) returns _
+    and every index, build in @bodies {
+      climb(trial.made_on(@route), build, @options) returns goes
+        and @spares(index, goes)
+        and if index == body { best_of(goes) > best_of(present) }
+    }
+}
+
+fn Draft.make(edit self, trial: Trial, body: Size) {
+  claim if (old self).is_sound() { succeeds }
+  claim if succeeds { @is_sound() and @is_climbed() }
+  claim if succeeds {
+    compare(@route, @bodies, @options) returns report and report == @comparison
+  }
+
+  claim if succeeds and (old self).is_climbed() and (old self).is_helped_by(trial, body) {
+    @changes.last() is some(change)
+      and @changes == old @changes + [change]
+      and mending_rules.is_true(
+        old @route,
+        @route,
+        @bodies,
+        @options,
+        @limits,
+        old @changes,
+        change,
+      )
+  }
+
   route = trial.made_on(@route)
-  comparison = compare(route, bodies, options)
+  comparison = compare(route, @bodies, @options)
   @changes.push(Change {
     hold: trial.hold,
     from: @route.holds.get(trial.hold)?.at,
@@ -97,14 +182,18 @@ fn Draft.make(edit self, trial: Trial, body: Size, bodies: [Body], options: Opti
   (@route, @comparison) = (route, comparison)
 }
 
-// Returns the trial to make, and the body that it's for.
-fn Draft.next_change(self, bodies: [Body], options: Options, limits: Limits) -> (Size, Trial)? {
+// Returns the body that the next change is for, and the trial to make.
+fn Draft.next_change(self) -> (Size, Trial)? {
+  proved require @is_sound()
+  claim succeeds
+  claim if succeeds and result is some((body, trial)) { @is_helped_by(trial, body) }
+
   reaches = @comparison.unfair_reaches.sorted_by(
-    reach => (reach.score, findings.overall_length(bodies[reach.body]), reach.body)
+    reach => (reach.score, findings.overall_length(@bodies[reach.body]), reach.body)
   )
   for reach in reaches {
-    if reason_to_skip(reach, limits) is not none { continue }
-    if @best_trial(reach, bodies, options, limits) is some(trial) { return (reach.body, trial) }
+    if reason_to_skip(reach, @limits) is not none { continue }
+    if @best_trial(reach) is some(trial) { return (reach.body, trial) }
   }
 
   none
@@ -121,24 +210,22 @@ fn reason_to_skip(reach: UnfairReach, limits: Limits) -> Reason? {
 
 // Of the trials that work for this reach, returns the first that raises the most of the bodies
 // with an unfair reach at its score.
-fn Draft.best_trial(
-  self,
-  reach: UnfairReach,
-  bodies: [Body],
-  options: Options,
-  limits: Limits,
-) -> Trial? {
+fn Draft.best_trial(self, reach: UnfairReach) -> Trial? {
+  proved require rules.is_well_set(@route) and @is_at_best(reach)
+  claim succeeds
+  claim if succeeds and result is some(trial) { @is_helped_by(trial, reach.body) }
+
   stuck = @comparison.unfair_reaches.filter(other => other.score == reach.score)
   moved = @changes.map(change => change.hold)
   var best: Trial? = none, most_raised = 0
-  for trial in trials.for_reach(@route, reach, @comparison.attempts[reach.body], limits, moved) {
+  for trial in trials.for_reach(@route, reach, @comparison.attempts[reach.body], @limits, moved) {
     // Most trials fail this, which saves sending up the whole field.
     route = trial.made_on(@route)
-    if best_score(climb(route, bodies[reach.body], options)) <= reach.score { continue }
+    if best_score(climb(route, @bodies[reach.body], @options)) <= reach.score { continue }
 
-    attempts = bodies.map(build => climb(route, build, options))
+    attempts = @bodies.map(build => climb(route, build, @options))
     raised = stuck.count(other => best_score(attempts[other.body]) > reach.score)
-    if raised > most_raised and @harms_nobody(attempts, limits.slack) {
+    if raised > most_raised and @harms_nobody(attempts) {
       (best, most_raised) = (trial, raised)
       if raised == stuck.size { break }
     }
@@ -148,18 +235,36 @@ fn Draft.best_trial(
 }
 
 // `attempts` has a list for each body.
-fn Draft.harms_nobody(self, attempts: [List<Attempt>], slack: Slack) -> Bool {
+fn Draft.harms_nobody(self, attempts: [List<Attempt>]) -> Bool {
+  claim if result {
+    every index, goes in attempts { @spares(index, goes) }
+  }
+
   for index, goes in attempts {
-    var highest = best_score(@comparison.attempts[index])
-    for change in @changes { highest = max(highest, change.scores_before[index]) }
-    if is_harm(highest, goes, slack) { return false }
+    invariant every earlier in 0..index { @spares(earlier, attempts[earlier]) }
+
+    if is_harm(@highest_score(index), goes, @limits.slack) { return false }
   }
 
   true
 }
 
+// The highest score that the body at `index` has had, as drawn or after any change.
+fn Draft.highest_score(self, index: Size) -> Int {
+  claim @comparison.attempts.get(index) is some(goes) and best_of(goes) <= result
+  claim every change in @changes {
+    change.scores_before.get(index) is some(had) and had <= result
+  }
+
+  var highest = best_score(@comparison.attempts[index])
+  for change in @changes { highest = max(highest, change.scores_before[index]) }
+  highest
+}
+
 // Whether these attempts fall too far short of the highest score that their body has had.
 fn is_harm(highest: Int, goes: [Attempt], slack: Slack) -> Bool {
+  claim result == not is_unharmed(highest, goes, slack)
+
   best = best_score(goes)
   is_shut_out =
     goes.any(go => go.score == best and go.ending is :no_move_found(_) | :no_start_found)
@@ -167,8 +272,15 @@ fn is_harm(highest: Int, goes: [Attempt], slack: Slack) -> Bool {
 }
 
 fn best_scores(comparison: Comparison) -> List<Int> {
+  claim result.size == comparison.attempts.size
+  claim every index, goes in comparison.attempts { result[index] == best_of(goes) }
+
   comparison.attempts.map(goes => best_score(goes))
 }
 
 // With no attempts, nothing is scored.
-fn best_score(goes: [Attempt]) -> Int { goes.map(go => go.score).max() else 0 }
+fn best_score(goes: [Attempt]) -> Int {
+  claim result == best_of(goes)
+
+  goes.map(go => go.score).max() else 0
+}

@@ -159,6 +159,9 @@ test "a drop is harm if it's more than the slack, or a best attempt found no way
 
 test "the slack isn't given again with each change" {
   draft = Draft {
+    bodies: field[..1],
+    options: Options {},
+    limits: Limits { slack: 2 },
     route: reach(),
     comparison: Comparison {
       attempts: [[ended(9, fell)]],
@@ -168,6 +171,6 @@ test "the slack isn't given again with each change" {
     changes: [foothold_at(4, [5], [10]), foothold_at(5, [10], [9])],
   }
 
-  expect draft.harms_nobody([[ended(8, fell)]], 2)
-  expect not draft.harms_nobody([[ended(7, fell)]], 2)
+  expect draft.harms_nobody([[ended(8, fell)]])
+  expect not draft.harms_nobody([[ended(7, fell)]])
 }

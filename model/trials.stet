@@ -3,6 +3,8 @@
 import ./attempt { Attempt }
 import ./body { Limb }
 import ./findings { UnfairReach }
+import ./mending_rules { are_within, is_permitted, squared_gap }
+import ./rules
 import ./route { Route }
 import ./wall { Hold, Point, Pull }
 
@@ -28,6 +30,8 @@ pub data Limits {
 pub data Trial { hold: Size, to: Point }
 
 pub fn Trial.made_on(self, route: Route) -> Route {
+  claim if rules.is_well_set(route) { rules.is_well_set(result) }
+
   var holds = route.holds
   if @hold < holds.size {
     holds[@hold].at = @to
@@ -48,6 +52,8 @@ pub fn for_reach(
   limits: Limits,
   moved: [Size],
 ) -> List<Trial> {
+  claim every trial in result { is_permitted(route, limits, moved, trial.hold, trial.to) }
+
   anchor = anchor_of(route, reach, goes)
   next = next_hold(route, reach, anchor)
   stays_put = Limb.all.any(limb => route.start.hold(limb) == next)
@@ -80,6 +86,8 @@ fn next_hold(route: Route, reach: UnfairReach, anchor: Point) -> Size {
 }
 
 fn footholds_below(route: Route, anchor: Point) -> List<Trial> {
+  claim every trial in result { trial.hold == route.holds.size }
+
   var trials = List<Trial>()
   for depth in [1200, 1000, 800, 600, 400] {
     for across in [0, -200, 200, -400, 400] {
@@ -94,6 +102,11 @@ fn footholds_below(route: Route, anchor: Point) -> List<Trial> {
 const move_step = 20
 
 fn moves_toward(route: Route, hold: Size, anchor: Point, farthest: MoveLength) -> List<Trial> {
+  claim hold < route.holds.size
+  claim every trial in result {
+    trial.hold == hold and are_within(route.holds[hold].at, trial.to, farthest)
+  }
+
   from = route.holds[hold].at
   line = from.to(anchor)
   var trials = List<Trial>()
@@ -120,6 +133,10 @@ fn part_of(span: Int, share: F64) -> Int {
 const least_gap = 100
 
 fn has_space(route: Route, trial: Trial) -> Bool {
+  claim result == every index, other in route.holds {
+    index == trial.hold or squared_gap(other.at, trial.to) >= 100 * 100
+  }
+
   for index, other in route.holds {
     if index != trial.hold and squared_distance(other.at, trial.to) < least_gap * least_gap {
       return false
