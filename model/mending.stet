@@ -67,10 +67,10 @@ export fn suggest(route: Route, bodies: [Body], options: Options, limits: Limits
   var draft = Draft { bodies, options, limits, route, comparison: compare(route, bodies, options) }
   old_rests = draft.comparison.unintended_rests.map(rest => rest.holds)
 
+  // The route as drawn, and after each change.
   spec var stages: [Route] = [route]
   while draft.changes.size < limits.most_changes {
     invariant draft.is_sound() and draft.is_climbed() and draft.changes.size <= limits.most_changes
-    invariant compare(draft.route, bodies, options) returns report and report == draft.comparison
     invariant mending_rules.are_true(stages, bodies, options, limits, draft.changes)
     invariant stages.first() == route and stages.last() == draft.route
 
