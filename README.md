@@ -1,6 +1,6 @@
 # Climbers of Different Reach
 
-A library for route setters' tools, called from Rust. It sends simple climbers of different builds up a set of holds, one limb at a time, shifting their hips, sharing their weight and tiring their forearms. You get every attempt's moves, rests, score and the reason that it ended, along with the reaches that shut out the short and the rests that you didn't plan.
+A library for route setters' tools, called from Rust. It sends simple climbers of different builds up a set of holds, one limb at a time, shifting their hips, sharing their weight and tiring their forearms. You get every attempt's moves, rests, score and the reason that it ended, along with the reaches that shut out the short and the rests that you didn't plan. It can also suggest changes that mend those reaches.
 
 ## Using it
 Build the crate, and run the sample caller, which tries six climbers on a 12 m lead route:
@@ -51,6 +51,8 @@ It prints:
 | `climb` | One body's attempts. Each move has three poses (release, reach and settle), with the hips, each limb's load, the forearms and the time, so that an editor can animate it. |
 | `compare` | Every body's attempts, the unfair reaches and the unintended rests. |
 | `describe` | An attempt's ending in words. |
+| `suggest` | Changes that mend unfair reaches, each tested by climbing. See below. |
+| `describe_change`, `describe_reason` | A suggested change, or the reason that a reach was left, in words. |
 | `body_of_height` | A `Body` of ordinary proportions, whose fields you can then change. |
 
 `cargo doc` gives every field's unit and range. A number out of range is refused, and a broken start or a route with no numbers fails with `BadRoute`.
@@ -70,7 +72,49 @@ A reach is **unfair** if a body's best attempt ended in a fall, or for want of a
 
 A rest is **unintended** if neither hand is on a hold marked `is_planned_rest`.
 
-The sample takes about 2 s. One body's five attempts on a crowded wall of 1,000 holds take about 3 s and 270 MB. If few of them are numbered, and the climber is stuck and has to stop well short, that can be 10 s.
+Comparing the sample's field takes about 2 s. One body's five attempts on a crowded wall of 1,000 holds take about 3 s and 270 MB. If few of them are numbered, and the climber is stuck and has to stop well short, that can be 10 s.
+
+## Suggesting changes
+With the route and bodies above:
+
+```rust
+let limits = Limits { locked: vec![3], ..Limits::with_defaults() };
+let found = suggest(&route, &bodies, &Options::with_defaults(), &limits)?;
+for change in &found.changes {
+    println!("{}", describe_change(&route, change)?);
+}
+for left in &found.reaches_left {
+    println!("Body {}: {}", left.reach.body, describe_reason(left.reason)?);
+}
+```
+
+It prints:
+
+    Add a foothold at (0, 700), for body 0. The best scores go from [1, 2] to [2, 2].
+
+You also get the changed route, its comparison, and the unintended rests whose pairs of holds weren't listed for the route as drawn.
+
+| Limit | Range | Default |
+|-|-|-|
+| `most_changes` | 0 to 20 | 3 |
+| `farthest_move` | 0 to 1,000 mm, measured to the nearest millimeter | 300 |
+| `locked` | Indexes of holds. One that doesn't exist is refused, like a number out of range. | none |
+| `adds_footholds` | | yes |
+| `treats_falls` | | no |
+| `slack` | 0 to 100 | 2 |
+
+The unfair reaches are taken by lowest score, then shortest body, then field order. Those at the start are skipped, and so are falls unless they're to be treated. A reach's **anchor** is midway between the hands' holds, rounded down, where the first attempt with its score and ending stopped. Its **trials** are, in order:
+
+1. A new foothold 1,200, 1,000, 800, 600 or 400 mm below the anchor, and at each depth 0, -200, 200, -400 or 400 mm across. It has quality 40, room for one, and a pull straight down with a spread of 70, and goes last among the holds.
+2. The next hold, moved straight toward the anchor in steps of 20 mm, but never past it or the limit. That's the hold that the ending names, or after a fall, the nearest with the next number. A starting, locked or already moved hold stays put.
+
+A place is skipped if it's out of range, or under 100 mm from another hold.
+
+A trial **works** if it raises that body's best score and harms nobody. It's **harm** for a body's best to drop by more than the slack, or to drop at all with a best attempt that found no move or no start. A drop is measured from the highest score that the body has had, as drawn or after any change. So **a change can cost someone a top,** within the slack, as the sample's does.
+
+Of the trials that work, the first that raises the most bodies with an unfair reach at that score is made, and the search begins again on the changed route. If none works, the next reach is tried. Each reach that's left has the first reason that fits: it's at the start, it's an untreated fall, the changes ran out, or nothing tried worked. That isn't proof that there's no cure. The scores are those of your options, and another seed may give others.
+
+The sample's suggestions take about 7 s, or 20 s with falls treated. With 20 changes and 1,000 mm as well, they take 45 to 100 s, depending on the slack. A reach has up to 75 trials, and each costs one body's attempts, and the whole field's if that body gets higher. So one reach on a crowded wall of 1,000 holds takes about a minute and 200 MB, with two bodies and the default limits.
 
 ## The model
 The wall is one flat plane at one angle, and the torso stays upright. Hands pull toward the hips and feet push from them. A limb is weaker when it's bent, on a poor hold, or loaded off the hold's best direction. The climber reads the whole route as if fresh, then climbs it and tires, and shakes out where that helps. There are no jumps, hooks, knee bars, smears or clips, and the constants are plausible guesses and not measurements. So use it to compare bodies, and don't take a failure as proof that a person would fail.
@@ -79,7 +123,7 @@ The hands pull in to the wall by what stops the body from tipping about its feet
 
 More limits:
 - A stuck climber never goes back to a lower number. So where their best number is a dead end, a distance can be much overstated. One hold was called 777 mm out of reach, though a line that skips the dead end topped once it came down 100 mm.
-- A climber only tries the ways that their search found, and every numbered hold steers it. So now and then, adding a hold changes a score lower down.
+- A climber only tries the ways that their search found, and every numbered hold steers it. So now and then, adding a hold changes a score lower down. On about 1 random route in 100, a hold far above the top lowers one. There's no second search.
 - Balance is judged only in poses. Between two of them, the hips may pass through a place where the limbs couldn't carry the weight, or nearer a foot than a leg can fold.
 
 ## What's proved
@@ -117,6 +161,13 @@ The proofs cover every call that returns. They don't say that a climber gets any
 - The unfair reaches are exactly those that the definition above gives, and each names a shortest body whose lengths pass. A body's length is its arm, leg, torso and shoulder added together. This goes by the attempts that `climb` makes, so it's only as good as the search.
 - The unintended rests are exactly the pairs of holds, with neither a planned rest, where someone rested. Each has all the bodies that rested there and no others, and the most that one of them shed.
 
+**What `suggest` returns** (model/mending_rules.stet). Suggesting nothing would keep these rules too.
+- If you make the changes in order and compare after each, you get the scores that it gave, its body gets higher, and nobody is harmed.
+- The changed route differs from yours only by the listed changes, and the comparison is the one that `compare` gives for it.
+- There are no more changes than you allowed. Each is at least 100 mm from every other hold. A foothold is only added if you allowed that, and is of the kind above. No hold is moved farther than your limit, to the nearest millimeter, or twice, or at all if it's locked or a starting hold.
+- It gives `BadRoute` for just the routes that `compare` does.
+- The words for "nothing tried worked" end by saying that it isn't proof.
+
 ## What's only tested
 - That the search finds tops and starts, even where two holds share the top number, and that less skill means a harder grip.
 - That a route gives the same attempts wherever on the wall it's drawn, and that the hips' grid misses no easy one-handed pose by more than 50 mm.
@@ -127,7 +178,8 @@ The proofs cover every call that returns. They don't say that a climber gets any
 - That a climber rests where it helps, and leaves time for their moves.
 - That in each pose a foot keeps its distance from the hips, and isn't given more load than its hold takes.
 - That `describe` names the right hand, hold and reason, and that `BadRoute` names the right mistake.
+- That `suggest` takes the reaches and their trials in the order above, makes the right one, and lists the right new rests and reaches left, with the right reasons and words.
 
-The ranges of the arguments are checked on every call. So is that each planned move has its poses, and the call panics if one doesn't.
+The ranges of the arguments, and that the locked holds exist, are checked on every call. So is that each planned move has its poses, and the call panics if one doesn't.
 
-test/hosts.sh runs the Rust tests. They include a referee with its own geometry, which works out the loads, strains and pumps of attempts on random, crowded and extreme routes, and a plain reckoning of the unfair reaches and unintended rests on random routes.
+test/hosts.sh runs the Rust tests. They include a referee with its own geometry, which works out the loads, strains and pumps of attempts on random, crowded and extreme routes, and plain reckonings of the unfair reaches, the unintended rests and the suggestions on random routes.
