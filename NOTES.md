@@ -1,8 +1,7 @@
 # Notes
 
 ## Open questions about the spec
-- **May rounding take a moved hold a fraction of a millimeter past the farthest move?** Taken as yes, by under half a millimeter, since the ticket calls a move of 60.4 mm "60 mm". So a move is measured to the nearest millimeter, and a step that then comes to more than the limit is skipped.
-- **Does a trial have to raise its body above the highest score that it has had, or only above its present one?** Taken as the present one, so the highest only measures harm. They differ only for a body that an earlier change cost some of the slack.
+- **What if the hole nearest a trial's place is past the farthest move, under 100 mm from another hold, or out of range?** Taken as: the trial is skipped, and no other hole is tried in its stead. Rule 13 forbids that hole, and the ticket only allows the nearest. So a coarse grid can leave a reach that a farther hole would have mended.
 
 ## What must always hold
 1. A climber never uses a hold that's beyond their reach.
@@ -19,6 +18,8 @@
 12. Every suggestion is true. A setter who makes the changes in order, and compares after each, gets the scores that it gave, its body gets higher, and nobody is harmed.
 13. The changed route differs from the setter's only by the listed changes, and they keep the setter's limits and the 100 mm gap.
 14. "Nothing tried worked" is never presented as proof that there's no cure.
+15. With a grid, every hold that's added or moved is exactly on one of its holes. Any other hold stays exactly where it was drawn, on a hole or not.
+16. Without a grid, a change goes exactly on its trial's place.
 
 ## Other rules
 - Every move is static, with no jumps. A route with a jump stops a body that can't span it, and the attempt says how far short it was.
@@ -43,6 +44,10 @@
 - Less skill means misjudging holds and gripping too hard. Every body has the same luck on its nth attempt, and starts it fresh.
 - A fall while getting onto the start is a reach "at the start", even when falls are treated.
 - In choosing among trials, every body with an unfair reach at that score counts, even one whose own reach is skipped.
-- A hold only moves by whole steps of 20 mm, so a farthest move of 50 tries 20 and 40. A hold that a foot starts on is a starting hold too.
+- A move's trials are whole steps of 20 mm, so a farthest move of 50 tries 20 and 40. A hold that a foot starts on is a starting hold too.
+- A move is measured to the nearest millimeter, so rounding may take a hold under half a millimeter past the farthest move. A step that then comes to more than the limit is skipped.
+- With a grid, a trial's place is rounded to whole millimeters before its hole is found. The move's length, the gap and the range are then judged at the hole alone, so a place that would be skipped without a grid is tried if its hole is allowed.
+- A hole needn't be on the line to the anchor. It may be past the anchor, or farther from it than the hold was.
+- A trial only has to raise its body above its present score. The highest score that it has had only measures harm.
 - The slack is a difference of scores, and not a count of holds.
 - Once the most changes are made, even if that's 0, a reach that could have been treated is left because the changes ran out, without being tried.
