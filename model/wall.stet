@@ -95,3 +95,26 @@ pub fn Pull.allows(self, line: Offset) -> Bool {
     and direction(@toward - @spread).cross(line) >= 0
     and line.cross(direction(@toward + @spread)) >= 0
 }
+
+// The millimeters from one bolt hole to the next.
+pub type Spacing = Int where 50 <= it <= 500
+
+// A wall's bolt holes, in rows and columns that go on in all four directions.
+pub data Grid {
+  // Any one of the holes.
+  hole: Point,
+  across: Spacing,
+  up: Spacing,
+} where hole.x.abs() <= 900_000 and hole.y.abs() <= 900_000, "a hole is over 900 m from the origin"
+
+// Of equally near holes, this is the lowest, and then the leftmost.
+pub fn Grid.nearest_hole(self, place: Point) -> Point {
+  Point { x: nearest_line(@hole.x, @across, place.x), y: nearest_line(@hole.y, @up, place.y) }
+}
+
+// Of the rows or columns that are evenly spaced from `known`, returns the one nearest to `at`. A
+// tie goes to the lesser.
+fn nearest_line(known: Coordinate, spacing: Spacing, at: Coordinate) -> Int {
+  past = (at - known).floor_mod(spacing)
+  if 2 * past <= spacing { at - past } else { at - past + spacing }
+}
