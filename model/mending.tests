@@ -1,7 +1,8 @@
 import ./attempt { Ending, Fall }
 import ./impasse { Impasse }
-import ./samples { reach, short, tall }
-import ./wall { Hold, Pull }
+import ./samples { holes, reach, short, tall }
+import ./wall { Grid, Hold, Pull }
+import ./wording { describe_change }
 
 const field = [short, tall]
 const moves_only = Limits { adds_footholds: false }
@@ -135,6 +136,69 @@ test "a mistake in the route is refused" {
     Options {},
     Limits {},
   ) fails :nothing_numbered
+}
+
+// Where each change to this route goes, on a wall with these holes.
+fn places_on(grid: Grid, route: Route = reach()) -> List<(Int, Int)> {
+  found = suggest(route, field, Options {}, Limits { grid })
+  found.changes.map(change => (change.to.x, change.to.y))
+}
+
+test "a foothold goes on the nearest hole, and the other holds stay off the grid" {
+  found = suggest(reach(), field, Options {}, Limits { grid: holes(0, 0, 125, 125) })
+  to = Point { x: 0, y: 750 }
+  expect found.changes == [Change { ..foothold_at(4, [1, 2], [2, 2]), to }]
+  expect found.route.holds.map(hold => hold.at) == reach().holds.map(hold => hold.at) + [to]
+  expect places_on(holes(30, 50, 200, 125)) == [(30, 675)]
+}
+
+test "the words give the hole, and the length of the move to it" {
+  limits = Limits { ..moves_only, farthest_move: 500, grid: holes(0, 0, 200, 200) }
+  [change] = suggest(reach(), field, Options {}, limits).changes else panic("not just one")
+  expect describe_change(reach(), change)
+    == "Move hold 2 by 364 mm, from (100, 2350) to (0, 2000), for body 0."
+      + " The best scores go from [1, 2] to [2, 2]."
+}
+
+test "a hole that would mend the reach isn't used if it's past the farthest move" {
+  limits = Limits { ..moves_only, farthest_move: 363, grid: holes(0, 0, 200, 200) }
+  found = suggest(reach(), field, Options {}, limits)
+  expect found.changes.is_empty()
+  expect found.left() == [(0, 1, :nothing_worked)]
+  expect suggest(reach(), field, Options {}, Limits { ..limits, farthest_move: 364 }).changes
+    == [hold_2_moved_to(0, 2000)]
+}
+
+test "a later change goes on a hole too" {
+  found = suggest(long_route(), field, Options {}, Limits { grid: holes(0, 0, 150, 150) })
+  (from, to) = (Point { x: 0, y: 3300 }, Point { x: 0, y: 3150 })
+  expect found.changes == [
+    Change { ..foothold_at(5, [1, 3], [2, 3]), to: Point { x: 0, y: 750 } },
+    Change { hold: 4, from, to, body: 0, scores_before: [2, 3], scores_after: [3, 3] },
+  ]
+}
+
+test "of four equally near holes, a foothold goes on the lower left" {
+  expect places_on(holes(50, 50, 100, 100)) == [(-50, 650)]
+}
+
+test "the hole that's given may be anywhere, and so may the route" {
+  expect places_on(holes(1000, 5000, 150, 150)) == [(-50, 650)]
+
+  var route = reach()
+  for edit hold in route.holds { hold.at = Point { x: hold.at.x - 1000, y: hold.at.y - 3000 } }
+  expect places_on(holes(0, 0, 150, 150), route) == [(-1050, -2250)]
+}
+
+test "a fair route is left as it's drawn, though it's off the grid" {
+  var route = reach()
+  route.holds[3].at.y = 1900
+  found = suggest(route, field, Options {}, Limits { grid: holes(30, 50, 200, 125) })
+  expect found.changes.is_empty() and found.route == route
+}
+
+test "the finest and the coarsest grids can be used" {
+  expect places_on(each(holes(0, 0, 50, 50), holes(0, 200, 500, 500))) == [(0, 700)]
 }
 
 const fell = Ending.fell(Fall { hand: :left_hand, hold: 2, trying: none })

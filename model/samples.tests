@@ -2,7 +2,7 @@
 
 import ./body { Body, body_of_height }
 import ./route { Overhang, Route, Stance }
-import ./wall { Coordinate, Hold, Number, Point, Pull, Role }
+import ./wall { Coordinate, Grid, Hold, Number, Point, Pull, Role, Spacing }
 
 pub const average = Body { arm: 660, leg: 900, torso: 500, shoulder: 170, mass: 60, grip: 900 }
 
@@ -14,6 +14,11 @@ pub fn jug(number: Number, x: Coordinate, y: Coordinate) -> Hold {
 
 pub fn foothold(x: Coordinate, y: Coordinate) -> Hold {
   Hold { at: Point { x, y }, role: :foothold, pull: downward, quality: 80 }
+}
+
+// Bolt holes, one of which is at (x, y).
+pub fn holes(x: Coordinate, y: Coordinate, across: Spacing, up: Spacing) -> Grid {
+  Grid { hole: Point { x, y }, across, up }
 }
 
 // Two footholds, and then this many jugs, which are numbered from 1 and alternate left and right.

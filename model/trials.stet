@@ -6,7 +6,7 @@ import ./findings { UnfairReach }
 import ./mending_rules { are_within, is_permitted, squared_gap }
 import ./rules
 import ./route { Route }
-import ./wall { Hold, Point, Pull }
+import ./wall { Grid, Hold, Point, Pull }
 
 pub type ChangeCount = Int where 0 <= it <= 20
 pub type MoveLength = Int where 0 <= it <= 1000
@@ -24,6 +24,13 @@ pub data Limits {
   treats_falls: Bool = false,
   // How far a body's best score may drop, so long as it still finds a start and its moves.
   slack: Slack = 2,
+  // The bolt holes that a new or moved hold has to go on. With none, it may go anywhere.
+  grid: Grid? = none,
+}
+
+// Where a hold that's wanted at `place` can be put.
+fn Limits.fit(self, place: Point) -> Point {
+  if @grid is some(grid) { grid.nearest_hole(place) } else { place }
 }
 
 // A hold's index, and where it's to go. The index after the last stands for a new foothold.
@@ -43,8 +50,8 @@ pub fn Trial.made_on(self, route: Route) -> Route {
   Route { ..route, holds }
 }
 
-// Returns the trials for a reach, in order. `goes` are the attempts of the body that it stopped,
-// and `moved` are the holds that earlier changes moved.
+// Returns the trials for a reach, in order, without repeats. `goes` are the attempts of the body
+// that it stopped, and `moved` are the holds that earlier changes moved.
 pub fn for_reach(
   route: Route,
   reach: UnfairReach,
@@ -61,10 +68,8 @@ pub fn for_reach(
     or moved.has(next)
 
   var trials = List<Trial>()
-  if limits.adds_footholds { trials.append(footholds_below(route, anchor)) }
-  if not stays_put {
-    trials.append(moves_toward(route, next, anchor, limits.farthest_move))
-  }
+  if limits.adds_footholds { trials.append(footholds_below(route, anchor, limits)) }
+  if not stays_put { trials.append(moves_toward(route, next, anchor, limits)) }
 
   trials.filter(trial => is_in_range(trial.to) and has_space(route, trial))
 }
@@ -85,14 +90,14 @@ fn next_hold(route: Route, reach: UnfairReach, anchor: Point) -> Size {
     else panic("longer limbs got to a higher number")
 }
 
-fn footholds_below(route: Route, anchor: Point) -> List<Trial> {
+fn footholds_below(route: Route, anchor: Point, limits: Limits) -> List<Trial> {
   claim every trial in result { trial.hold == route.holds.size }
 
   var trials = List<Trial>()
   for depth in [1200, 1000, 800, 600, 400] {
     for across in [0, -200, 200, -400, 400] {
-      to = Point { x: anchor.x + across, y: anchor.y - depth }
-      trials.push(Trial { hold: route.holds.size, to })
+      to = limits.fit(Point { x: anchor.x + across, y: anchor.y - depth })
+      trials.push_unique(Trial { hold: route.holds.size, to })
     }
   }
 
@@ -101,12 +106,13 @@ fn footholds_below(route: Route, anchor: Point) -> List<Trial> {
 
 const move_step = 20
 
-fn moves_toward(route: Route, hold: Size, anchor: Point, farthest: MoveLength) -> List<Trial> {
+fn moves_toward(route: Route, hold: Size, anchor: Point, limits: Limits) -> List<Trial> {
   claim hold < route.holds.size
   claim every trial in result {
-    trial.hold == hold and are_within(route.holds[hold].at, trial.to, farthest)
+    trial.hold == hold and are_within(route.holds[hold].at, trial.to, limits.farthest_move)
   }
 
+  farthest = limits.farthest_move
   from = route.holds[hold].at
   line = from.to(anchor)
   var trials = List<Trial>()
@@ -114,11 +120,12 @@ fn moves_toward(route: Route, hold: Size, anchor: Point, farthest: MoveLength) -
     if length * length > line.dot(line) { break }
 
     share = F64(length) / line.length()
-    to = Point { x: from.x + part_of(line.x, share), y: from.y + part_of(line.y, share) }
+    place = Point { x: from.x + part_of(line.x, share), y: from.y + part_of(line.y, share) }
+    to = limits.fit(place)
 
-    // Rounding the place can lengthen the move, but it mustn't round to more than the limit.
+    // Rounding or a hole can lengthen the move, but it mustn't round to more than the limit.
     if 4 * squared_distance(from, to) < (2 * farthest + 1) * (2 * farthest + 1) {
-      trials.push(Trial { hold, to })
+      trials.push_unique(Trial { hold, to })
     }
   }
 

@@ -1,7 +1,7 @@
 import ./attempt { Ending, Fall }
 import ./impasse { Impasse }
 import ./route { Stance, Step }
-import ./samples { foothold, jug }
+import ./samples { foothold, holes, jug }
 
 const no_move = Ending.no_move_found(Impasse { next: 1, obstacle: :too_hard, is_cut_short: false })
 
@@ -87,6 +87,45 @@ test "a place that's out of range is skipped" {
   route = route_of([jug(1, 900_000, -899_600), jug(2, 900_000, -898_000)])
   expect tried(route, no_move, Limits { farthest_move: 0 })
     == [(2, 900_000, -900_000), (2, 899_800, -900_000), (2, 899_600, -900_000)]
+}
+
+test "each hole is tried once, in the order of the first trial that's nearest to it" {
+  limits = Limits { farthest_move: 1000, grid: holes(0, 0, 500, 500) }
+  all = tried(route_of([jug(1, 0, 0), jug(2, 0, 1100)]), no_move, limits)
+  expect all[..3] == [(2, 0, -1000), (2, -500, -1000), (2, 500, -1000)]
+  expect all[3..6] == [(2, 0, -500), (2, -500, -500), (2, 500, -500)]
+  expect all[6..] == [(1, 0, 1000), (1, 0, 500)]
+}
+
+test "a move is skipped if its hole is past the limit, though its step isn't" {
+  route = route_of([jug(1, 0, 0), jug(2, 0, 1000)])
+  limits = Limits { ..moves_only, farthest_move: 200, grid: holes(0, 0, 200, 200) }
+  expect tried(route, no_move, limits) == [(1, 0, 1000), (1, 0, 800)]
+  expect tried(route, no_move, Limits { ..limits, farthest_move: 199 }) == [(1, 0, 1000)]
+}
+
+test "a step that rounds to more than the limit is tried if its hole is within it" {
+  limits = Limits { ..moves_only, farthest_move: 20, grid: holes(620, 765, 50, 50) }
+  expect tried(route_of([jug(1, 0, 0), jug(2, 630, 777)]), no_move, limits) == [(1, 620, 765)]
+}
+
+test "the gap is kept at the hole, and not at the trial's place" {
+  // The first trial's place is (0, -1200), and its hole is 50 mm lower.
+  limits = Limits { grid: holes(0, 0, 125, 125) }
+  var route = route_of([jug(1, 0, 0), jug(2, 0, 900), foothold(0, -1150)])
+  expect tried(route, no_move, limits)[0] == (3, 0, -1250)
+
+  route.holds[2].at.y = -1349
+  expect not tried(route, no_move, limits).has((3, 0, -1250))
+}
+
+test "it's the hole that has to be in range, and not the trial's place" {
+  route = route_of([jug(1, 900_000, -899_700), jug(2, 900_000, -898_000)])
+  limits = Limits { farthest_move: 0, grid: holes(899_500, -900_000, 500, 500) }
+  expect tried(route, no_move, limits) == [(2, 900_000, -900_000), (2, 899_500, -900_000)]
+
+  inside = route_of([jug(1, 0, -899_600), jug(2, 0, -898_000)])
+  expect tried(inside, no_move, Limits { ..limits, grid: holes(0, -899_901, 100, 100) }).is_empty()
 }
 
 test "a trial moves one hold, or adds a poor foothold after the rest" {

@@ -217,6 +217,7 @@ fn the_suggestions_for_random_routes_are_those_that_the_rules_give() {
             adds_footholds: dice.between(0, 1) == 0,
             treats_falls: dice.between(0, 1) == 0,
             slack: dice.between(0, 3),
+            grid: None,
         };
 
         let found = suggest(&route, &field, &options, &limits).unwrap();
