@@ -28,6 +28,15 @@ fn reason_to_skip(report: &Comparison, reach: &UnfairReach, limits: &Limits) -> 
         .then_some(Reason::UntreatedFall)
 }
 
+/// Looks through the holes around a place for the nearest, then the lowest, then the leftmost.
+fn on_a_hole(place: Point, limits: &Limits) -> Point {
+    let Some(Grid { hole, across, up }) = limits.grid else { return place };
+    let xs = (place.x - across..=place.x + across).filter(|x| (x - hole.x) % across == 0);
+    let ys = (place.y - up..=place.y + up).filter(|y| (y - hole.y) % up == 0);
+    let holes = xs.flat_map(|x| ys.clone().map(move |y| Point { x, y }));
+    holes.min_by_key(|at| ((at.x - place.x).pow(2) + (at.y - place.y).pow(2), at.y, at.x)).unwrap()
+}
+
 /// Each trial for this reach, as the index of a hold and the route that it's changed in.
 fn trials(so_far: &Suggestions, reach: &UnfairReach, limits: &Limits) -> Vec<(usize, Route)> {
     let Route { holds, start, .. } = &so_far.route;
@@ -39,7 +48,7 @@ fn trials(so_far: &Suggestions, reach: &UnfairReach, limits: &Limits) -> Vec<(us
     let mut found = Vec::new();
     for depth in [1200, 1000, 800, 600, 400].into_iter().filter(|_| limits.adds_footholds) {
         for across in [0, -200, 200, -400, 400] {
-            let at = Point { x: anchor.x + across, y: anchor.y - depth };
+            let at = on_a_hole(Point { x: anchor.x + across, y: anchor.y - depth }, limits);
             let hold = Hold::with_defaults(at, Role::Foothold, Pull { toward: 0, spread: 70 }, 40);
             let mut route = so_far.route.clone();
             route.holds.push(Hold { room: 1, ..hold });
@@ -70,6 +79,7 @@ fn trials(so_far: &Suggestions, reach: &UnfairReach, limits: &Limits) -> Vec<(us
         let along =
             |from: i64, to: i64| (from as f64 + (to - from) as f64 * length / whole).round();
         let at = Point { x: along(from.x, anchor.x) as i64, y: along(from.y, anchor.y) as i64 };
+        let at = on_a_hole(at, limits);
         if distance(from, &at).round() <= farthest {
             let mut route = so_far.route.clone();
             route.holds[next].at = at;
@@ -202,8 +212,15 @@ fn random_field(dice: &mut Dice) -> Vec<Body> {
     field.into()
 }
 
-#[test]
-fn the_suggestions_for_random_routes_are_those_that_the_rules_give() {
+/// Mostly fine, since a coarse grid seldom has a hole within the farthest move.
+fn random_grid(dice: &mut Dice) -> Grid {
+    let hole = Point { x: dice.between(-900_000, 900_000), y: dice.between(-900_000, 900_000) };
+    let widest = dice.between(50, 500);
+    Grid { hole, across: dice.between(50, widest), up: dice.between(50, widest) }
+}
+
+/// Checks 20 routes, and returns the rarer rules that came into them.
+fn check_random_routes(grid: fn(&mut Dice) -> Option<Grid>) -> Vec<&'static str> {
     let mut dice = Dice(17);
     let mut seen = Vec::new();
     for seed in 0..20 {
@@ -217,7 +234,7 @@ fn the_suggestions_for_random_routes_are_those_that_the_rules_give() {
             adds_footholds: dice.between(0, 1) == 0,
             treats_falls: dice.between(0, 1) == 0,
             slack: dice.between(0, 3),
-            grid: None,
+            grid: grid(&mut dice),
         };
 
         let found = suggest(&route, &field, &options, &limits).unwrap();
@@ -226,6 +243,12 @@ fn the_suggestions_for_random_routes_are_those_that_the_rules_give() {
         assert!(found == expected, "seed {seed}");
     }
 
+    seen
+}
+
+#[test]
+fn the_suggestions_for_random_routes_are_those_that_the_rules_give() {
+    let seen = check_random_routes(|_| None);
     for case in [
         "a move",
         "a foothold",
@@ -236,6 +259,14 @@ fn the_suggestions_for_random_routes_are_those_that_the_rules_give() {
         "a treated fall",
         "a new rest",
     ] {
+        assert!(seen.contains(&case), "the routes should show {case}");
+    }
+}
+
+#[test]
+fn the_suggestions_on_random_grids_are_those_that_the_rules_give() {
+    let seen = check_random_routes(|dice| Some(random_grid(dice)));
+    for case in ["a move", "a foothold", "a later change"] {
         assert!(seen.contains(&case), "the routes should show {case}");
     }
 }

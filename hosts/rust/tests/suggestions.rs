@@ -42,6 +42,10 @@ fn a_limit_out_of_range_or_a_lock_on_a_missing_hold_is_refused() {
     route.holds.truncate(4);
     route.start = Stance { left_foot: None, right_foot: None, ..route.start };
     let none = || Limits { most_changes: 0, ..Limits::with_defaults() };
+    let with_grid = |x, y, across, up| Limits {
+        grid: Some(Grid { hole: Point { x, y }, across, up }),
+        ..none()
+    };
     for limits in [
         Limits { locked: vec![0, 4], ..none() },
         Limits { most_changes: 21, ..none() },
@@ -50,6 +54,14 @@ fn a_limit_out_of_range_or_a_lock_on_a_missing_hold_is_refused() {
         Limits { farthest_move: -1, ..none() },
         Limits { slack: 101, ..none() },
         Limits { slack: -1, ..none() },
+        with_grid(0, 0, 49, 100),
+        with_grid(0, 0, 501, 100),
+        with_grid(0, 0, 100, 49),
+        with_grid(0, 0, 100, 501),
+        with_grid(900_001, 0, 100, 100),
+        with_grid(-900_001, 0, 100, 100),
+        with_grid(0, 900_001, 100, 100),
+        with_grid(0, -900_001, 100, 100),
     ] {
         let result = suggest_for(&route, &limits);
         assert!(
@@ -61,4 +73,6 @@ fn a_limit_out_of_range_or_a_lock_on_a_missing_hold_is_refused() {
     let widest =
         Limits { most_changes: 20, farthest_move: 1000, slack: 100, locked: vec![3], ..none() };
     assert!(suggest_for(&route, &widest).is_ok());
+    assert!(suggest_for(&route, &with_grid(900_000, -900_000, 50, 500)).is_ok());
+    assert!(suggest_for(&route, &with_grid(-900_000, 900_000, 500, 50)).is_ok());
 }
