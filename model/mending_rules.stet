@@ -8,7 +8,7 @@ import ./finding_rules { found_no_way }
 import ./mending { Change }
 import ./route { Route }
 import ./trials { Limits }
-import ./wall { Hold, Point }
+import ./wall { Grid, Hold, Point }
 
 // `routes` are what a setter gets by making these changes in order, from before the first to after
 // the last. Each change keeps the limits and the gap, and does what it says.
@@ -91,6 +91,16 @@ pub spec fn are_within(from: Point, to: Point, length: Int) -> Bool {
   4 * squared_gap(from, to) < (2 * length + 1) * (2 * length + 1)
 }
 
+pub spec fn is_hole(grid: Grid, place: Point) -> Bool {
+  (place.x - grid.hole.x).floor_mod(grid.across) == 0
+    and (place.y - grid.hole.y).floor_mod(grid.up) == 0
+}
+
+// Any place will do if there's no grid.
+pub spec fn keeps_to_the_grid(limits: Limits, place: Point) -> Bool {
+  if limits.grid is some(grid) { is_hole(grid, place) }
+}
+
 // The hold at `index`, or a new one after the last, may go to this place. `changed` are the holds
 // that were changed before.
 pub spec fn is_permitted(
@@ -101,6 +111,7 @@ pub spec fn is_permitted(
   to: Point,
 ) -> Bool {
   (every at, other in course.holds { at == index or squared_gap(other.at, to) >= 100 * 100 })
+    and keeps_to_the_grid(limits, to)
     and if course.holds.get(index) is some(hold) {
       are_within(hold.at, to, limits.farthest_move)
         and not limits.locked.has(index)

@@ -3,7 +3,7 @@
 import ./attempt { Attempt }
 import ./body { Limb }
 import ./findings { UnfairReach }
-import ./mending_rules { are_within, is_permitted, squared_gap }
+import ./mending_rules { are_within, is_permitted, keeps_to_the_grid, squared_gap }
 import ./rules
 import ./route { Route }
 import ./wall { Grid, Hold, Point, Pull }
@@ -30,6 +30,9 @@ pub data Limits {
 
 // Where a hold that's wanted at `place` can be put.
 fn Limits.fit(self, place: Point) -> Point {
+  claim keeps_to_the_grid(self, result)
+  claim if @grid is none { result == place }
+
   if @grid is some(grid) { grid.nearest_hole(place) } else { place }
 }
 
@@ -91,7 +94,9 @@ fn next_hold(route: Route, reach: UnfairReach, anchor: Point) -> Size {
 }
 
 fn footholds_below(route: Route, anchor: Point, limits: Limits) -> List<Trial> {
-  claim every trial in result { trial.hold == route.holds.size }
+  claim every trial in result {
+    trial.hold == route.holds.size and keeps_to_the_grid(limits, trial.to)
+  }
 
   var trials = List<Trial>()
   for depth in [1200, 1000, 800, 600, 400] {
@@ -109,7 +114,9 @@ const move_step = 20
 fn moves_toward(route: Route, hold: Size, anchor: Point, limits: Limits) -> List<Trial> {
   claim hold < route.holds.size
   claim every trial in result {
-    trial.hold == hold and are_within(route.holds[hold].at, trial.to, limits.farthest_move)
+    trial.hold == hold
+      and are_within(route.holds[hold].at, trial.to, limits.farthest_move)
+      and keeps_to_the_grid(limits, trial.to)
   }
 
   farthest = limits.farthest_move
