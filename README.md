@@ -102,13 +102,25 @@ You also get the changed route, its comparison, and the unintended rests whose p
 | `adds_footholds` | | yes |
 | `treats_falls` | | no |
 | `slack` | 0 to 100 | 2 |
+| `grid` | Any one bolt hole, within 900,000 mm of the origin each way like a hold, and spacings of 50 to 500 mm across and up | none |
+
+If your holds bolt into rows and columns of holes, give the wall's **grid**:
+
+```rust
+let grid = Grid { hole: Point { x: 0, y: 0 }, across: 125, up: 125 };
+let limits = Limits { grid: Some(grid), ..Limits::with_defaults() };
+```
+
+The foothold then goes at (0, 750). The route as drawn needn't be on the grid, and a hold that isn't changed stays where it was.
 
 The unfair reaches are taken by lowest score, then shortest body, then field order. Those at the start are skipped, and so are falls unless they're to be treated. A reach's **anchor** is midway between the hands' holds, rounded down, where the first attempt with its score and ending stopped. Its **trials** are, in order:
 
 1. A new foothold 1,200, 1,000, 800, 600 or 400 mm below the anchor, and at each depth 0, -200, 200, -400 or 400 mm across. It has quality 40, room for one, and a pull straight down with a spread of 70, and goes last among the holds.
 2. The next hold, moved straight toward the anchor in steps of 20 mm, but never past it or the limit. That's the hold that the ending names, or after a fall, the nearest with the next number. A starting, locked or already moved hold stays put.
 
-A place is skipped if it's out of range, or under 100 mm from another hold.
+With a grid, each trial goes on the hole nearest to its place. Of equally near holes, that's the lowest, and then the leftmost.
+
+A trial is skipped if that leaves it out of range, under 100 mm from another hold, or past the farthest move. No other hole is tried in its stead, so a coarse grid may need a longer `farthest_move`.
 
 A trial **works** if it raises that body's best score and harms nobody. It's **harm** for a body's best to drop by more than the slack, or to drop at all with a best attempt that found no move or no start. A drop is measured from the highest score that the body has had, as drawn or after any change. So **a change can cost someone a top,** within the slack, as the sample's does.
 
@@ -165,6 +177,7 @@ The proofs cover every call that returns. They don't say that a climber gets any
 - If you make the changes in order and compare after each, you get the scores that it gave, its body gets higher, and nobody is harmed.
 - The changed route differs from yours only by the listed changes, and the comparison is the one that `compare` gives for it.
 - There are no more changes than you allowed. Each is at least 100 mm from every other hold. A foothold is only added if you allowed that, and is of the kind above. No hold is moved farther than your limit, to the nearest millimeter, or twice, or at all if it's locked or a starting hold.
+- With a grid, every hold that's added or moved is exactly on one of its holes. The hole that's found for a place is the nearest, with ties settled as above (model/wall.stet). That each trial gets the hole for its own place is only tested.
 - It gives `BadRoute` for just the routes that `compare` does.
 - The words for "nothing tried worked" end by saying that it isn't proof.
 
@@ -182,4 +195,4 @@ The proofs cover every call that returns. They don't say that a climber gets any
 
 The ranges of the arguments, and that the locked holds exist, are checked on every call. So is that each planned move has its poses, and the call panics if one doesn't.
 
-test/hosts.sh runs the Rust tests. They include a referee with its own geometry, which works out the loads, strains and pumps of attempts on random, crowded and extreme routes, and plain reckonings of the unfair reaches, the unintended rests and the suggestions on random routes.
+test/hosts.sh runs the Rust tests. They include a referee with its own geometry, which works out the loads, strains and pumps of attempts on random, crowded and extreme routes, and plain reckonings of the unfair reaches, the unintended rests and the suggestions on random routes, with and without a grid.
