@@ -139,16 +139,16 @@ More limits:
 - Balance is judged only in poses. Between two of them, the hips may pass through a place where the limbs couldn't carry the weight, or nearer a foot than a leg can fold.
 
 ## What's proved
-The proofs cover every call that returns. They don't say that a climber gets anywhere, or that a call ends or never panics.
+The proofs cover every call that returns. They don't say that a climber finds a way that's there, or takes the best one, or that a call ends or never panics. Every rule about a pulling direction or the wall's angle relies on a table that turns degrees into directions, and that table is only tested.
 
 **Holds and moves,** in every attempt that `climb` or `compare` returns (model/rules.stet):
-- In every pose, each hold in use is within its limb's reach, and is pulled or pushed in a direction that it allows. For a limb that stays on its hold, both are also true at each whole-millimeter point of the hips' straight shift between poses (proved.stet). The table that turns degrees into directions is only tested.
+- In every pose, each hold in use is within its limb's reach, and is pulled or pushed in a direction that it allows. For a limb that stays on its hold, both are also true at each whole-millimeter point of the hips' straight shift between poses (proved.stet).
 - No hand is on a foothold, and no hold has more limbs than it has room for.
 - Each move changes the hold of no limb but its own, which carries nothing as it leaves and arrives. Each move or rest begins on the holds where the last move ended.
 - The score is the highest number that a hand was on, at the start or once a move had settled.
 
-**Weight and strain,** in every pose (model/load_rules.stet). These are about the forces before they're rounded to whole numbers, and the reported numbers are proved to be those, rounded.
-- The limbs' loads add up to the part of the weight that acts along the wall, to within 4%.
+**Weight and strain,** in every pose (model/load_rules.stet). The listed loads and strains are the model's, rounded to whole numbers.
+- Before rounding, the limbs' loads balance the part of the weight that acts along the wall, to within 4%.
 - The outward loads, as they're listed, add up to at least the part of the weight that pulls off the wall, less about 2 N for rounding.
 - The hands and feet share that pull by the model's rule. The hands that are on pull equally, and together by at least a tenth of the weight.
 - Each limb's strain is its force over its strength, which the model works out from the body, the bend of the limb, and the hold's quality and direction.
@@ -156,7 +156,7 @@ The proofs cover every call that returns. They don't say that a climber gets any
 **Forearms and the clock** (model/timeline.stet):
 - An attempt starts fresh. Each phase's pump follows from the one before it, its strain and its length, through every move and rest. The climber squeezes too hard by the same percentage throughout, which is at most the skill that they lack.
 - No pose asks more of a hand than its forearm has left.
-- Nobody falls with strength to spare. In one of the poses of the move that they were trying, or of the start, the hand that's named was asked for more than its forearm had left. An attempt doesn't list those poses, so this goes by the ones that the model picks for that move, and that those are the easiest is only tested. Nor does it list how hard the climber squeezed, so any percentage that fits their skill and their listed pumps will do.
+- Nobody falls with strength to spare. The move or start that they were trying asked more of the named hand than its forearm had left, at some squeeze that fits their skill and their listed pumps. That they tried it in its easiest poses is only tested. Another move might have held, so **a stronger climber can fall where a weaker one tops.**
 - A grip of 15% strain or more never refreshes a forearm, a harder grip never leaves it fresher, and it never recovers faster than the body's `recovery` allows.
 - Each phase takes its set time, and ends within the time limit.
 - A rest frees each hand in turn, and sheds what it reports, which is at least a twentieth of one forearm's capacity.
@@ -166,18 +166,19 @@ The proofs cover every call that returns. They don't say that a climber gets any
 - A fall names a hand, and the hold that it was on or was just being moved to.
 - An attempt only runs out of time with less than a hand's move (3.6 s) left.
 - `describe` ends everything but a top by saying that it isn't proof.
-- `BadRoute` is given exactly when nothing is numbered or the start is broken.
+- `BadRoute` is given exactly when nothing is numbered, or the start uses a missing hold, has a hand on a foothold, or has more limbs on a hold than it has room for.
 
 **What `compare` reports** (model/finding_rules.stet):
 - Each body's attempts are those that `climb` gives it alone, so a seed repeats them whoever else is in the field.
-- The unfair reaches are exactly those that the definition above gives, and each names a shortest body whose lengths pass. A body's length is its arm, leg, torso and shoulder added together. This goes by the attempts that `climb` makes, so it's only as good as the search.
+- The unfair reaches are exactly those that the definition above gives, and each names a shortest body whose lengths pass. A body's length is its arm, leg, torso and shoulder added together. This goes by the attempts that `climb` makes, so a lucky or unlucky choice of moves can add a finding or hide one.
 - The unintended rests are exactly the pairs of holds, with neither a planned rest, where someone rested. Each has all the bodies that rested there and no others, and the most that one of them shed.
 
 **What `suggest` returns** (model/mending_rules.stet). Suggesting nothing would keep these rules too.
-- If you make the changes in order and compare after each, you get the scores that it gave, its body gets higher, and nobody is harmed.
+- If you make the changes in order, and compare after each with the same bodies and options, you get the scores that it gave, and the body that each is for gets higher.
+- No change does harm, as that's defined above. A body's best score may still drop by up to the slack, even from a top.
 - The changed route differs from yours only by the listed changes, and the comparison is the one that `compare` gives for it.
-- There are no more changes than you allowed. Each is at least 100 mm from every other hold. A foothold is only added if you allowed that, and is of the kind above. No hold is moved farther than your limit, to the nearest millimeter, or twice, or at all if it's locked or a starting hold.
-- With a grid, every hold that's added or moved is exactly on one of its holes. The hole that's found for a place is the nearest, with ties settled as above (model/wall.stet). That each trial gets the hole for its own place is only tested.
+- There are no more changes than you allowed. Each is at least 100 mm from every other hold. A foothold is only added if you allowed that, and has the quality, room and pull given above. No hold is moved farther than your limit, to the nearest millimeter, or twice, or at all if it's locked or a starting hold.
+- With a grid, every hold that's added or moved is exactly on one of its holes. Finding the hole nearest to a place is proved too, with ties settled as above (model/wall.stet). That `suggest` starts from the right place is only tested.
 - It gives `BadRoute` for just the routes that `compare` does.
 - The words for "nothing tried worked" end by saying that it isn't proof.
 
