@@ -1,7 +1,7 @@
 # Notes
 
 ## Open questions about the spec
-- **What if the hole nearest a trial's place is past the farthest move, under 100 mm from another hold, or out of range?** Taken as: the trial is skipped, and no other hole is tried in its stead. Rule 13 forbids that hole, and the ticket only allows the nearest. So a coarse grid can leave a reach that a farther hole would have mended.
+None.
 
 ## What must always hold
 1. A climber never uses a hold that's beyond their reach.
@@ -47,6 +47,7 @@
 - A move's trials are whole steps of 20 mm, so a farthest move of 50 tries 20 and 40. A hold that a foot starts on is a starting hold too.
 - A move is measured to the nearest millimeter, so rounding may take a hold under half a millimeter past the farthest move. A step that then comes to more than the limit is skipped.
 - With a grid, a trial's place is rounded to whole millimeters before its hole is found. The move's length, the gap and the range are then judged at the hole alone, so a place that would be skipped without a grid is tried if its hole is allowed.
+- If the hole nearest a trial's place is past the farthest move, under 100 mm from another hold, or out of range, the trial is skipped, and no other hole is tried in its stead. So a coarse grid can leave a reach that a farther hole would have mended.
 - A hole needn't be on the line to the anchor. It may be past the anchor, or farther from it than the hold was.
 - A trial only has to raise its body above its present score. The highest score that it has had only measures harm.
 - The slack is a difference of scores, and not a count of holds.
