@@ -353,3 +353,47 @@ test "a climber holds a move that takes nearly all of their strength" {
   last = attempts[0].moves.last() else panic("no moves")
   expect last.limb == :right_hand and last.reach.pose.strain(:left_hand) == 9162
 }
+
+fn hold_at(x: Int, y: Int, role: Role, quality: Int = 80, toward: Int = 0) -> Hold {
+  Hold { at: Point { x, y }, role, pull: Pull { toward, spread: 60 }, quality }
+}
+
+// Whether every attempt scores 1, with the next hold this many millimeters out of reach.
+fn are_short_by(goes: [Attempt], least: Int, most: Int) -> Bool {
+  goes.all(go => {
+    go.score == 1
+      and go.ending is :no_move_found(stuck)
+      and stuck.obstacle is :out_of_reach(gap)
+      and least <= gap <= most
+  })
+}
+
+test "a hand that can only let go in a narrow strip still counts, and shows an unfair reach" {
+  holds: List<Hold> = [
+    hold_at(-80, 390, :foothold, 50, toward: 30),
+    hold_at(20, 230, :foothold, 50, toward: 10),
+    Hold {
+      ..hold_at(each(150, 148), 1550, :numbered(1), 40),
+      pull: Pull { toward: 40, spread: 50 },
+    },
+    hold_at(200, 2050, :numbered(2), 100),
+  ]
+  bodies = [body_of_height(1490, 60, 800), body_of_height(1800, 70, 900)]
+  report = compare(Route { ..reach(), holds, overhang: 5 }, bodies, Options {})
+  expect are_short_by(report.attempts[0], 30, 108)
+  expect report.attempts[1].all(go => go.ending == :topped)
+  expect report.unfair_reaches.map(found => found.body) == [0]
+}
+
+test "a climber finds a foot move that has little leeway" {
+  holds: List<Hold> = [
+    hold_at(-470, 210, :foothold, 50),
+    hold_at(260, 270, :foothold, 90),
+    hold_at(-210, 1480, :numbered(1), 70),
+    hold_at(450, 2100, :numbered(2), 100),
+  ]
+  route = Route { ..reach(), holds, overhang: 15 }
+  expect are_short_by(climb(route, body_of_height(1460, 60, 800), Options {}), 50, 119)
+  expect are_short_by(climb(route, body_of_height(1480, 60, 800), Options {}), 25, 95)
+  expect tops(route, body_of_height(1540, 60, 800))
+}
