@@ -1,5 +1,7 @@
 import random
-import ./body { Kilograms }
+import ./body { Kilograms, body_of_height }
+import ./impasse { Obstacle }
+import ./repertoire { Repertoire }
 import ./route { Overhang }
 import ./samples { average, foothold, jug }
 import ./wall { Pull, Quality }
@@ -159,4 +161,92 @@ test "wherever the hips can easily be, a pose is found within 50 mm each way" (s
 
     expect poses.any(pose => max((pose.hips.x - hips.x).abs(), (pose.hips.y - hips.y).abs()) <= 50)
   }
+}
+
+// Holds around the origin that the limbs might be on, and then three that they might go to.
+fn draw_climber(edit dice: random.Rng) -> Climber {
+  height = if dice.chance(0.1) { dice.between(500, 1300) } else { dice.between(1300, 2000) }
+  var holds = List<Hold>()
+  for (low, high) in [(20, 60), (20, 60), (-50, 0), (-50, 0), (40, 100), (-60, 60), (-60, 100)] {
+    turn = if dice.chance(0.1) { 180 } else { 35 }
+    (x, y) = (dice.between(-height, height) / 4, dice.between(low * height, high * height) / 100)
+    spread = if dice.chance(0.1) { dice.between(0, 40) } else { dice.between(40, 90) }
+    pull = Pull { toward: dice.between(-turn, turn), spread }
+    holds.push(Hold { ..jug(1, x, y), pull, quality: dice.between(20, 100), room: 4 })
+  }
+
+  overhang = if dice.chance(0.2) { 15 * dice.between(-6, 6) } else { dice.between(-10, 45) }
+  start = Stance {
+    ..standing,
+    left_hand: dice.between(0, 1),
+    left_foot: if dice.chance(0.8) { 2 } else { none },
+  }
+
+  Climber {
+    route: Route { holds, overhang, start },
+    body: body_of_height(height, 60, dice.between(300, 1500)),
+  }
+}
+
+// Weighs every place on a 10 mm grid through each working hand's hold, with no shortcuts.
+fn Climber.holdable_places(self, idle: Limb?) -> List<Point> {
+  working = @working_holds(@route.start, idle)
+  span = (@body.arm + @body.torso + @body.shoulder).round_up(10)
+  var found = List<Point>()
+  for hand in working[..2] {
+    hold = hand else continue
+    for y in hold.at.y - span..=hold.at.y + span by 10 {
+      for x in hold.at.x - span..=hold.at.x + span by 10 {
+        loads = @loads(working, Point { x, y }) else continue
+        if loads[0].strain <= full and loads[1].strain <= full { found.push(Point { x, y }) }
+      }
+    }
+  }
+
+  found
+}
+
+// The obstacle between a hand and a hold, if the hand can let go and the hips can be at these
+// places.
+fn plain_obstacle(build: Body, hand: Limb, hold: Hold, hips: [Point]) -> Obstacle {
+  if hips.any(at => build.can_use(hand, at, hold)) { return :too_hard }
+
+  shortest = hips.map(at => build.stretch(hand, at, hold.at).length()).min() else panic("no hips")
+  gap = (shortest.ceil().to_int() else panic("a distance is finite")) - build.arm
+  if gap <= 0 { :wrong_direction } else { :out_of_reach(gap) }
+}
+
+test "a limb has every move that hips on a 10 mm grid allow, and misses by what they do" (
+  seed: Int,
+  limb: Limb,
+) {
+  var dice = random.new(seed)
+  climber = draw_climber(edit dice)
+  (build, holds, stance) = (climber.body, climber.route.holds, climber.route.start)
+  hips = climber.holdable_places(limb)
+
+  var usable = List<Size?>()
+  if not limb.is_hand() and not hips.is_empty() { usable.push(none) }
+  for index, hold in holds {
+    if hips.any(at => build.can_use(limb, at, hold)) { usable.push(index) }
+  }
+
+  var moves = Repertoire(climber)
+  can_let_go = usable.has(stance.hold(limb))
+  expect (climber.easiest_pose(stance, limb) is not none) == can_let_go
+  expect moves.choices(stance, limb).map(choice => choice.step.to)
+    == usable.filter(to => can_let_go and to != stance.hold(limb))
+  if not limb.is_hand() { return }
+
+  for index, hold in holds {
+    expect moves.obstacle(stance, limb, index)
+      == if can_let_go { plain_obstacle(build, limb, hold, hips) } else { :cannot_let_go }
+  }
+}
+
+test "a stance can be held exactly when hips on a 10 mm grid allow it" (seed: Int) {
+  var dice = random.new(seed)
+  climber = draw_climber(edit dice)
+  expect (climber.easiest_pose(climber.route.start) is none)
+    == climber.holdable_places(none).is_empty()
 }
