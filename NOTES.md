@@ -11,7 +11,7 @@ None.
 5. A failed attempt is never presented as proof that the route is impossible.
 6. In every pose, the listed loads carry the whole weight, off the wall as well as along it. Nobody hangs on with more grip than they have left, or falls with strength to spare.
 7. The same route, body and seed give the same attempts, whoever else is climbing, and wherever on the wall the route is drawn.
-8. If a hold is said to be N mm out of reach, then from where the climber stopped, a hand can touch a point N mm nearer, in a pose that they can hold when fresh, and no point much farther out.
+8. If a hold is said to be N mm out of reach, then from where the climber stopped, a hand can touch a point N mm nearer, in a pose that they can hold when fresh, and no point much farther out. N is never more than 50 mm over what hips placed every 10 mm allow.
 9. A hold is never called "in reach" unless a hand that can let go can touch it from such a pose.
 10. Getting nearer to a hold that they can't take never costs a climber a number, or a fall.
 11. The unfair reaches are exactly those that README.md's definition gives, falls included.
@@ -29,7 +29,7 @@ None.
 - The setter gives the starting holds for all four limbs, and may leave a foot off. There's no floor.
 - A foot may use any hold, or hang free. In a pose, it's never nearer the hips than 30% of the leg's length.
 - A pull spreads at most 90 degrees to each side, and a force at exactly a right angle to it isn't allowed.
-- The hips are placed on a 50 mm grid through each working hand's hold, so a reach can be misjudged by about that much. A move with less leeway than that can be missed, as can one to a hold whose spread is only a degree or two.
+- The hips are placed on a 10 mm grid through each working hand's hold. A pose is the easiest on every fifth row and column of it, or if those have none, the easiest on the whole grid.
 - Hands that are on share the pull toward the wall equally, and together it's never under a tenth of the weight.
 - A foot's part of the pull off the wall leaves it less to push with, so that it never overloads its hold.
 - A hand's move takes 3.6 s, a foot's 1.5 s, and getting onto the start 2 s. A move that a fall or the clock cuts short isn't listed, and doesn't score.

@@ -42,7 +42,7 @@ fn main() -> Result<(), Box<dyn std::error::Error>> {
 
 It prints:
 
-    Scored 1. Found no move to hold 2, which was 316 mm out of reach. This isn't proof that it can't be done.
+    Scored 1. Found no move to hold 2, which was 306 mm out of reach. This isn't proof that it can't be done.
     Scored 2. Topped.
     Unfair reaches: 1
 
@@ -122,7 +122,7 @@ With a grid, each trial goes on the hole nearest to its place. Of equally near h
 
 A trial is skipped if that leaves it out of range, under 100 mm from another hold, or past the farthest move. No other hole is tried in its stead, so a coarse grid may need a longer `farthest_move`.
 
-A trial **works** if it raises that body's best score and harms nobody. It's **harm** for a body's best to drop by more than the slack, or to drop at all with a best attempt that found no move or no start. A drop is measured from the highest score that the body has had, as drawn or after any change. So **a change can cost someone a top,** within the slack, as the sample's does.
+A trial **works** if it raises that body's best score and harms nobody. It's **harm** for a body's best to drop by more than the slack, or to drop at all with a best attempt that found no move or no start. A drop is measured from the highest score that the body has had, as drawn or after any change. So **a change can cost someone a number or even a top,** within the slack. The sample's costs its tall club climber a number.
 
 Of the trials that work, the first that raises the most bodies with an unfair reach at that score is made, and the search begins again on the changed route. If none works, the next reach is tried. Each reach that's left has the first reason that fits: it's at the start, it's an untreated fall, the changes ran out, or nothing tried worked. That isn't proof that there's no cure. The scores are those of your options, and another seed may give others.
 
@@ -134,7 +134,8 @@ The wall is one flat plane at one angle, and the torso stays upright. Hands pull
 The hands pull in to the wall by what stops the body from tipping about its feet, and by at least a tenth of the weight. On an overhang, that may be less than the pull off the wall, which is the weight times the sine of the angle. **Each foot that's on takes 15% of the difference, scaled by its hold's quality, and the hands share the rest.** A foot's part is listed, and counts in its strain. So on a ladder of jugs, a 60 kg climber needs a grip of 140 N when it's vertical, 220 N at 15°, 540 N at 45° and 700 N on a roof.
 
 More limits:
-- A stuck climber never goes back to a lower number. So where their best number is a dead end, a distance can be much overstated. One hold was called 777 mm out of reach, though a line that skips the dead end topped once it came down 100 mm.
+- The hips are placed every 10 mm, so a move or a pose with less leeway than that can be missed, and a distance is then overstated. On 20,000 random routes of four holds, placing them every 2 mm typically cut a distance by 4 mm. Of 8,872 distances, it cut 45 (1 in 200) by over 50 mm, and 32 of those by over 100 mm. The most was 445 mm.
+- A stuck climber never goes back to a lower number. So where their best number is a dead end, a distance can be much overstated. One hold was called 668 mm out of reach, though a line that skips the dead end topped once it came down 100 mm.
 - A climber only tries the ways that their search found, and every numbered hold steers it. So now and then, adding a hold changes a score lower down. On about 1 random route in 100, a hold far above the top lowers one. There's no second search.
 - Balance is judged only in poses. Between two of them, the hips may pass through a place where the limbs couldn't carry the weight, or nearer a foot than a leg can fold.
 
@@ -184,8 +185,9 @@ The proofs cover every call that returns. They don't say that a climber finds a 
 
 ## What's only tested
 - That the search finds tops and starts, even where two holds share the top number, and that less skill means a harder grip.
-- That a route gives the same attempts wherever on the wall it's drawn, and that the hips' grid misses no easy one-handed pose by more than 50 mm.
-- That a stuck climber is told of a hold with the next number, that the reason is true, and that its distance is right to 3 mm with the hips on their 50 mm grid. model/impasse.tests checks this by offering trial holds, on drawn routes whose numbers may skip or repeat, with ample patience and with little.
+- That a route gives the same attempts wherever on the wall it's drawn.
+- That the moves a limb can make, and the distances by which a hand falls short, are exactly those that hips placed every 10 mm allow. model/posture.tests checks this against a plain search of every place.
+- That a stuck climber is told of a hold with the next number, that the reason is true, and that its distance is right to 3 mm with the hips on their 10 mm grid. model/impasse.tests checks this by offering trial holds, on drawn routes whose numbers may skip or repeat, with ample patience and with little.
 - That a stuck climber who never tires stops at the nearest stance that their best number leads to. If the ending says "stopped looking", it's only the nearest that they considered.
 - That one who tires or is short of time stops at the nearest that they can get to safely by the ways that they found, or else does just what the easiest way gives.
 - That a ladder needs more grip as it steepens, to within 20 N, all the way to a roof.

@@ -306,7 +306,7 @@ test "a stuck climber who has no time to get nearer stops where they are" {
   body = Body { ..body_of_height(1700, 60, 900), skill: 100 }
   leisurely = climb(step(has_third: true), body, one_go)[0]
   expect leisurely.score == 2
-  expect leisurely.ending is :no_move_found(stuck) and stuck.obstacle == :out_of_reach(900)
+  expect leisurely.ending is :no_move_found(stuck) and stuck.obstacle == :out_of_reach(860)
 
   hurried = climb(step(has_third: true), body, Options { attempts: 1, time_limit: 7 })[0]
   expect hurried.ending is :no_move_found(stuck) and stuck.next == 5
@@ -327,7 +327,7 @@ test "a long reach is unfair to a short climber who finds no move" {
   expect (found.body, found.score, found.passed_with_lengths_of) == (0, 1, 1)
   expect found.ending is :no_move_found(stuck)
     and stuck.next == 3
-    and stuck.obstacle == :out_of_reach(316)
+    and stuck.obstacle == :out_of_reach(306)
 }
 
 test "a long reach is unfair to a short climber who tries it and falls" {

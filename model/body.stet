@@ -93,3 +93,15 @@ pub fn Body.can_use(self, limb: Limb, hips: Point, hold: Hold) -> Bool {
     and hold.pull.allows(limb.force_line(hips, hold.at))
     and if limb.is_hand() { hold.role is not :foothold } else { not @is_cramped(hips, hold.at) }
 }
+
+// False if the limb can't use the hold with the hips anywhere under `margin` millimeters from here.
+pub fn Body.can_nearly_use(self, limb: Limb, hips: Point, hold: Hold, margin: Int) -> Bool {
+  (stretch, range) = (@stretch(limb, hips, hold.at), @length(limb) + margin)
+  stretch.dot(stretch) <= range * range
+    and hold.pull.nearly_allows(limb.force_line(hips, hold.at), margin)
+    and if limb.is_hand() {
+      hold.role is not :foothold
+    } else {
+      stretch.length() + F64(margin) >= 0.3 * F64(@leg)
+    }
+}

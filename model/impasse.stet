@@ -1,6 +1,7 @@
 // Explains why a climber found no move to the next hold.
 
 import ./body { Limb }
+import ./footing { Footing }
 import ./posture { Climber }
 import ./route { Stance }
 
@@ -39,13 +40,8 @@ pub fn Obstacle.remoteness(self) -> (Int, Int) {
 
 // The obstacle to moving a hand to `target`, given that it can let go and no such move was found.
 pub fn find_obstacle(climber: Climber, stance: Stance, hand: Limb, target: Size) -> Obstacle {
-  (build, hold) = (climber.body, climber.route.holds[target])
-  poses = climber.holdable_poses(stance, hand)
-  if poses.any(pose => build.can_use(hand, pose.hips, hold)) { return :too_hard }
-  if poses.any(pose => build.reaches(hand, pose.hips, hold.at)) { return :wrong_direction }
-
-  stretches = poses.map(pose => build.stretch(hand, pose.hips, hold.at))
-  shortest = stretches.min_by(stretch => stretch.dot(stretch)) else panic("the hand can let go")
-  length = shortest.length().ceil().to_int() else panic("a distance is finite")
-  :out_of_reach(length - build.arm)
+  var poses = Footing(climber, stance, hand) else panic("the hand can let go")
+  gap = poses.least_gap(climber.route.holds[target].at) else panic("the hand can let go")
+  if gap > 0 { return :out_of_reach(gap) }
+  if poses.easiest(target) is none { :wrong_direction } else { :too_hard }
 }

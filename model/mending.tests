@@ -9,7 +9,7 @@ const moves_only = Limits { adds_footholds: false }
 
 fn long_route() -> Route {
   var route = reach()
-  route.holds.push(Hold { ..route.holds[3], at: Point { x: 0, y: 3300 }, role: :numbered(3) })
+  route.holds.push(Hold { ..route.holds[3], at: Point { x: 0, y: 3360 }, role: :numbered(3) })
   route
 }
 
@@ -81,7 +81,7 @@ test "a hold is moved on past another that's in its way" {
 }
 
 test "one reach can hide another" {
-  (from, to) = (Point { x: 0, y: 3300 }, Point { x: 8, y: 3220 })
+  (from, to) = (Point { x: 0, y: 3360 }, Point { x: 12, y: 3241 })
   expect suggest(long_route(), field, Options {}, Limits {}).changes == [
     foothold_at(5, [1, 3], [2, 3]),
     Change { hold: 4, from, to, body: 0, scores_before: [2, 3], scores_after: [3, 3] },
@@ -171,7 +171,7 @@ test "a hole that would mend the reach isn't used if it's past the farthest move
 
 test "a later change goes on a hole too" {
   found = suggest(long_route(), field, Options {}, Limits { grid: holes(0, 0, 150, 150) })
-  (from, to) = (Point { x: 0, y: 3300 }, Point { x: 0, y: 3150 })
+  (from, to) = (Point { x: 0, y: 3360 }, Point { x: 0, y: 3150 })
   expect found.changes == [
     Change { ..foothold_at(5, [1, 3], [2, 3]), to: Point { x: 0, y: 750 } },
     Change { hold: 4, from, to, body: 0, scores_before: [2, 3], scores_after: [3, 3] },

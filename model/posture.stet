@@ -2,6 +2,7 @@
 
 import vectors { vec2 }
 import ./body { Body, Limb }
+import ./footing { Footing }
 import ./load_rules { Rig }
 import ./route { Route, Stance }
 import ./rules
@@ -51,11 +52,6 @@ pub fn Pose.effort(self) -> F64 {
 // One body on one route.
 pub data Climber { route: Route, body: Body }
 
-pub fn Climber.can_use(self, limb: Limb, hips: Point, hold: Size?) -> Bool {
-  index = hold else return true
-  @body.can_use(limb, hips, @route.holds[index])
-}
-
 // Returns the easiest pose in a stance. An `idle` limb is at its hold but carries nothing, as it is
 // when it's about to leave or has just arrived.
 pub fn Climber.easiest_pose(self, stance: Stance, idle: Limb? = none) -> Pose? {
@@ -68,48 +64,36 @@ pub fn Climber.easiest_pose(self, stance: Stance, idle: Limb? = none) -> Pose? {
 
   if not @route.has_room(stance) { return none }
 
-  for pose in @balanced_poses(stance, idle) {
-    if pose.is_holdable() and Limb.all.all(limb => @can_use(limb, pose.hips, stance.hold(limb))) {
-      return pose
-    }
-  }
-
-  none
+  var poses = try Footing(self, stance, idle)
+  poses.easiest(if idle is some(limb) { stance.hold(limb) } else { none })
 }
 
-// Returns the poses that the climber can hold when fresh with `idle` off, easiest first.
-pub fn Climber.holdable_poses(self, stance: Stance, idle: Limb) -> List<Pose> {
-  @balanced_poses(stance, idle).filter(pose => pose.is_holdable())
-}
-
-spec fn Climber.is_balanced(self, stance: Stance, idle: Limb?, pose: Pose) -> Bool {
+// The limbs other than `idle` can use their holds in this pose, and carry the climber.
+pub spec fn Climber.is_balanced(self, stance: Stance, idle: Limb?, pose: Pose) -> Bool {
   opaque
 
   pose.stance == stance
     and load_rules.is_borne(@route, @body, pose, idle)
-    and if idle is some(limb) { rules.carries_nothing(pose, limb) }
+    and (if idle is some(limb) { rules.carries_nothing(pose, limb) })
+    and every limb: Limb {
+      idle == limb or rules.may_be_on(@route, @body, limb, pose.hips, stance.hold(limb))
+    }
 }
 
-// Returns the poses in which the limbs other than `idle` carry the climber, easiest first. The idle
-// limb may be unable to reach its hold, and the hands may need more strength than they have.
-fn Climber.balanced_poses(self, stance: Stance, idle: Limb?) -> List<Pose> {
-  claim every pose in result { @is_balanced(stance, idle, pose) }
+// Returns the pose with the hips here, if the climber can hold it when fresh. The idle limb may be
+// unable to reach its hold.
+pub fn Climber.holdable_pose(self, stance: Stance, idle: Limb?, hips: Point) -> Pose? {
+  claim if result is some(pose) { pose.hips == hips and @is_balanced(stance, idle, pose) }
 
-  working = @working_holds(stance, idle)
-  var poses = List<Pose>()
-  for hips in @places_for_hips(working) {
-    loads = @loads(working, hips) else continue
-    poses.push(Pose { stance, hips, loads })
-  }
-
-  poses.sort_by(pose => pose.effort())
-  poses
+  pose = Pose { stance, hips, loads: try @loads(@working_holds(stance, idle), hips) }
+  if pose.is_holdable() { pose } else { none }
 }
 
 // The hold that each limb is loading, in the order of Limb's cases.
-fn Climber.working_holds(self, stance: Stance, idle: Limb?) -> [Hold?; 4] {
+pub fn Climber.working_holds(self, stance: Stance, idle: Limb?) -> [Hold?; 4] {
   claim if idle is some(limb) { result[Int(limb)] is none }
   claim result == load_rules.loaded_holds(@route, stance, idle)
+  claim every limb: Limb { (stance.hold(limb) else -1) < @route.holds.size }
 
   var working: [Hold?; 4] = [none; 4]
   for limb in Limb.all {
@@ -120,51 +104,13 @@ fn Climber.working_holds(self, stance: Stance, idle: Limb?) -> [Hold?; 4] {
   working
 }
 
-// The hips are tried on a grid with this many millimeters between its lines.
-const grid = 50
-
-// Each working hand has a grid through its own hold, since a pull on one arm needs the hips almost
-// straight below it, in a strip that's narrower than the grid. With both hands on, both grids are
-// tried, so that the hips can settle wherever they reached from.
-fn Climber.places_for_hips(self, working: [Hold?; 4]) -> List<Point> {
-  (low, high) = @bounds_of_hips(working)
-  var corners = List<(Int, Int)>()
-  for hand in working[..2] {
-    hold = hand else continue
-    corners.push_unique((first_line(low.x, hold.at.x), first_line(low.y, hold.at.y)))
-  }
-
-  var places = List<Point>()
-  for (left, bottom) in corners {
-    for y in bottom..=high.y by grid {
-      for x in left..=high.x by grid { places.push(Point { x, y }) }
-    }
-  }
-
-  places
-}
-
-// The first line at or after `from`, of a grid that has one at `through`.
-fn first_line(from: Int, through: Int) -> Int { from + (through - from).floor_mod(grid) }
-
-// The corners of a box that the hips can't leave without pulling a working limb off.
-fn Climber.bounds_of_hips(self, working: [Hold?; 4]) -> (Point, Point) {
-  var low = Point { x: -1_000_000, y: -1_000_000 }, high = Point { x: 1_000_000, y: 1_000_000 }
-  for limb in Limb.all {
-    hold = working[Int(limb)] else continue
-    joint = @body.joint(limb)
-    (x, y, length) = (hold.at.x - joint.x, hold.at.y - joint.y, @body.length(limb))
-    low = Point { x: max(low.x, x - length), y: max(low.y, y - length) }
-    high = Point { x: min(high.x, x + length), y: min(high.y, y + length) }
-  }
-
-  (low, high)
-}
-
 const gravity = 9.81
 
+// In newtons.
+pub fn Climber.weight(self) -> F64 { F64(@body.mass) * gravity }
+
 // The fractions of the weight that pull away from the wall, and down along it.
-fn Climber.tilt(self) -> (F64, F64) {
+pub fn Climber.tilt(self) -> (F64, F64) {
   line = wall.direction(@route.overhang)
   (F64(line.x) / F64(wall.direction_length), F64(-line.y) / F64(wall.direction_length))
 }
@@ -181,6 +127,12 @@ fn Climber.loads(self, working: [Hold?; 4], hips: Point) -> [Load; 4]? {
     }
   }
 
+  claim if result is not none {
+    every limb: Limb {
+      if working[Int(limb)] is some(hold) { rules.may_use(@body, limb, hips, hold) }
+    }
+  }
+
   claim if result is some(found) { @rig(working, hips).is_borne_by(found) }
   claim if result is some(found) { @rig(working, hips).is_held_in_by(found) }
 
@@ -189,7 +141,7 @@ fn Climber.loads(self, working: [Hold?; 4], hips: Point) -> [Load; 4]? {
   }
 
   var struts = [statics.unused; 4], strengths = [0.0; 4]
-  weight = F64(@body.mass) * gravity
+  weight = @weight()
   (_, cosine) = @tilt()
   outward_shares = @outward_shares(working, hips)
   spec rig = @rig(working, hips)
@@ -246,13 +198,15 @@ fn Climber.strength(self, limb: Limb, hips: Point, hold: Hold) -> F64 {
   claim every working: [Hold?; 4] { identical(result, @rig(working, hips).strength(limb, hold)) }
 
   extension = @body.stretch(limb, hips, hold.at).length() / F64(@body.length(limb))
-  line = limb.force_line(hips, hold.at)
-  alignment =
-    F64(wall.direction(hold.pull.toward).dot(line)) / F64(wall.direction_length) / line.length()
+  @strength_at(limb, hold, extension, hold.pull.alignment(limb.force_line(hips, hold.at)))
+}
+
+// `extension` is 1 for a straight limb, and `alignment` is 1 for a force in the best direction.
+pub fn Climber.strength_at(self, limb: Limb, hold: Hold, extension: F64, alignment: F64) -> F64 {
   at_best = if limb.is_hand() {
     F64(@body.grip) * (0.7 + 0.3 * extension)
   } else {
-    F64(@body.mass) * gravity * leg_strength * (0.4 + 0.6 * extension)
+    @weight() * leg_strength * (0.4 + 0.6 * extension)
   }
 
   at_best * F64(hold.quality) / 100.0 * (0.5 + 0.5 * alignment)
@@ -275,7 +229,7 @@ fn strut(limb: Limb, hips: Point, hold: Hold, strength: F64, outward: F64, to_sh
 // The fraction of the body's weight with which each limb holds the climber in to the wall. The
 // hands steady the body. Each foot takes its part of whatever pull off the wall that leaves, and
 // the hands take the rest. They share equally, so that nobody scores a hold by merely touching it.
-fn Climber.outward_shares(self, working: [Hold?; 4], hips: Point) -> [F64; 4] {
+pub fn Climber.outward_shares(self, working: [Hold?; 4], hips: Point) -> [F64; 4] {
   claim every limb: Limb {
     identical(result[Int(limb)], @rig(working, hips).outward_share(limb))
   }

@@ -1,6 +1,7 @@
 import random
 import ./body { Kilograms, body_of_height }
 import ./impasse { Obstacle }
+import ./patches
 import ./repertoire { Repertoire }
 import ./route { Overhang }
 import ./samples { average, foothold, jug }
@@ -16,6 +17,21 @@ fn on_four_holds(overhang: Overhang = 0) -> Climber {
 
 fn Climber.pose(self, stance: Stance, idle: Limb? = none) -> Pose {
   @easiest_pose(stance, idle) else panic("no pose")
+}
+
+// The poses, 50 mm apart, in which the limbs other than `idle` carry the climber from the two
+// footholds. The hands may need more strength than they have.
+fn Climber.balanced_poses(self, stance: Stance, idle: Limb?) -> List<Pose> {
+  working = @working_holds(stance, idle)
+  var poses = List<Pose>()
+  for y in -900..=900 by 50 {
+    for x in -1100..=1100 by 50 {
+      hips = Point { x, y }
+      if @loads(working, hips) is some(loads) { poses.push(Pose { stance, hips, loads }) }
+    }
+  }
+
+  poses
 }
 
 test "on a vertical wall the legs carry most of the weight" {
@@ -138,7 +154,10 @@ test "every pose holds the climber in to the wall, and overloads no foot" (
 fn Climber.has_leeway(self, stance: Stance, hips: Point) -> Bool {
   [-60, 0, 60].all(across => [-60, 0, 60].all(up => {
     near = Point { x: hips.x + across, y: hips.y + up }
-    [Limb.right_hand, Limb.left_foot].all(limb => @can_use(limb, near, stance.hold(limb)))
+    [Limb.right_hand, Limb.left_foot].all(limb => {
+      index = stance.hold(limb) else return true
+      @body.can_use(limb, near, @route.holds[index])
+    })
   }))
 }
 
@@ -151,7 +170,8 @@ test "wherever the hips can easily be, a pose is found within 50 mm each way" (s
   // One hand is on, and perhaps one foot.
   stance = Stance { ..hanging, left_foot: if dice.chance(0.7) { 2 } else { none } }
   working = climber.working_holds(stance, :left_hand)
-  poses = climber.holdable_poses(stance, :left_hand)
+  poses = patches.for_hips(climber, working)
+    .filter_map(patch => climber.holdable_pose(stance, :left_hand, patch.middle))
   for _ in 0..5000 {
     hips = Point { x: dice.between(-600, 600), y: dice.between(-600, 1700) }
     loads = climber.loads(working, hips) else continue
@@ -249,4 +269,12 @@ test "a stance can be held exactly when hips on a 10 mm grid allow it" (seed: In
   climber = draw_climber(edit dice)
   expect (climber.easiest_pose(climber.route.start) is none)
     == climber.holdable_places(none).is_empty()
+}
+
+test "no patch that has a pose is ruled out" (seed: Int, idle: Limb?) {
+  var dice = random.new(seed)
+  climber = draw_climber(edit dice)
+  region = patches.for_hips(climber, climber.working_holds(climber.route.start, idle))
+  kept = Set.of(region.flat_map(patch => patch.places()))
+  expect climber.holdable_places(idle).all(hips => kept.has(hips))
 }

@@ -2,6 +2,7 @@
 // work, so the answers are kept for the body's later attempts.
 
 import ./body { Limb }
+import ./footing { Footing }
 import ./impasse { Obstacle }
 import ./posture { Climber, Pose }
 import ./route { Stance, Step }
@@ -131,23 +132,17 @@ fn support(stance: Stance, limb: Limb) -> (Stance, Limb) {
 
 // This gives what `easiest_pose` would for each hold in turn, but balances the other limbs once.
 fn find_placements(climber: Climber, stance: Stance, limb: Limb) -> List<Placement> {
-  poses = climber.holdable_poses(stance, limb)
-  easiest = poses.first() else return []
-
+  var poses = Footing(climber, stance, limb) else return []
   var placements = List<Placement>()
-  if not limb.is_hand() { placements.push(Placement(none, easiest)) }
+  if not limb.is_hand() and poses.easiest(none) is some(pose) {
+    placements.push(Placement(none, pose))
+  }
 
-  // Most holds are far away, and this rules them out without trying each pose.
-  var shift = 0.0
-  for pose in poses { shift = max(shift, easiest.hips.to(pose.hips).length()) }
-  range = shift + F64(climber.body.length(limb)) + 1.0
-
-  for index, hold in climber.route.holds {
-    if climber.body.stretch(limb, easiest.hips, hold.at).length() > range { continue }
-    if not climber.route.has_room(stance.after(Step { limb, to: index })) { continue }
-    pose =
-      poses.first_where(each_pose => climber.body.can_use(limb, each_pose.hips, hold)) else continue
-    placements.push(Placement(index, pose))
+  for index in 0..climber.route.holds.size {
+    pose = poses.easiest(index) else continue
+    if climber.route.has_room(stance.after(Step { limb, to: index })) {
+      placements.push(Placement(index, pose))
+    }
   }
 
   placements

@@ -98,3 +98,35 @@ fn least_squares(struts: [Strut; 4], working: Int, needed: Vec2<F64>) -> ([F64; 
   for i in 0..4 { forces[i] = eases[i] * struts[i].direction.dot(sag) }
   (forces, needed.dot(sag))
 }
+
+// What a limb might do from hips whose place is only roughly known. Its unit direction is within
+// `swing` of this one, which is under 1, and its force is at most `limit`.
+pub data Prospect { direction: Vec2<F64>, swing: F64, limit: F64 }
+
+pub const no_prospect = Prospect { direction: vec2(0.0, 0.0), swing: 0.0, limit: 0.0 }
+
+// False if these limbs can't hold the weight up, however it's shared. To hold it, they have to
+// match it along every axis. The telling ones are straight up, and those that a limb just can't
+// help with.
+pub fn may_carry_weight(prospects: [Prospect; 4]) -> Bool {
+  may_match_weight(prospects, vec2(0.0, 1.0)) and prospects.all(prospect => {
+    Prospect { direction, swing, limit } = prospect
+    side = if direction.x > 0.0 { 1.0 } else { -1.0 }
+    across = vec2(-direction.y, direction.x) * side
+
+    // It's turned a hair farther than the swing, since a limit can be infinite on a roof.
+    turn = min(swing + 1e-9, 1.0)
+    limit == 0.0
+      or may_match_weight(prospects, across * (1.0 - turn * turn).sqrt() - direction * turn)
+  })
+}
+
+fn may_match_weight(prospects: [Prospect; 4], axis: Vec2<F64>) -> Bool {
+  var most = max_imbalance
+  for prospect in prospects {
+    help = prospect.direction.dot(axis) + prospect.swing
+    if help > 0.0 { most += prospect.limit * help }
+  }
+
+  most >= axis.y
+}

@@ -98,6 +98,19 @@ pub fn Pull.allows(self, line: Offset) -> Bool {
     and line.cross(direction(@toward + @spread)) >= 0
 }
 
+// False if no line that ends under `margin` millimeters from this one's end is allowed.
+pub fn Pull.nearly_allows(self, line: Offset, margin: Int) -> Bool {
+  least = -margin * direction_length
+  direction(@toward).dot(line) > least
+    and direction(@toward - @spread).cross(line) >= least
+    and line.cross(direction(@toward + @spread)) >= least
+}
+
+// The cosine of the angle between a force along `line` and the middle of the pull.
+pub fn Pull.alignment(self, line: Offset) -> F64 {
+  F64(direction(@toward).dot(line)) / F64(direction_length) / line.length()
+}
+
 // The millimeters from one bolt hole to the next.
 pub type Spacing = Int where 50 <= it <= 500
 

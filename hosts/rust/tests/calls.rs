@@ -40,7 +40,7 @@ fn both_flaws_of_the_sample_route_are_exposed() {
 
     // The short find no move at the long reach. Those of middle height fall on the last crimps,
     // where longer limbs would get them a little higher.
-    assert_eq!(reaches, [(0, 16, false), (1, 26, true), (3, 16, false), (4, 25, true)]);
+    assert_eq!(reaches, [(0, 16, false), (1, 26, true), (3, 16, false), (4, 24, true)]);
     assert!(report.unintended_rests.iter().any(|rest| rest.holds == (10, 10)));
 }
 

@@ -221,7 +221,7 @@ fn random_grid(dice: &mut Dice) -> Grid {
 
 /// Checks 20 routes, and returns the rarer rules that came into them.
 fn check_random_routes(grid: fn(&mut Dice) -> Option<Grid>) -> Vec<&'static str> {
-    let mut dice = Dice(17);
+    let mut dice = Dice(23);
     let mut seen = Vec::new();
     for seed in 0..20 {
         let route = reachy_route(&mut dice);

@@ -252,7 +252,7 @@ fn random_climbers_keep_the_rules_on_random_routes() {
 fn a_crowded_wall_of_a_thousand_holds_is_topped_in_modest_memory() {
     let route = Route { overhang: 15, ..random_route(&mut Dice(2), 1000, 1500, 15) };
     let body = body_of_height(1700, 60, 900).unwrap();
-    let options = Options { attempts: 1, ..Options::with_defaults() };
+    let options = Options { attempts: 1, seed: 1, ..Options::with_defaults() };
     let attempts = stet::Limits::new().memory(512 << 20).run(|| judge(&route, &body, &options));
     assert_eq!(attempts[0].ending, Ending::Topped);
 }

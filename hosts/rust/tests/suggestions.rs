@@ -13,7 +13,7 @@ fn hold_17_moved_to(x: i64, y: i64, scores_after: [i64; 6]) -> Change {
         from: Some(Point { x: 350, y: 7250 }),
         to: Point { x, y },
         body: 0,
-        scores_before: vec![16, 26, 30, 16, 25, 26],
+        scores_before: vec![16, 26, 30, 16, 24, 26],
         scores_after: scores_after.into(),
     }
 }
@@ -21,11 +21,11 @@ fn hold_17_moved_to(x: i64, y: i64, scores_after: [i64; 6]) -> Change {
 #[test]
 fn the_sample_gets_the_move_that_raises_both_short_climbers() {
     let found = suggest_for(&sample_route(), &Limits::with_defaults()).unwrap();
-    assert_eq!(found.changes, [hold_17_moved_to(370, 7193, [26, 26, 28, 17, 25, 26])]);
+    assert_eq!(found.changes, [hold_17_moved_to(370, 7193, [26, 26, 30, 24, 25, 25])]);
 
     let left: Vec<_> =
         found.reaches_left.iter().map(|left| (left.reach.body, left.reason)).collect();
-    assert_eq!(left, [0, 1, 3, 4].map(|body| (body, Reason::UntreatedFall)));
+    assert_eq!(left, [0, 1, 3].map(|body| (body, Reason::UntreatedFall)));
 }
 
 #[test]
@@ -33,7 +33,7 @@ fn with_no_slack_the_sample_gets_a_move_that_costs_nobody_anything() {
     let limits =
         Limits { adds_footholds: false, farthest_move: 60, slack: 0, ..Limits::with_defaults() };
     let found = suggest_for(&sample_route(), &limits).unwrap();
-    assert_eq!(found.changes, [hold_17_moved_to(363, 7212, [26, 26, 30, 16, 25, 26])]);
+    assert_eq!(found.changes, [hold_17_moved_to(357, 7231, [26, 26, 30, 16, 24, 26])]);
 }
 
 #[test]
