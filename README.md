@@ -198,4 +198,4 @@ The proofs cover every call that returns. They don't say that a climber finds a 
 
 The ranges of the arguments, and that the locked holds exist, are checked on every call. So is that each planned move has its poses, and the call panics if one doesn't.
 
-test/hosts.sh runs the Rust tests. They include a referee with its own geometry, which works out the loads, strains and pumps of attempts on random, crowded and extreme routes, and plain reckonings of the unfair reaches, the unintended rests and the suggestions on random routes, with and without a grid.
+The scripts in test/ run the Rust tests. They include a referee with its own geometry, which works out the loads, strains and pumps of attempts on random, crowded and extreme routes, and plain reckonings of the unfair reaches, the unintended rests and the suggestions on random routes, with and without a grid.

@@ -1,0 +1,3 @@
+#!/bin/sh
+# Checks the findings and the suggestions on random routes against plain reckonings.
+exec sh hosts/rust/run.sh reckonings findings mending
