@@ -1,3 +1,4 @@
+import random
 import ./body { Body }
 import ./posture { Climber }
 import ./route { Route }
@@ -100,4 +101,31 @@ test "nobody rests when they're fresh, or on steep crimps" {
 test "a rest ends by its deadline" {
   shakes = tired_on_the_start(ladder(4), pumped, deadline: 29_999) else panic("no rest")
   expect shakes.map(shake => shake.ends_at) == [5000, 10_000, 15_000, 20_000]
+}
+
+fn up_ladder(rungs: Int) -> List<Step> {
+  var steps = up_four_rungs
+  for rung in 5..=rungs {
+    is_left = rung % 2 == 1
+    steps.push(Step { limb: if is_left { :left_foot } else { :right_foot }, to: 2 * rung - 3 })
+    steps.push(Step { limb: if is_left { :left_hand } else { :right_hand }, to: 2 * rung })
+  }
+
+  steps
+}
+
+test "no climber would score more by planning only the first part of their way" (seed: Int) {
+  var dice = random.new(seed), route = ladder(16, overhang: 14)
+  for edit hold in route.holds {
+    if hold.score() > 0 and dice.chance(0.5) { hold.quality = dice.between(33, 45) }
+  }
+
+  body = Body { ..average, endurance: dice.between(3, 15), recovery: dice.between(10, 60) }
+  time_limit = dice.between(40, 120)
+  var go = Go { poses: PoseBook(Climber { route, body }), overgrip: 0, time_limit }
+  steps = up_ladder(16)
+  whole = go.perform(Plan { steps, impasse: stuck })
+  for count in 0..steps.size {
+    expect go.perform(Plan { steps: steps[..count], impasse: stuck }).score <= whole.score
+  }
 }

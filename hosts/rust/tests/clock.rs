@@ -1,6 +1,8 @@
 //! What a shortage of time does to climbers, and what a setter is told of it.
+mod drawn;
 mod sketch;
 
+use drawn::{random_route, Dice};
 use forerun::{sample_field, sample_route};
 use sketch::{hold, start};
 use stet_climbers::*;
@@ -69,4 +71,33 @@ fn the_sample_has_hurried_falls_when_time_is_short() {
     let field: Vec<_> = sample_field().unwrap().into_iter().map(|(_, body)| body).collect();
     let (hurried, _) = check_falls(&sample_route(), &field, &within(150));
     assert!(hurried > 0);
+}
+
+#[test]
+fn a_fall_on_a_random_route_is_hurried_exactly_when_more_time_would_score_more() {
+    let mut dice = Dice(5);
+    let (mut hurried, mut unhurried) = (0, 0);
+    for seed in 0..40 {
+        let mut route = match seed % 4 {
+            0 => Route { overhang: 20, ..random_route(&mut dice, 18, 500, 250) },
+            _ => zigzag(dice.between(16, 24), dice.between(3, 6), dice.between(45, 55)),
+        };
+
+        // With a top that nobody can reach, the time also decides which way a climber takes.
+        if dice.between(0, 1) == 0 {
+            route.holds.push(hold(0, 20_000, Role::Numbered(99), 100));
+        }
+
+        let field = [1520, 1750].map(|height| Body {
+            endurance: dice.between(3, 10),
+            recovery: dice.between(20, 120),
+            ..body_of_height(height, 50, dice.between(550, 700)).unwrap()
+        });
+        let options =
+            Options { attempts: 2, seed, time_limit: dice.between(60, 150), patience: 50 };
+        let found = check_falls(&route, &field, &options);
+        (hurried, unhurried) = (hurried + found.0, unhurried + found.1);
+    }
+
+    assert!(hurried > 20 && unhurried > 20, "the routes should show both kinds of fall");
 }
