@@ -14,7 +14,7 @@ None.
 8. If a hold is said to be N mm out of reach, then from where the climber stopped, a hand can touch a point N mm nearer, in a pose that they can hold when fresh, and no point much farther out. N is never more than 50 mm over what hips placed every 10 mm allow.
 9. A hold is never called "in reach" unless a hand that can let go can touch it from such a pose.
 10. Getting nearer to a hold that they can't take never costs a climber a number, or a fall.
-11. The unfair reaches are exactly those that README.md's definition gives, falls included.
+11. The unfair reaches are exactly those that README.md's definition gives, falls included. A fall is called hurried exactly when the same attempt scores more with the longest time limit, and a hurried fall is never an unfair reach.
 12. Every suggestion is true. A setter who makes the changes in order, and compares after each, gets the scores that it gave, its body gets higher, and nobody is harmed.
 13. The changed route differs from the setter's only by the listed changes, and they keep the setter's limits and the 100 mm gap.
 14. "Nothing tried worked" is never presented as proof that there's no cure.
@@ -40,7 +40,9 @@ None.
 - If they can't get safely to any stance on their best number, they take the easiest way that they found to it, and its fall or the clock ends the attempt. They don't search a second time.
 - A stuck climber doesn't go back to a lower number to get nearer the next one. They keep a hand on their best number, or go on from it over unnumbered holds.
 - Balance is judged only in poses, and not while the hips shift between them.
-- A rest is taken only if it sheds a twentieth of one forearm's capacity in all, and leaves time for the planned moves. A climber will go one move out of their way for it.
+- A rest is taken only if it sheds a twentieth of one forearm's capacity in all, and leaves time for the planned moves, or for the part that the climber is paced for. A climber will go one move out of their way for it.
+- Of first parts of a way that score alike, a climber is paced for the longest. Past that part, a rest has to leave time for all the moves that remain. A way that would only run out of time isn't paced.
+- A hurried fall hides no other best attempt. If one fell unhurried or found no move, that can still be an unfair reach.
 - Less skill means misjudging holds and gripping too hard. Every body has the same luck on its nth attempt, and starts it fresh.
 - A fall while getting onto the start is a reach "at the start", even when falls are treated.
 - In choosing among trials, every body with an unfair reach at that score counts, even one whose own reach is skipped.

@@ -59,6 +59,8 @@ It prints:
 
 A climber who sees no way to the top stops as near the next number as they can get without a fall and in time. They only fall or run out of time if the easiest way that they found to their best number ends so too, and then that's the way they take.
 
+A rest has to leave time for the moves that remain. But if a climber's way would end in a fall, and leaving time for only its first part allows rests that score more, they **pace themselves** for the part that scores most, and climb on from there while they can. A fall is **hurried** if the same attempt scores more with the longest time limit, which is 86,400 s. Its ending (`is_hurried`) and its words say so.
+
 A climber who finds no move is given one of four reasons, from the stance where they stopped. It's judged only for a hand that can let go, and only from poses that the body, when fresh, can hold with that hand off.
 
 | Reason | What it means |
@@ -68,7 +70,7 @@ A climber who finds no move is given one of four reasons, from the stance where 
 | N mm out of reach | That's the least distance by which such a hand falls short. More strength may shorten it, as well as longer limbs. |
 | Neither hand could let go | There's no such hand, for want of balance or of strength. |
 
-A reach is **unfair** if a body's best attempt ended in a fall, or for want of a move or a start, and it gets higher when it's given the lengths of a longer body in the field, and nothing else. Running out of time doesn't count. The finding carries the ending, and if best attempts ended both ways, it's the one that found no move. **A fall may only mean that height saves strength,** so look at the move before you reset it.
+A reach is **unfair** if a body's best attempt ended in a fall, or for want of a move or a start, and it gets higher when it's given the lengths of a longer body in the field, and nothing else. Running out of time doesn't count, and nor does a hurried fall. The finding carries the ending, and if best attempts ended both ways, it's the one that found no move. **A fall may only mean that height saves strength,** so look at the move before you reset it.
 
 A rest is **unintended** if neither hand is on a hold marked `is_planned_rest`.
 
@@ -172,6 +174,7 @@ The proofs cover every call that returns. They don't say that a climber finds a 
 **What `compare` reports** (model/finding_rules.stet):
 - Each body's attempts are those that `climb` gives it alone, so a seed repeats them whoever else is in the field.
 - The unfair reaches are exactly those that the definition above gives, and each names a shortest body whose lengths pass. A body's length is its arm, leg, torso and shoulder added together. This goes by the attempts that `climb` makes, so a lucky or unlucky choice of moves can add a finding or hide one.
+- A fall that's marked as hurried is never an unfair reach. That the right falls are marked is only tested.
 - The unintended rests are exactly the pairs of holds, with neither a planned rest, where someone rested. Each has all the bodies that rested there and no others, and the most that one of them shed.
 
 **What `suggest` returns** (model/mending_rules.stet). Suggesting nothing would keep these rules too.
@@ -191,7 +194,8 @@ The proofs cover every call that returns. They don't say that a climber finds a 
 - That a stuck climber who never tires stops at the nearest stance that their best number leads to. If the ending says "stopped looking", it's only the nearest that they considered.
 - That one who tires or is short of time stops at the nearest that they can get to safely by the ways that they found, or else does just what the easiest way gives.
 - That a ladder needs more grip as it steepens, to within 20 N, all the way to a roof.
-- That a climber rests where it helps, and leaves time for their moves.
+- That a climber rests where it helps, leaves time for their moves, and wouldn't score more by planning only the first part of their way.
+- That a fall is called hurried exactly when the same attempt scores more with the longest time limit.
 - That in each pose a foot keeps its distance from the hips, and isn't given more load than its hold takes.
 - That `describe` names the right hand, hold and reason, and that `BadRoute` names the right mistake.
 - That `suggest` takes the reaches and their trials in the order above, makes the right one, and lists the right new rests and reaches left, with the right reasons and words.

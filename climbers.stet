@@ -7,11 +7,11 @@ import ./model/rules
 import ./model/timeline
 import ./model/wording
 import ./model/ascent { Go }
-import ./model/attempt { Attempt }
+import ./model/attempt { Attempt, Fall }
 import ./model/body { Body, Seconds }
 import ./model/findings { UnfairReach, UnintendedRest }
 import ./model/forearms { Overgrip }
-import ./model/planner { Patience }
+import ./model/planner { Patience, Ways }
 import ./model/pose_book { PoseBook }
 import ./model/posture { Climber }
 import ./model/progress { Progress }
@@ -57,6 +57,13 @@ export fn compare(route: Route, bodies: [Body], options: Options) -> Comparison 
     finding_rules.are_the_unfair_reaches(
       route, bodies, options, result.attempts, result.unfair_reaches,
     )
+  }
+
+  // A setter is never sent to reset a move for a shortage of time.
+  claim if succeeds {
+    every reach in result.unfair_reaches {
+      reach.ending != :out_of_time and if reach.ending is :fell(fall) { not fall.is_hurried }
+    }
   }
 
   claim if succeeds {
@@ -164,15 +171,33 @@ export fn climb(route: Route, body: Body, options: Options) -> List<Attempt> fai
     overgrip = draw_overgrip(body, edit luck)
     misreading = misread(route, body, edit luck)
 
-    var go = Go { poses: PoseBook(climber), overgrip, time_limit: options.time_limit }
-    plan = planner.plan(edit repertoire, progress, misreading, options.patience, way => {
-      go.perform(way).ending is :no_move_found(_)
-    })
-
-    attempts.push(go.perform(plan))
+    ways = planner.find_ways(edit repertoire, progress, misreading, options.patience)
+    go = Go { poses: PoseBook(climber), overgrip, time_limit: options.time_limit }
+    attempts.push(make_attempt(go, edit repertoire, ways))
   }
 
   attempts
+}
+
+// Climbs, and after a fall finds out whether the clock was to blame.
+fn make_attempt(take go: Go, edit repertoire: Repertoire, ways: Ways) -> Attempt {
+  claim rules.keeps_the_rules(go.poses.climber.route, go.poses.climber.body, result)
+  claim go.terms().are_kept_by(go.poses.climber.route, result)
+
+  made = take_a_way(edit go, edit repertoire, ways)
+  :fell(fall) = made.ending else return made
+
+  // With more time, a stuck climber may take another of their ways.
+  var leisurely = Go { poses: take go.poses, overgrip: go.overgrip, time_limit: longest_time_limit }
+  is_hurried = take_a_way(edit leisurely, edit repertoire, ways).score > made.score
+  Attempt { ..made, ending: :fell(Fall { ..fall, is_hurried }) }
+}
+
+const longest_time_limit = 86_400
+
+fn take_a_way(edit go: Go, edit repertoire: Repertoire, ways: Ways) -> Attempt {
+  plan = ways.choose(edit repertoire, way => go.is_safe(way))
+  go.perform(plan)
 }
 
 fn draw_overgrip(body: Body, edit luck: random.Rng) -> Overgrip {

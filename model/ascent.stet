@@ -10,8 +10,14 @@ import ./route { Stance, Step }
 import ./rules
 import ./timeline { Terms, end_of }
 
-// The conditions of one attempt. Only the book changes, as it fills.
-pub data Go { poses: PoseBook, overgrip: Overgrip, time_limit: Seconds }
+// The conditions of one attempt, and what's been learned by trying ways up under them.
+pub data Go {
+  poses: PoseBook,
+  overgrip: Overgrip,
+  time_limit: Seconds,
+  // Whether a rest has ever been ended, or not begun, for want of time.
+  is_pressed: Bool = false,
+}
 
 pub spec fn Go.terms(self) -> Terms {
   Terms { build: @poses.climber.body, overgrip: @overgrip, time_limit: @time_limit }
@@ -32,7 +38,31 @@ pub data Plan {
   impasse: Impasse?,
 }
 
+// If the plan would end in a fall, the climber paces themselves for the first part of it that
+// scores most. Of parts that score alike, that's the longest.
 pub fn Go.perform(edit self, plan: Plan) -> Attempt {
+  claim rules.keeps_the_rules(@poses.climber.route, @poses.climber.body, result)
+  claim @terms().are_kept_by(@poses.climber.route, result)
+
+  var best = @perform_paced(plan, plan.steps.size)
+
+  // Pacing only leaves more time for rests, so it changes nothing if they had all that they needed.
+  if best.ending is not :fell(_) or not @is_pressed { return best }
+  for part in reverse 0..plan.steps.size {
+    paced = @perform_paced(plan, part)
+    if paced.score > best.score { best = paced }
+  }
+
+  best
+}
+
+// Whether a plan that stops below the top can be followed to its end, without a fall and in time.
+pub fn Go.is_safe(edit self, plan: Plan) -> Bool {
+  @perform_paced(plan, plan.steps.size).ending is :no_move_found(_)
+}
+
+// The climber leaves time for the first `part` steps, and then climbs on while they can.
+fn Go.perform_paced(edit self, plan: Plan, part: Size) -> Attempt {
   claim rules.keeps_the_rules(@poses.climber.route, @poses.climber.body, result)
   claim @terms().are_kept_by(@poses.climber.route, result)
 
@@ -41,7 +71,7 @@ pub fn Go.perform(edit self, plan: Plan) -> Attempt {
   }
 
   var ascent = Ascent { start, now: start, score: @poses.climber.route.score(start.pose.stance) }
-  ending = ascent.follow(edit self, plan) catch early { early }
+  ending = ascent.follow(edit self, plan, part) catch early { early }
   Attempt { start, moves: ascent.moves, rests: ascent.rests, score: ascent.score, ending }
 }
 
@@ -63,21 +93,23 @@ spec fn Ascent.may_end_by(self, go: Go, ending: Ending) -> Bool {
     and if ending is :fell(fall) { go.calls_for(@now, fall) }
 }
 
-fn Ascent.follow(edit self, edit go: Go, plan: Plan) -> Ending {
+fn Ascent.follow(edit self, edit go: Go, plan: Plan, part: Size) -> Ending {
   proved require @is_sound(go)
   claim @is_sound(go) and @start == old @start
   claim if succeeds { @may_end_by(go, result) }
   claim if fails early { @may_end_by(go, early) }
 
   top = go.poses.climber.route.top()
+  times = moving_times(plan.steps)
   for at, step in plan.steps {
     // Whenever the climber comes off, the record so far keeps the rules.
     invariant @is_sound(go) and @start == old @start
 
     if @score == top { break }
 
-    // A rest has to leave time for the moves that remain.
-    deadline = go.time_limit * 1000 - plan.steps[at..].sum(later => 3 * phase_spell(later.limb))
+    // A rest has to leave time for the rest of the part, or past that, of the whole plan.
+    goal = if at < part { part } else { plan.steps.size }
+    deadline = go.time_limit * 1000 - (times[goal] - times[at])
     if go.shake_out(@now, deadline) is some(shakes) { @add_rest(go, shakes) }
     if plan.detours.get(@now.pose.stance) is some(aside)
         and go.detour(@now, aside, deadline) is some(detour) {
@@ -94,6 +126,13 @@ fn Ascent.follow(edit self, edit go: Go, plan: Plan) -> Ending {
 
   if @score == top { return :topped }
   :no_move_found(plan.impasse else panic("a plan that stops short says why"))
+}
+
+// The milliseconds that the first n steps take, for each n from 0.
+fn moving_times(steps: [Step]) -> List<Int> {
+  var times: List<Int> = [0]
+  for at, step in steps { times.push(times[at] + 3 * phase_spell(step.limb)) }
+  times
 }
 
 fn Ascent.add_move(edit self, go: Go, move: Move) {
@@ -131,13 +170,18 @@ fn Go.shake_out(edit self, from: Phase, deadline: Int) -> List<Phase>? {
   right_free = try @poses.easiest(from.pose.stance, :right_hand)
 
   var shakes = List<Phase>(), now = from
-  while now.ends_at + 2 * shake_spell <= deadline {
+  loop {
     // The shakes so far would make a legal rest, since any round may be the last.
     invariant rules.are_legal_shakes(
       @poses.climber.route, @poses.climber.body, from.pose.stance, shakes,
     )
     invariant @terms().are_shakes_from(end_of(from), shakes) and shakes.size % 2 == 0
     invariant end_of(now) == timeline.after_shakes(end_of(from), shakes, shakes.size)
+
+    if now.ends_at + 2 * shake_spell > deadline {
+      @is_pressed = true
+      break
+    }
 
     // A climber can feel that a round would end badly, and doesn't begin it.
     first = @hold(now, left_free, shake_spell, none) catch _ { break }

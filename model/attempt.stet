@@ -43,6 +43,8 @@ pub data Fall {
   hold: Size,
   // The move that the climber was making, or none if they were still getting onto the start.
   trying: Step?,
+  // Whether the same attempt scores more with the longest time limit.
+  is_hurried: Bool = false,
 }
 
 // Why an attempt ended. Each case says what happened to this climber on this go, and none says that

@@ -9,9 +9,11 @@ import ./route { Route }
 
 pub spec fn found_no_way(go: Attempt) -> Bool { go.ending is :no_move_found(_) | :no_start_found }
 
-// This is one of the best of the attempts, and it ended in a fall or for want of a move or a start.
+// This is one of the best of the attempts, and it ended in an unhurried fall or for want of a move
+// or a start.
 pub spec fn is_stuck_at_best(goes: [Attempt], go: Attempt) -> Bool {
-  (found_no_way(go) or go.ending is :fell(_)) and every other in goes { other.score <= go.score }
+  (found_no_way(go) or (go.ending is :fell(fall) and not fall.is_hurried))
+    and every other in goes { other.score <= go.score }
 }
 
 // A finding may give this attempt's ending. It only gives a fall if no best attempt found no way.

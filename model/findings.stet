@@ -5,8 +5,8 @@ import ./body { Body }
 import ./finding_rules { covers, is_stuck_at_best, is_unintended, length_of }
 import ./route { Route }
 
-// A body that fell or found no way on, but got higher when it was given another's longer limbs and
-// nothing else. Bodies are named by their index in the field.
+// A body that fell unhurried or found no way on, but got higher when it was given another's longer
+// limbs and nothing else. Bodies are named by their index in the field.
 pub data UnfairReach {
   body: Size,
   // The best that it scored, and how that attempt ended. A fall may only mean that height saves
@@ -27,7 +27,8 @@ pub data UnintendedRest {
   most_recovered: Size,
 }
 
-// Returns a best attempt that ended for want of a move or a start, or else one that fell.
+// Returns a best attempt that ended for want of a move or a start, or else one that fell
+// without being hurried.
 pub fn stuck_attempt(attempts: [Attempt]) -> read Attempt? {
   claim if result is some(go) {
     attempts.has(go) and finding_rules.is_the_one_to_give(attempts, go)
@@ -37,7 +38,9 @@ pub fn stuck_attempt(attempts: [Attempt]) -> read Attempt? {
 
   best = try attempts.map(each_go => each_go.score).max()
   attempts.first_where(go => go.score == best and go.ending is :no_move_found(_) | :no_start_found)
-    else attempts.first_where(go => go.score == best and go.ending is :fell(_))
+    else attempts.first_where(
+      go => go.score == best and go.ending is :fell(fall) and not fall.is_hurried
+    )
 }
 
 // The indexes of the bodies that are longer than `stuck`, shortest first.

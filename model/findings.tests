@@ -20,3 +20,9 @@ test "running out of time doesn't count, and hides no fall at the same score" {
   expect ending_given([(3, :out_of_time), (2, fell)]) is none
   expect ending_given([(3, :out_of_time), (3, fell)]) == fell
 }
+
+test "a hurried fall doesn't count, and hides no other fall at the same score" {
+  hurried = Ending.fell(Fall { hand: :left_hand, hold: 2, trying: none, is_hurried: true })
+  expect ending_given([(3, hurried), (2, fell)]) is none
+  expect ending_given([(3, hurried), (3, fell)]) == fell
+}

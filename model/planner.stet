@@ -15,28 +15,38 @@ import ./route { Route, Stance, Step }
 // How many more stances a search tries after its last progress, before it gives up.
 pub type Patience = Int where it >= 0
 
+// The ways that a climber found. They don't depend on the clock or on tiring.
+pub type Ways {
+  search: Search,
+  // What stops each finalist, nearest first. It's empty if the top was found.
+  misses: Map<NodeId, Impasse> = Map(),
+}
+
 // `misreading` has a factor for each hold, by which this climber misjudges the cost of going to it.
-// `is_safe` says whether they'd get to the end of a plan, without a fall and in time.
-pub fn plan(
+pub fn find_ways(
   edit repertoire: Repertoire,
   progress: Progress,
   misreading: [F64],
   patience: Patience,
-  is_safe: fn(Plan) -> Bool,
-) -> Plan {
+) -> Ways {
   var search = explore(edit repertoire, progress, misreading, patience)
-  cheapest = search.finalists.first() else return Plan { steps: [], impasse: none }
-  if search.best_score == search.top { return search.plan_to(edit repertoire, cheapest, none) }
+  if search.best_score == search.top { return Ways { search } }
 
   search.go_on_from_finalists(edit repertoire)
   misses = search.misses(edit repertoire)
-  for last, impasse in misses {
-    way = search.plan_to(edit repertoire, last, impasse)
+  Ways { search, misses }
+}
+
+// `is_safe` says whether the climber would get to the end of a plan, without a fall and in time.
+pub fn Ways.choose(self, edit repertoire: Repertoire, is_safe: fn(Plan) -> Bool) -> Plan {
+  cheapest = @search.finalists.first() else return Plan { steps: [], impasse: none }
+  for last, impasse in @misses {
+    way = @search.plan_to(edit repertoire, last, impasse)
     if is_safe(way) { return way }
   }
 
-  // Every way ends badly, and getting nearer mustn't make that worse.
-  search.plan_to(edit repertoire, cheapest, misses.get(cheapest))
+  // This way tops, or else every way ends badly, and getting nearer mustn't make that worse.
+  @search.plan_to(edit repertoire, cheapest, @misses.get(cheapest))
 }
 
 // Searches until the top is found or patience runs out. The cheapest finalist comes first.

@@ -10,7 +10,8 @@ import ./wall { Hold, Pull }
 
 fn plan_on(route: Route, misreading: [F64] = [1.0; 64], patience: Patience = 2000) -> Plan {
   var repertoire = Repertoire(Climber { route, body: average })
-  plan(edit repertoire, Progress(route), misreading, patience, _ => true)
+  progress = Progress(route)
+  find_ways(edit repertoire, progress, misreading, patience).choose(edit repertoire, _ => true)
 }
 
 fn last_stance(route: Route, steps: [Step]) -> Stance {

@@ -18,7 +18,8 @@ export fn describe(route: Route, ending: Ending) -> Text {
     :out_of_time => "Ran out of time"
     :fell(fall) => {
       side = if fall.hand == :left_hand { "left" } else { "right" }
-      "Fell when the {side} hand opened on {hold_name(route, fall.hold)}"
+      haste = if fall.is_hurried { ", hurried by the time limit" } else { "" }
+      "Fell when the {side} hand opened on {hold_name(route, fall.hold)}{haste}"
     }
     :no_move_found(stuck) => impasse_text(route, stuck)
   }

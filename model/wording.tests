@@ -18,6 +18,12 @@ test "holds are named by their number, or else their place" {
     == "Fell when the right hand opened on the hold at (-250, 1900)." + caveat
 }
 
+test "a hurried fall mentions the time" {
+  fall = Fall { hand: :left_hand, hold: 6, trying: none, is_hurried: true }
+  expect describe(ladder(4), :fell(fall))
+    == "Fell when the left hand opened on hold 3, hurried by the time limit." + caveat
+}
+
 test "an impasse gives its obstacle, and admits to a search that was cut short" {
   stuck = Impasse { next: 8, obstacle: :out_of_reach(35), is_cut_short: true }
   expect describe(ladder(4), :no_move_found(stuck))

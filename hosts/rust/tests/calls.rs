@@ -46,7 +46,8 @@ fn both_flaws_of_the_sample_route_are_exposed() {
 
 #[test]
 fn an_ending_from_another_route_is_refused() {
-    let ending = Ending::Fell(Fall { hand: Limb::LeftHand, hold: 999, trying: None });
+    let ending =
+        Ending::Fell(Fall { hand: Limb::LeftHand, hold: 999, trying: None, is_hurried: false });
     assert_eq!(
         describe(&sample_route(), &ending).unwrap_err().kind,
         stet::ErrorKind::InvalidArgument

@@ -18,7 +18,9 @@ fn is_fall(ending: &Ending) -> bool {
 }
 
 fn is_hurried(route: &Route, ending: &Ending) -> bool {
-    is_fall(ending) && describe(route, ending).unwrap().contains("time")
+    let Ending::Fell(fall) = ending else { return false };
+    assert_eq!(describe(route, ending).unwrap().contains("time"), fall.is_hurried);
+    fall.is_hurried
 }
 
 /// A zigzag from hold 2 to hold `top`, on which every so many holds are jugs.
@@ -77,11 +79,13 @@ fn the_sample_has_hurried_falls_when_time_is_short() {
 fn a_fall_on_a_random_route_is_hurried_exactly_when_more_time_would_score_more() {
     let mut dice = Dice(5);
     let (mut hurried, mut unhurried) = (0, 0);
-    for seed in 0..40 {
+    for seed in 0..50 {
         let mut route = match seed % 4 {
             0 => Route { overhang: 20, ..random_route(&mut dice, 18, 500, 250) },
-            _ => zigzag(dice.between(16, 24), dice.between(3, 6), dice.between(45, 55)),
+            _ => zigzag(dice.between(18, 24), dice.between(5, 8), dice.between(45, 55)),
         };
+
+        route.holds.extend([(-200, 700), (200, 1100)].map(|(x, y)| hold(x, y, Role::Foothold, 80)));
 
         // With a top that nobody can reach, the time also decides which way a climber takes.
         if dice.between(0, 1) == 0 {
@@ -89,15 +93,15 @@ fn a_fall_on_a_random_route_is_hurried_exactly_when_more_time_would_score_more()
         }
 
         let field = [1520, 1750].map(|height| Body {
-            endurance: dice.between(3, 10),
-            recovery: dice.between(20, 120),
-            ..body_of_height(height, 50, dice.between(550, 700)).unwrap()
+            endurance: dice.between(4, 10),
+            recovery: dice.between(30, 120),
+            ..body_of_height(height, 50, dice.between(600, 750)).unwrap()
         });
         let options =
-            Options { attempts: 2, seed, time_limit: dice.between(60, 150), patience: 50 };
+            Options { attempts: 2, seed, time_limit: dice.between(50, 110), patience: 50 };
         let found = check_falls(&route, &field, &options);
         (hurried, unhurried) = (hurried + found.0, unhurried + found.1);
     }
 
-    assert!(hurried > 20 && unhurried > 20, "the routes should show both kinds of fall");
+    assert!(hurried > 20 && unhurried > 20, "too few falls: {hurried} and {unhurried}");
 }

@@ -21,7 +21,9 @@ fn unfair_reach(
     let best = || goes.iter().filter(|go| go.score == score);
     let stuck = best()
         .find(|go| matches!(go.ending, Ending::NoMoveFound(_) | Ending::NoStartFound))
-        .or_else(|| best().find(|go| matches!(go.ending, Ending::Fell(_))))?;
+        .or_else(|| {
+            best().find(|go| matches!(&go.ending, Ending::Fell(fall) if !fall.is_hurried))
+        })?;
 
     let longer = (0..field.len()).filter(|&other| length_of(&field[other]) > length_of(body));
     let passing = longer.filter(|&other| {
