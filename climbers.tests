@@ -4,6 +4,7 @@ import ./model/impasse { Obstacle }
 import ./model/route { Stance }
 import ./model/samples { average, example, jug, ladder, reach, short, tall }
 import ./model/wall { Hold, Point, Pull, Role }
+import ./model/wording { describe }
 
 test "an ordinary climber tops a ladder on every go" {
   attempts = climb(ladder(10), average, Options { attempts: 3 })
@@ -311,6 +312,18 @@ test "a stuck climber who has no time to get nearer stops where they are" {
   hurried = climb(step(has_third: true), body, Options { attempts: 1, time_limit: 7 })[0]
   expect hurried.ending is :no_move_found(stuck) and stuck.next == 5
   expect hurried.score == 2
+}
+
+test "a stuck climber who has no time to get nearer says so, and how near they might have got" {
+  (route, body) = (step(has_third: true), Body { ..body_of_height(1700, 60, 900), skill: 100 })
+  caveat = " This isn't proof that it can't be done."
+  expect describe(route, climb(route, body, one_go)[0].ending)
+    == "Found no move to hold 3, which was 860 mm out of reach." + caveat
+  expect describe(route, climb(route, body, Options { attempts: 1, time_limit: 7 })[0].ending)
+    == "Found no move to hold 3, which was 1379 mm out of reach."
+      + " To avoid running out of time, they stopped short of a nearer stance."
+      + " From there, no move was found to hold 3, which was 860 mm out of reach."
+      + caveat
 }
 
 test "a hold that's out of reach doesn't cost a climber the one below it" {

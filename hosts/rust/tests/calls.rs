@@ -1,6 +1,6 @@
 //! How the library's answers and refusals arrive in Rust.
 use forerun::{sample_field, sample_route};
-use stet_climbers::{climb, compare, describe, stet, BadRoute, Ending, Fall, Limb, Options};
+use stet_climbers::*;
 
 #[test]
 fn stronger_and_more_skilled_climbers_get_higher() {
@@ -42,6 +42,26 @@ fn both_flaws_of_the_sample_route_are_exposed() {
     // where longer limbs would get them a little higher.
     assert_eq!(reaches, [(0, 16, false), (1, 26, true), (3, 16, false), (4, 24, true)]);
     assert!(report.unintended_rests.iter().any(|rest| rest.holds == (10, 10)));
+}
+
+#[test]
+fn without_the_jug_a_tired_climber_says_that_they_stopped_short_of_the_long_reach() {
+    let mut route = sample_route();
+    route.holds[10].room = 1;
+    let attempts = climb(&route, &sample_field().unwrap()[3].1, &Options::with_defaults()).unwrap();
+    let mut stopped_short = 0;
+    for attempt in attempts {
+        let Ending::NoMoveFound(stuck) = &attempt.ending else { continue };
+        assert_eq!(stuck.next, 16);
+        if !matches!(stuck.obstacle, Obstacle::OutOfReach(..65)) {
+            let words = describe(&route, &attempt.ending).unwrap();
+            assert!(words.contains("To avoid a fall, they stopped short"), "{words}");
+            assert!(words.contains("hold 17, which was 12 mm out of reach"), "{words}");
+            stopped_short += 1;
+        }
+    }
+
+    assert!(stopped_short > 0);
 }
 
 #[test]
