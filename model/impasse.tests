@@ -8,6 +8,7 @@ import ./repertoire { Repertoire }
 import ./route { Route, Step }
 import ./samples { foothold, jug }
 import ./wall { Hold, Point, Pull }
+import ./wording { describe }
 
 fn draw_hold(edit dice: random.Rng, number: Int, low: Int, high: Int) -> Hold {
   turn = if dice.chance(0.3) { 180 } else { 30 }
@@ -83,10 +84,11 @@ fn draw_stuck_climber(
   seed: Int,
   draw: fn(edit random.Rng) -> Climber,
   patience: Int = ample_patience,
+  time_limit: Int = 360,
 ) -> Stuck {
   var dice = random.new(seed)
   loop {
-    options = Options { attempts: 1, seed, patience }
+    options = Options { attempts: 1, seed, patience, time_limit }
     if stuck_on_one_go(draw(edit dice), options) is some(stuck) { return stuck }
   }
 }
@@ -215,6 +217,26 @@ test "the reason and the stance are right when numbers skip or repeat" (seed: In
   expect not stuck.impasse.is_cut_short
   stuck.expect_true_reason()
   stuck.if_tireless().expect_nearest_stance()
+}
+
+// The same, but quick to tire.
+fn draw_frail_climber(edit dice: random.Rng) -> Climber {
+  climber = draw_climber_of_odd_numbers(edit dice)
+  Climber { ..climber, body: Body { ..climber.body, endurance: dice.between(1, 10) } }
+}
+
+type LittleTime = Int where 2 <= it <= 40
+
+test "a stuck climber says so exactly when strength and time would have got them nearer" (
+  seed: Int,
+  time_limit: LittleTime,
+) {
+  stuck = draw_stuck_climber(seed, draw_frail_climber, patience: 30, time_limit)
+  at_leisure = Stuck { ..stuck, options: Options { ..stuck.options, time_limit: 86_400 } }
+  nearest = at_leisure.if_tireless().impasse
+  words = describe(stuck.climber.route, :no_move_found(stuck.impasse))
+  expect words.contains("stopped short") == (nearest.obstacle != stuck.impasse.obstacle)
+  if nearest.obstacle is :out_of_reach(gap) { expect words.contains(" {gap} mm") }
 }
 
 type LittlePatience = Int where 0 <= it <= 60
