@@ -11,7 +11,7 @@ None.
 5. A failed attempt is never presented as proof that the route is impossible.
 6. In every pose, the listed loads carry the whole weight, off the wall as well as along it. Nobody hangs on with more grip than they have left, or falls with strength to spare.
 7. The same route, body and seed give the same attempts, whoever else is climbing, and wherever on the wall the route is drawn.
-8. If a hold is said to be N mm out of reach, then from where the climber stopped, a hand can touch a point N mm nearer, in a pose that they can hold when fresh, and no point much farther out. N is never more than 50 mm over what hips placed every 10 mm allow.
+8. If a hold is said to be N mm out of reach, then from where the climber stopped, a hand can touch a point N mm nearer, in a pose that they can hold when fresh, and no point much farther out. N is never more than 50 mm over what hips placed every 10 mm allow. If the climber passed up a nearer stance, they say so.
 9. A hold is never called "in reach" unless a hand that can let go can touch it from such a pose.
 10. Getting nearer to a hold that they can't take never costs a climber a number, or a fall.
 11. The unfair reaches are exactly those that README.md's definition gives, falls included. A fall is called hurried exactly when the same attempt scores more with the longest time limit, and a hurried fall is never an unfair reach.
@@ -37,6 +37,7 @@ None.
 - One hand on the highest number is a top, and ends the attempt. Numbers may skip or repeat.
 - A climber takes the first good way that they find, which may not be the easiest. So they sometimes fall where another sequence would have held.
 - A climber who finds no way to the top stops at the stance nearest the next number that they can get to without a fall and in time. The reason and the distance are judged from there. Nearness goes by the reasons in README.md's table, nearest first, and then by the distance. Each stance is tried only by the one way that they found to it.
+- A stance that was passed up is only mentioned if it's strictly nearer. It's the nearest that was found, and the ending says whether the way there would have ended in a fall or out of time.
 - If they can't get safely to any stance on their best number, they take the easiest way that they found to it, and its fall or the clock ends the attempt. They don't search a second time.
 - A stuck climber doesn't go back to a lower number to get nearer the next one. They keep a hand on their best number, or go on from it over unnumbered holds.
 - Balance is judged only in poses, and not while the hips shift between them.

@@ -70,6 +70,10 @@ A climber who finds no move is given one of four reasons, from the stance where 
 | N mm out of reach | That's the least distance by which such a hand falls short. More strength may shorten it, as well as longer limbs. |
 | Neither hand could let go | There's no such hand, for want of balance or of strength. |
 
+If they passed up a nearer stance, because they'd have fallen or run out of time, the ending (`passed_up`) and its words say so, and give the hold and the reason from the nearest stance that was found:
+
+    Found no move to hold 17, which was 1028 mm out of reach. To avoid a fall, they stopped short of a nearer stance. From there, no move was found to hold 17, which was 12 mm out of reach. This isn't proof that it can't be done.
+
 A reach is **unfair** if a body's best attempt ended in a fall, or for want of a move or a start, and it gets higher when it's given the lengths of a longer body in the field, and nothing else. Running out of time doesn't count, and nor does a hurried fall. The finding carries the ending, and if best attempts ended both ways, it's the one that found no move. **A fall may only mean that height saves strength,** so look at the move before you reset it.
 
 A rest is **unintended** if neither hand is on a hold marked `is_planned_rest`.
@@ -192,7 +196,7 @@ The proofs cover every call that returns. They don't say that a climber finds a 
 - That the moves a limb can make, and the distances by which a hand falls short, are exactly those that hips placed every 10 mm allow. model/posture.tests checks this against a plain search of every place.
 - That a stuck climber is told of a hold with the next number, that the reason is true, and that its distance is right to 3 mm with the hips on their 10 mm grid. model/impasse.tests checks this by offering trial holds, on drawn routes whose numbers may skip or repeat, with ample patience and with little.
 - That a stuck climber who never tires stops at the nearest stance that their best number leads to. If the ending says "stopped looking", it's only the nearest that they considered.
-- That one who tires or is short of time stops at the nearest that they can get to safely by the ways that they found, or else does just what the easiest way gives.
+- That one who tires or is short of time stops at the nearest that they can get to safely by the ways that they found, or else does just what the easiest way gives. Also that they own up to a nearer stance exactly when they passed one up.
 - That a ladder needs more grip as it steepens, to within 20 N, all the way to a roof.
 - That a climber rests where it helps, leaves time for their moves, and wouldn't score more by planning only the first part of their way.
 - That a fall is called hurried exactly when the same attempt scores more with the longest time limit.

@@ -196,7 +196,7 @@ fn make_attempt(take go: Go, edit repertoire: Repertoire, ways: Ways) -> Attempt
 const longest_time_limit = 86_400
 
 fn take_a_way(edit go: Go, edit repertoire: Repertoire, ways: Ways) -> Attempt {
-  plan = ways.choose(edit repertoire, way => go.is_safe(way))
+  plan = ways.choose(edit repertoire, way => go.risk(way))
   go.perform(plan)
 }
 

@@ -3,7 +3,7 @@
 import ./attempt { Attempt, Ending, Fall, Move, Phase, Rest }
 import ./body { Limb, Seconds }
 import ./forearms { Forearms, Overgrip, Spell }
-import ./impasse { Impasse }
+import ./impasse { Impasse, Risk }
 import ./pose_book { PoseBook }
 import ./posture { Pose }
 import ./route { Stance, Step }
@@ -56,9 +56,14 @@ pub fn Go.perform(edit self, plan: Plan) -> Attempt {
   best
 }
 
-// Whether a plan that stops below the top can be followed to its end, without a fall and in time.
-pub fn Go.is_safe(edit self, plan: Plan) -> Bool {
-  @perform_paced(plan, plan.steps.size).ending is :no_move_found(_)
+// What would keep the climber from the end of a plan, if anything.
+pub fn Go.risk(edit self, plan: Plan) -> Risk? {
+  match @perform_paced(plan, plan.steps.size).ending {
+    :fell(_) => :fall
+    :out_of_time => :out_of_time
+    :topped | :no_move_found(_) => none
+    :no_start_found => panic("a plan begins on the start")
+  }
 }
 
 // The climber leaves time for the first `part` steps, and then climbs on while they can.

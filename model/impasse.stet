@@ -26,6 +26,26 @@ pub data Impasse {
   obstacle: Obstacle,
   // Whether there were stances left to consider, so that more patience might find a move.
   is_cut_short: Bool,
+  // The nearest stance that was found, if that's nearer than where the attempt ended.
+  passed_up: NearerStance? = none,
+}
+
+// A stance that a stuck climber stopped short of.
+pub data NearerStance {
+  // A hold with the next number, and what would have been in the way from there.
+  next: Size,
+  obstacle: Obstacle,
+  // How the way there would have ended.
+  risk: Risk,
+}
+
+pub type Risk = fall | out_of_time
+
+// The impasse of a climber who couldn't get safely to `nearest`. One that's only as near isn't
+// worth a mention.
+pub fn Impasse.short_of(self, nearest: NearerStance?) -> Impasse {
+  is_nearer = nearest is some(other) and other.obstacle.remoteness() < @obstacle.remoteness()
+  Impasse { ..self, passed_up: if is_nearer { nearest } else { none } }
 }
 
 // Orders obstacles so that the nearest miss is the least.

@@ -236,6 +236,9 @@ test "a stuck climber says so exactly when strength and time would have got them
   nearest = at_leisure.if_tireless().impasse
   words = describe(stuck.climber.route, :no_move_found(stuck.impasse))
   expect words.contains("stopped short") == (nearest.obstacle != stuck.impasse.obstacle)
+  told = stuck.impasse.passed_up.map(nearer => (nearer.next, nearer.obstacle))
+  expect told
+    == if words.contains("stopped short") { (nearest.next, nearest.obstacle) } else { none }
   if nearest.obstacle is :out_of_reach(gap) { expect words.contains(" {gap} mm") }
 }
 

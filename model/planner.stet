@@ -7,7 +7,7 @@
 
 import ./ascent { Plan }
 import ./body { Limb }
-import ./impasse { Impasse }
+import ./impasse { Impasse, NearerStance, Risk }
 import ./progress { Progress }
 import ./repertoire { Repertoire }
 import ./route { Route, Stance, Step }
@@ -37,16 +37,20 @@ pub fn find_ways(
   Ways { search, misses }
 }
 
-// `is_safe` says whether the climber would get to the end of a plan, without a fall and in time.
-pub fn Ways.choose(self, edit repertoire: Repertoire, is_safe: fn(Plan) -> Bool) -> Plan {
+// `risk_of` says what would keep the climber from the end of a plan, if anything.
+pub fn Ways.choose(self, edit repertoire: Repertoire, risk_of: fn(Plan) -> Risk?) -> Plan {
   cheapest = @search.finalists.first() else return Plan { steps: [], impasse: none }
-  for last, impasse in @misses {
-    way = @search.plan_to(edit repertoire, last, impasse)
-    if is_safe(way) { return way }
+  var nearest: NearerStance? = none
+  for last, miss in @misses {
+    way = @search.plan_to(edit repertoire, last, miss.short_of(nearest))
+    risk = risk_of(way) else return way
+    if nearest is none {
+      nearest = NearerStance { next: miss.next, obstacle: miss.obstacle, risk }
+    }
   }
 
   // This way tops, or else every way ends badly, and getting nearer mustn't make that worse.
-  @search.plan_to(edit repertoire, cheapest, @misses.get(cheapest))
+  @search.plan_to(edit repertoire, cheapest, @misses.get(cheapest)?.short_of(nearest))
 }
 
 // Searches until the top is found or patience runs out. The cheapest finalist comes first.

@@ -1,7 +1,7 @@
 import random
 import ../climbers { Options, climb }
 import ./ascent { Go }
-import ./attempt { Ending }
+import ./attempt { Attempt, Ending, Fall }
 import ./body { Body, body_of_height }
 import ./pose_book { PoseBook }
 import ./posture { Climber }
@@ -11,7 +11,7 @@ import ./wall { Hold, Pull }
 fn plan_on(route: Route, misreading: [F64] = [1.0; 64], patience: Patience = 2000) -> Plan {
   var repertoire = Repertoire(Climber { route, body: average })
   progress = Progress(route)
-  find_ways(edit repertoire, progress, misreading, patience).choose(edit repertoire, _ => true)
+  find_ways(edit repertoire, progress, misreading, patience).choose(edit repertoire, _ => none)
 }
 
 fn last_stance(route: Route, steps: [Step]) -> Stance {
@@ -138,16 +138,29 @@ test "getting nearer to a hold that they can't take costs a climber nothing" (se
         .min_by(each_obstacle => each_obstacle.remoteness())
       else panic("there are two hands")
     way = search.plan_to(edit repertoire, id, Impasse { next, obstacle, is_cut_short: false })
-    go.perform(way)
+    (obstacle, go.perform(way))
   })
 
-  nearest_safe = tries.filter_map(each_try => remoteness_at_end(each_try.ending)).min()
+  nearest_safe = tries.filter_map(((_, each_try)) => remoteness_at_end(each_try.ending)).min()
   expect remoteness_at_end(attempt.ending) == nearest_safe
   if nearest_safe is none {
-    expect attempt == tries[0]
+    expect attempt.without_haste() == tries[0].1
   } else {
     expect attempt.score == search.best_score
   }
+
+  // A nearer stance is owned up to, along with what kept them from it.
+  :no_move_found(stuck) = attempt.ending else return
+  (obstacle, unsafe) = tries.min_by(((found, _)) => found.remoteness()) else panic("no ways")
+  risk: Risk = if unsafe.ending == :out_of_time { :out_of_time } else { :fall }
+  expect stuck.passed_up
+    == if obstacle == stuck.obstacle { none } else { NearerStance { next, obstacle, risk } }
+}
+
+// Only `climb` finds out whether a fall was hurried.
+fn Attempt.without_haste(self) -> Attempt {
+  :fell(fall) = @ending else return self
+  Attempt { ..self, ending: :fell(Fall { ..fall, is_hurried: false }) }
 }
 
 fn remoteness_at_end(ending: Ending) -> (Int, Int)? {

@@ -1,7 +1,7 @@
 // Puts the end of an attempt, and what's suggested for it, into words for a setter.
 
 import ./attempt { Ending }
-import ./impasse { Impasse }
+import ./impasse { Impasse, Obstacle }
 import ./mending { Change, Reason }
 import ./route { Route }
 import ./wall { Point }
@@ -9,7 +9,7 @@ import ./wall { Point }
 // Says why an attempt on this route ended. For anything but a top, it adds that this isn't proof
 // that the route can't be climbed.
 export fn describe(route: Route, ending: Ending) -> Text {
-  require (named_hold(ending) else -1) < route.holds.size, "the ending is from another route"
+  require (last_named_hold(ending) else -1) < route.holds.size, "the ending is from another route"
   claim ending == :topped or result.ends_with("This isn't proof that it can't be done.")
 
   reason = match ending {
@@ -27,24 +27,37 @@ export fn describe(route: Route, ending: Ending) -> Text {
   "{reason}. This isn't proof that it can't be done."
 }
 
-fn named_hold(ending: Ending) -> Size? {
+// The highest index among the holds that the words will name.
+fn last_named_hold(ending: Ending) -> Size? {
   match ending {
     :fell(fall) => fall.hold
-    :no_move_found(stuck) => stuck.next
+    :no_move_found(stuck) => max(stuck.next, stuck.passed_up?.next else 0)
     :topped | :no_start_found | :out_of_time => none
   }
 }
 
 fn impasse_text(route: Route, stuck: Impasse) -> Text {
-  obstacle = match stuck.obstacle {
+  effort = if stuck.is_cut_short { ", and stopped looking" } else { "" }
+  own = "Found no move to {miss_text(route, stuck.next, stuck.obstacle)}{effort}"
+  nearer = stuck.passed_up else return own
+  risk = match nearer.risk {
+    :fall => "a fall"
+    :out_of_time => "running out of time"
+  }
+
+  "{own}. To avoid {risk}, they stopped short of a nearer stance. "
+    + "From there, no move was found to {miss_text(route, nearer.next, nearer.obstacle)}"
+}
+
+fn miss_text(route: Route, next: Size, obstacle: Obstacle) -> Text {
+  reason = match obstacle {
     :cannot_let_go => "as neither hand could let go"
     :out_of_reach(gap) => "which was {gap} mm out of reach"
     :wrong_direction => "which faced the wrong way"
     :too_hard => "which was in reach but too hard"
   }
 
-  effort = if stuck.is_cut_short { ", and stopped looking" } else { "" }
-  "Found no move to {hold_name(route, stuck.next)}, {obstacle}{effort}"
+  "{hold_name(route, next)}, {reason}"
 }
 
 // Says what a change is, and what it does to the scores. The route may be as drawn or as changed.

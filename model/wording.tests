@@ -1,11 +1,12 @@
 import ./attempt { Fall }
+import ./impasse { NearerStance }
 import ./samples { ladder }
 
 const caveat = " This isn't proof that it can't be done."
 
 test "every ending but a top says that it proves nothing" (ending: Ending) {
   route = ladder(4)
-  if (named_hold(ending) else 0) >= route.holds.size { return }
+  if (last_named_hold(ending) else 0) >= route.holds.size { return }
   expect describe(route, ending).ends_with(caveat) == (ending != :topped)
 }
 
@@ -28,6 +29,16 @@ test "an impasse gives its obstacle, and admits to a search that was cut short" 
   stuck = Impasse { next: 8, obstacle: :out_of_reach(35), is_cut_short: true }
   expect describe(ladder(4), :no_move_found(stuck))
     == "Found no move to hold 4, which was 35 mm out of reach, and stopped looking." + caveat
+}
+
+test "an impasse gives the hold and the obstacle of a stance that was passed up" {
+  passed_up = NearerStance { next: 6, obstacle: :wrong_direction, risk: :fall }
+  stuck = Impasse { next: 8, obstacle: :cannot_let_go, is_cut_short: true, passed_up }
+  expect describe(ladder(4), :no_move_found(stuck))
+    == "Found no move to hold 4, as neither hand could let go, and stopped looking."
+      + " To avoid a fall, they stopped short of a nearer stance."
+      + " From there, no move was found to hold 3, which faced the wrong way."
+      + caveat
 }
 
 test "a change gives the hold, its places, the body and the scores" {

@@ -54,6 +54,8 @@ fn without_the_jug_a_tired_climber_says_that_they_stopped_short_of_the_long_reac
         let Ending::NoMoveFound(stuck) = &attempt.ending else { continue };
         assert_eq!(stuck.next, 16);
         if !matches!(stuck.obstacle, Obstacle::OutOfReach(..65)) {
+            let nearer = stuck.passed_up.as_ref().unwrap();
+            assert!(nearer.next == 16 && matches!(nearer.obstacle, Obstacle::OutOfReach(..65)));
             let words = describe(&route, &attempt.ending).unwrap();
             assert!(words.contains("To avoid a fall, they stopped short"), "{words}");
             assert!(words.contains("hold 17, which was 12 mm out of reach"), "{words}");
