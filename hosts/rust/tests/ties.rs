@@ -1,7 +1,9 @@
 //! What it costs when many holds share a stuck climber's next number.
+mod drawn;
 mod sketch;
 mod timing;
 
+use drawn::Dice;
 use sketch::{hold, start};
 use stet_climbers::*;
 use timing::timed;
@@ -61,4 +63,30 @@ fn a_board_with_200_finishing_holds_costs_at_most_twice_what_it_does_numbered_ap
     }
 
     assert!(time <= 2.0 * usual_time, "{time} s against {usual_time} s");
+}
+
+#[test]
+fn tied_holds_at_most_double_the_time_however_many_they_are_and_wherever_they_are() {
+    let mut dice = Dice(6);
+    for seed in 0..6 {
+        let mut route = start(dice.between(0, 20));
+        route.holds.extend(rows(-950, 500, 10, 8, Role::Unnumbered));
+
+        // They're in no order, and are out of reach, or else are near and face the wrong way.
+        let (bottom, depth) = (if seed % 2 == 0 { 4000 } else { 2700 }, dice.between(0, 2000));
+        let pull = Pull { toward: 180, spread: 10 };
+        for _ in 0..dice.between(20, 600) {
+            let (x, y) = (dice.between(-3000, 3000), bottom + dice.between(0, depth));
+            route.holds.push(Hold { pull: pull.clone(), ..hold(x, y, Role::Numbered(2), 80) });
+        }
+
+        let body = body_of_height(dice.between(1450, 1900), 60, dice.between(500, 900)).unwrap();
+        let options = Options { attempts: 2, seed, patience: 1000, ..Options::with_defaults() };
+        let [time, usual_time] = [&route, &numbered_apart(&route)].map(|each_route| {
+            let (goes, time) = timed(|| climb(each_route, &body, &options).unwrap());
+            assert!(goes.iter().all(|go| go.score == 1));
+            time
+        });
+        assert!(time <= 2.0 * usual_time, "seed {seed}: {time} s against {usual_time} s");
+    }
 }

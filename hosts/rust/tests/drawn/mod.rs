@@ -11,6 +11,7 @@ impl Dice {
 }
 
 /// Holds of every kind in a strip, above a start on jugs. Numbers rise roughly, and may tie.
+#[allow(dead_code)] // Some files only need the dice.
 pub fn random_route(dice: &mut Dice, count: i64, half_width: i64, rise: i64) -> Route {
     let pull = Pull { toward: 0, spread: 90 };
     let mut holds: Vec<_> = [(-200, 1300), (200, 1300), (-200, 0), (200, 0)]
