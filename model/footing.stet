@@ -88,25 +88,44 @@ fn Footing.pose_at(edit self, hips: Point) -> Pose? {
   pose
 }
 
-// Returns the fewest millimeters by which the idle limb falls short of a place, from any pose on
-// the grid. It's 0 if the limb can touch the place, and none if there's no pose.
-pub fn Footing.least_gap(edit self, place: Point) -> Size? {
-  var least = @roomy_poses.map(pose => @gap(pose.hips, place)).min()
+// Returns the fewest millimeters by which the idle limb falls short of any of these holds, or 0 if
+// it can touch one, along with all those that it comes that near to. There has to be a pose.
+pub fn Footing.nearest_holds(edit self, targets: [Size]) -> (Size, List<Size>) {
+  // Hundreds of holds may share a number. Measuring a likely one first rules most of them out.
+  likely = targets.min_by(target => @gap(@center, target)) else panic("there's a target")
+  var least = @least_gap(likely, at_most: Int.max_value()) else panic("there's a pose")
+  var nearest = List<Size>()
+  for target in targets {
+    gap = @least_gap(target, at_most: least) else continue
+    if gap < least { nearest.clear() }
+    least = gap
+    nearest.push(target)
+  }
+
+  (least, nearest)
+}
+
+// Returns the least gap to a hold from any pose on the grid, unless that's over `at_most`.
+fn Footing.least_gap(edit self, target: Size, at_most: Int) -> Size? {
+  if @gap(@center, target) - @radius > at_most { return none }
+
+  var least = @roomy_poses.map(pose => @gap(pose.hips, target)).filter(gap => gap <= at_most).min()
   for at in 0..@patches.size {
     patch = @patches[at]
-    if least is some(most) and @gap(patch.middle, place) - patches.radius >= most { continue }
+    var most = if least is some(found) { found - 1 } else { at_most }
+    if most < 0 or @gap(patch.middle, target) - patches.radius > most { continue }
     for hips in patch.places() {
-      gap = @gap(hips, place)
-      if gap < (least else Int.max_value()) and @pose_at(hips) is not none { least = gap }
+      gap = @gap(hips, target)
+      if gap <= most and @pose_at(hips) is not none { (least, most) = (gap, gap - 1) }
     }
   }
 
   least
 }
 
-// This is rounded up.
-fn Footing.gap(self, hips: Point, place: Point) -> Size {
+// The millimeters by which the idle limb falls short of a hold from here, rounded up.
+fn Footing.gap(self, hips: Point, target: Size) -> Size {
   limb = @idle else panic("a limb is idle")
-  length = @climber.body.stretch(limb, hips, place).length().ceil()
+  length = @climber.body.stretch(limb, hips, @climber.route.holds[target].at).length().ceil()
   max((length.to_int() else panic("a distance is finite")) - @climber.body.length(limb), 0)
 }

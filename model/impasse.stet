@@ -58,10 +58,23 @@ pub fn Obstacle.remoteness(self) -> (Int, Int) {
   }
 }
 
-// The obstacle to moving a hand to `target`, given that it can let go and no such move was found.
-pub fn find_obstacle(climber: Climber, stance: Stance, hand: Limb, target: Size) -> Obstacle {
+// A hold, and what keeps a hand from it.
+pub data Miss { next: Size, obstacle: Obstacle }
+
+// Orders misses so that the nearest is the least, and of those that are alike, the first hold's.
+pub fn Miss.rank(self) -> ((Int, Int), Int) { (@obstacle.remoteness(), @next) }
+
+// The hand's nearest miss among `targets`, given that it can let go and no move to one was found.
+pub fn nearest_miss(climber: Climber, stance: Stance, hand: Limb, targets: [Size]) -> Miss {
   var poses = Footing(climber, stance, hand) else panic("the hand can let go")
-  gap = poses.least_gap(climber.route.holds[target].at) else panic("the hand can let go")
-  if gap > 0 { return :out_of_reach(gap) }
-  if poses.easiest(target) is none { :wrong_direction } else { :too_hard }
+  (gap, nearest) = poses.nearest_holds(targets)
+  if gap > 0 {
+    return Miss { next: nearest[0], obstacle: :out_of_reach(gap) }
+  }
+
+  for next in nearest {
+    if poses.easiest(next) is not none { return Miss { next, obstacle: :too_hard } }
+  }
+
+  Miss { next: nearest[0], obstacle: :wrong_direction }
 }

@@ -199,11 +199,10 @@ fn Stuck.expect_nearest_stance(self) {
   })
 
   expect onward.has(@stopped) and highest.all(stance => course.score(stance) == @score)
-  for next in @next_holds() {
-    for stance in onward {
-      for hand in hands {
-        expect moves.obstacle(stance, hand, next).remoteness() >= @impasse.obstacle.remoteness()
-      }
+  for stance in onward {
+    for hand in hands {
+      expect moves.miss(stance, hand, @score).obstacle.remoteness()
+        >= @impasse.obstacle.remoteness()
     }
   }
 }

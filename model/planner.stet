@@ -7,7 +7,7 @@
 
 import ./ascent { Plan }
 import ./body { Limb }
-import ./impasse { Impasse, NearerStance, Risk }
+import ./impasse { Impasse, Miss, NearerStance, Risk }
 import ./progress { Progress }
 import ./repertoire { Repertoire }
 import ./route { Route, Stance, Step }
@@ -243,22 +243,17 @@ fn Search.leads_on(self, route: Route, node: Node) -> Bool {
 
 // Returns what stops each finalist, starting with those that come nearest to the next hold.
 fn Search.misses(self, edit repertoire: Repertoire) -> Map<NodeId, Impasse> {
-  var misses = List<(NodeId, Impasse)>()
-  for next in repertoire.climber.route.next_holds(@best_score) {
-    for id in @finalists {
-      for hand in [Limb.left_hand, Limb.right_hand] {
-        obstacle = repertoire.obstacle(@nodes[id].stance, hand, next)
-        misses.push((id, Impasse { next, obstacle, is_cut_short: not @bands.is_empty() }))
-      }
-    }
+  var misses = List<(NodeId, Miss)>()
+  for id in @finalists {
+    left = repertoire.miss(@nodes[id].stance, :left_hand, @best_score)
+    right = repertoire.miss(@nodes[id].stance, :right_hand, @best_score)
+    misses.push((id, if right.rank() < left.rank() { right } else { left }))
   }
 
-  var nearest = Map<NodeId, Impasse>()
-  for (id, miss) in misses.sorted_by(((_, each_miss)) => each_miss.obstacle.remoteness()) {
-    if not nearest.has(id) { nearest[id] = miss }
-  }
-
-  nearest
+  misses.sort_by(((_, miss)) => miss.rank())
+  Map.of(misses, ((id, miss)) => {
+    (id, Impasse { next: miss.next, obstacle: miss.obstacle, is_cut_short: not @bands.is_empty() })
+  })
 }
 
 // Nobody steps aside to rest if they'd get as good a rest within this many steps anyway.

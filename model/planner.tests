@@ -134,7 +134,7 @@ test "getting nearer to a hold that they can't take costs a climber nothing" (se
   next = climber.route.next_holds(search.best_score)[0]
   tries = search.finalists.map(id => {
     obstacle = [Limb.left_hand, Limb.right_hand]
-        .map(hand => repertoire.obstacle(search.nodes[id].stance, hand, next))
+        .map(hand => repertoire.miss(search.nodes[id].stance, hand, search.best_score).obstacle)
         .min_by(each_obstacle => each_obstacle.remoteness())
       else panic("there are two hands")
     way = search.plan_to(edit repertoire, id, Impasse { next, obstacle, is_cut_short: false })

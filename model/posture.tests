@@ -1,6 +1,6 @@
 import random
 import ./body { Kilograms, body_of_height }
-import ./impasse { Obstacle }
+import ./impasse { Miss, Obstacle, nearest_miss }
 import ./patches
 import ./repertoire { Repertoire }
 import ./route { Overhang }
@@ -258,10 +258,23 @@ test "a limb has every move that hips on a 10 mm grid allow, and misses by what 
     == usable.filter(to => can_let_go and to != stance.hold(limb))
   if not limb.is_hand() { return }
 
-  for index, hold in holds {
-    expect moves.obstacle(stance, limb, index)
-      == if can_let_go { plain_obstacle(build, limb, hold, hips) } else { :cannot_let_go }
+  if not can_let_go {
+    expect moves.miss(stance, limb, 0).obstacle == :cannot_let_go
+    return
   }
+
+  misses = List.filled_by(holds.size, next => {
+    Miss { next, obstacle: plain_obstacle(build, limb, holds[next], hips) }
+  })
+
+  for miss in misses {
+    expect nearest_miss(climber, stance, limb, [miss.next]) == miss
+  }
+
+  // Of several holds, the nearest miss is given, and of those that are alike, the first.
+  rivals = misses.filter(miss => miss.next == 4 or dice.chance(0.4))
+  expect nearest_miss(climber, stance, limb, rivals.map(miss => miss.next))
+    == rivals.min_by(miss => miss.obstacle.remoteness())
 }
 
 test "a stance can be held exactly when hips on a 10 mm grid allow it" (seed: Int) {

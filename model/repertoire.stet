@@ -3,7 +3,7 @@
 
 import ./body { Limb }
 import ./footing { Footing }
-import ./impasse { Obstacle }
+import ./impasse { Miss }
 import ./posture { Climber, Pose }
 import ./route { Stance, Step }
 
@@ -13,7 +13,7 @@ pub type Repertoire {
   placements: Map<(Stance, Limb), List<Placement>> = Map(),
   settling_efforts: Map<Stance, F64?> = Map(),
   shelters: Map<Stance, Shelter?> = Map(),
-  obstacles: Map<((Stance, Limb), Size), Obstacle> = Map(),
+  misses: Map<((Stance, Limb), Int), Miss> = Map(),
 }
 
 // Somewhere that a limb can be while the others carry the climber. `grip` is the strain on their
@@ -112,16 +112,19 @@ fn Repertoire.placements_of(edit self, stance: Stance, limb: Limb) -> List<Place
   @placements.get(key) else panic("they were just stored")
 }
 
-// The obstacle to moving a hand to `target`, given that no such move was found.
-pub fn Repertoire.obstacle(edit self, stance: Stance, hand: Limb, target: Size) -> Obstacle {
+// The hand's nearest miss among the holds with the next number after `score`, given that no move to
+// one was found.
+pub fn Repertoire.miss(edit self, stance: Stance, hand: Limb, score: Int) -> Miss {
   // This depends on the hand's own hold, which the key leaves out.
-  if @release(stance, hand) is none { return :cannot_let_go }
+  if @release(stance, hand) is none {
+    return Miss { next: @climber.route.next_holds(score)[0], obstacle: :cannot_let_go }
+  }
 
-  key = (support(stance, hand), target)
-  if @obstacles.get(key) is some(known) { return known }
+  key = (support(stance, hand), score)
+  if @misses.get(key) is some(known) { return known }
 
-  found = impasse.find_obstacle(@climber, stance, hand, target)
-  @obstacles[key] = found
+  found = impasse.nearest_miss(@climber, stance, hand, @climber.route.next_holds(score))
+  @misses[key] = found
   found
 }
 

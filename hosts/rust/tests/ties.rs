@@ -50,8 +50,13 @@ fn a_board_with_200_finishing_holds_costs_at_most_twice_what_it_does_numbered_ap
     // Numbered apart, it needs between half of this and all of it.
     let megabytes = 100;
     assert!(compare_within(megabytes / 2, &apart).0.is_err());
-    let (usual, usual_time) = compare_within(megabytes, &apart);
-    let (report, time) = compare_within(megabytes, &tied);
+
+    // Side by side, both see the same changes in the machine's speed.
+    let ((usual, usual_time), (report, time)) = std::thread::scope(|threads| {
+        let usual = threads.spawn(|| compare_within(megabytes, &apart));
+        let found = compare_within(megabytes, &tied);
+        (usual.join().unwrap(), found)
+    });
     assert!(usual.is_ok());
 
     for (goes, gaps) in report.unwrap().attempts.iter().zip([500..=576, 260..=337]) {
@@ -82,11 +87,18 @@ fn tied_holds_at_most_double_the_time_however_many_they_are_and_wherever_they_ar
 
         let body = body_of_height(dice.between(1450, 1900), 60, dice.between(500, 900)).unwrap();
         let options = Options { attempts: 2, seed, patience: 1000, ..Options::with_defaults() };
-        let [time, usual_time] = [&route, &numbered_apart(&route)].map(|each_route| {
+        let time_on = |each_route: &Route| {
             let (goes, time) = timed(|| climb(each_route, &body, &options).unwrap());
             assert!(goes.iter().all(|go| go.score == 1));
             time
-        });
+        };
+
+        // A call this short can be slowed by chance, so the best of three counts.
+        let (apart, mut time, mut usual_time) = (numbered_apart(&route), f64::MAX, f64::MAX);
+        for _ in 0..3 {
+            (time, usual_time) = (time.min(time_on(&route)), usual_time.min(time_on(&apart)));
+        }
+
         assert!(time <= 2.0 * usual_time, "seed {seed}: {time} s against {usual_time} s");
     }
 }
