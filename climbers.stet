@@ -140,6 +140,9 @@ fn try_longer_limbs(
     }
   }
 
+  // However many bodies share their lengths, those are only tried once.
+  claim before climb(_, build, _) { climb(body: build) never called }
+
   longer = findings.longer_bodies(bodies, stuck)
   for index in longer {
     stretched = findings.with_lengths_of(stuck, bodies[index])
