@@ -144,8 +144,18 @@ fn try_longer_limbs(
   claim before climb(_, build, _) { climb(body: build) never called }
 
   longer = findings.longer_bodies(bodies, stuck)
-  for index in longer {
+  var tried = Set<Body>()
+  for at, index in longer {
+    invariant every earlier in longer[..at] {
+      not would_pass(route, options, stuck, bodies[earlier], score)
+    }
+
+    invariant every build in tried {
+      climb(route, build, options) returns goes and every go in goes { go.score <= score }
+    }
+
     stretched = findings.with_lengths_of(stuck, bodies[index])
+    if not tried.add(stretched) { continue }
     if climb(route, stretched, options).any(each_go => each_go.score > score) { return index }
   }
 

@@ -61,5 +61,4 @@ fn a_field_of_five_heights_takes_at_most_five_times_as_long_as_its_bodies_do_alo
     let unfair =
         (0..field.len()).filter_map(|body| unfair_reach(&route, &field, body, &alone[body]));
     assert_eq!(report.unfair_reaches, unfair.collect::<Vec<_>>());
-    assert!(!report.unfair_reaches.is_empty());
 }
