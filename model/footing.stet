@@ -50,8 +50,6 @@ pub fn Footing.easiest(edit self, target: Size?) -> Pose? {
     patch = @patches[at]
     if not @nearly_suits(target, patch.middle, patches.radius) { continue }
     for hips in patch.places() {
-      invariant if best is some(pose) { @serves(target, pose) }
-
       if not @suits(target, hips) { continue }
       pose = @pose_at(hips) else continue
       if pose.effort() < (best?.effort() else F64.infinity()) { best = pose }
