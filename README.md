@@ -67,7 +67,7 @@ A climber who finds no move is given one of four reasons, from the stance where 
 |-|-|
 | In reach but too hard | Such a hand can be put on the hold in an allowed direction, and the move still can't be finished. |
 | Faced the wrong way | Such a hand can touch the hold, but never in a direction that it allows. |
-| N mm out of reach | That's the least distance by which such a hand falls short. More strength may shorten it, as well as longer limbs. |
+| N mm out of reach | That's the least distance by which such a hand falls short, with the hips placed every 10 mm. More strength may shorten it, as well as longer limbs. |
 | Neither hand could let go | There's no such hand, for want of balance or of strength. |
 
 If they passed up a nearer stance, because they'd have fallen or run out of time, the ending (`passed_up`) and its words say so, and give the hold and the reason from the nearest stance that was found:
@@ -78,7 +78,7 @@ A reach is **unfair** if a body's best attempt ended in a fall, or for want of a
 
 A rest is **unintended** if neither hand is on a hold marked `is_planned_rest`.
 
-Comparing the sample's field takes about 2 s. One body's five attempts on a crowded wall of 1,000 holds take about 3 s and 270 MB. If few of them are numbered, and the climber is stuck and has to stop well short, that can be 10 s.
+Comparing the sample's field takes about 3 s. One body's five attempts on a crowded wall of 1,000 holds take about 6 s and 110 MB. If few of them are numbered, and the climber is stuck and has to stop well short, that can be 25 s and 330 MB. It makes little difference how many holds share a number. A stuck body climbs again once for each longer set of lengths in the field, so 60 bodies of five heights take about a minute on the sample, or 3.5 times as long as they do alone.
 
 ## Suggesting changes
 With the route and bodies above:
@@ -132,7 +132,7 @@ A trial **works** if it raises that body's best score and harms nobody. It's **h
 
 Of the trials that work, the first that raises the most bodies with an unfair reach at that score is made, and the search begins again on the changed route. If none works, the next reach is tried. Each reach that's left has the first reason that fits: it's at the start, it's an untreated fall, the changes ran out, or nothing tried worked. That isn't proof that there's no cure. The scores are those of your options, and another seed may give others.
 
-The sample's suggestions take about 7 s, or 20 s with falls treated. With 20 changes and 1,000 mm as well, they take 45 to 100 s, depending on the slack. A reach has up to 75 trials, and each costs one body's attempts, and the whole field's if that body gets higher. So one reach on a crowded wall of 1,000 holds takes about a minute and 200 MB, with two bodies and the default limits.
+The sample's suggestions take about 20 s, or 50 s with falls treated. With 20 changes and 1,000 mm as well, they take one to four minutes, depending on the slack. A reach has up to 75 trials, and each costs one body's attempts, and the whole field's if that body gets higher. So one reach on a crowded wall of 1,000 holds takes about three minutes and 200 MB, with two bodies and the default limits.
 
 ## The model
 The wall is one flat plane at one angle, and the torso stays upright. Hands pull toward the hips and feet push from them. A limb is weaker when it's bent, on a poor hold, or loaded off the hold's best direction. The climber reads the whole route as if fresh, then climbs it and tires, and shakes out where that helps. There are no jumps, hooks, knee bars, smears or clips, and the constants are plausible guesses and not measurements. So use it to compare bodies, and don't take a failure as proof that a person would fail.
@@ -207,4 +207,4 @@ The proofs cover every call that returns. They don't say that a climber finds a 
 
 The ranges of the arguments, and that the locked holds exist, are checked on every call. So is that each planned move has its poses, and the call panics if one doesn't.
 
-The scripts in test/ run the Rust tests. They include a referee with its own geometry, which works out the loads, strains and pumps of attempts on random, crowded and extreme routes, and plain reckonings of the unfair reaches, the unintended rests and the suggestions on random routes, with and without a grid.
+The scripts in test/ run the Rust tests. They include a referee with its own geometry, which works out the loads, strains and pumps of attempts on random, crowded and extreme routes, and plain reckonings of the unfair reaches, the unintended rests and the suggestions on random routes, with and without a grid. They also check the time and memory that tied holds take, and the time that a large field does. slow/large_field.sh times 60 bodies on the sample, which takes too long to run with the others.
