@@ -178,7 +178,7 @@ The proofs cover every call that returns. They don't say that a climber finds a 
 **What `compare` reports** (model/finding_rules.stet):
 - Each body's attempts are those that `climb` gives it alone, so a seed repeats them whoever else is in the field.
 - The unfair reaches are exactly those that the definition above gives, and each names a shortest body whose lengths pass. A body's length is its arm, leg, torso and shoulder added together. This goes by the attempts that `climb` makes, so a lucky or unlucky choice of moves can add a finding or hide one.
-- A stuck body is never sent up twice with the same longer lengths, however many bodies share them.
+- The search for the lengths that pass one stuck body never tries the same lengths twice, however many bodies share them. How long a whole call takes is only tested.
 - A fall that's marked as hurried is never an unfair reach. That the right falls are marked is only tested.
 - The unintended rests are exactly the pairs of holds, with neither a planned rest, where someone rested. Each has all the bodies that rested there and no others, and the most that one of them shed.
 
