@@ -2,8 +2,10 @@ import ./model/attempt { Phase }
 import ./model/body { body_of_height }
 import ./model/impasse { Obstacle }
 import ./model/route { Stance }
-import ./model/samples { average, example, jug, ladder, reach, short, tall }
-import ./model/wall { Hold, Point, Pull, Role }
+import ./model/samples {
+  average, example, hanging_from, hold_at, jug, ladder, reach, short, start_below, tall,
+}
+import ./model/wall { Hold, Point, Pull }
 import ./model/wording { describe }
 
 test "an ordinary climber tops a ladder on every go" {
@@ -213,12 +215,7 @@ test "a hold that a hand can touch is too hard, or faces the wrong way" {
 }
 
 test "a climber who's too weak to hang from one hand can't let go" {
-  route = Route {
-    holds: copy example(1800).holds[2..],
-    overhang: 0,
-    start: Stance { left_hand: 0, right_hand: 0, left_foot: none, right_foot: none },
-  }
-
+  route = hanging_from(example(1800).holds[2..])
   expect climb(route, tall, Options {}).all(go => go.score == 1)
   expect is_stopped_by(route, tall, found => found == :cannot_let_go)
   expect tops(route, Body { ..tall, grip: 1400 })
@@ -367,10 +364,6 @@ test "a climber holds a move that takes nearly all of their strength" {
   expect last.limb == :right_hand and last.reach.pose.strain(:left_hand) == 9162
 }
 
-fn hold_at(x: Int, y: Int, role: Role, quality: Int = 80, toward: Int = 0) -> Hold {
-  Hold { at: Point { x, y }, role, pull: Pull { toward, spread: 60 }, quality }
-}
-
 // Whether every attempt scores 1, with the next hold this many millimeters out of reach.
 fn are_short_by(goes: [Attempt], least: Int, most: Int) -> Bool {
   goes.all(go => {
@@ -385,10 +378,7 @@ test "a hand that can only let go in a narrow strip still counts, and shows an u
   holds: List<Hold> = [
     hold_at(-80, 390, :foothold, 50, toward: 30),
     hold_at(20, 230, :foothold, 50, toward: 10),
-    Hold {
-      ..hold_at(each(150, 148), 1550, :numbered(1), 40),
-      pull: Pull { toward: 40, spread: 50 },
-    },
+    hold_at(each(150, 148), 1550, :numbered(1), 40, toward: 40, spread: 50),
     hold_at(200, 2050, :numbered(2), 100),
   ]
   bodies = [body_of_height(1490, 60, 800), body_of_height(1800, 70, 900)]

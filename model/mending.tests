@@ -1,6 +1,4 @@
-import ./attempt { Ending, Fall }
-import ./impasse { Impasse }
-import ./samples { holes, reach, short, tall }
+import ./samples { ended, fell, holes, no_move, reach, short, tall }
 import ./wall { Grid, Hold, Pull }
 import ./wording { describe_change }
 
@@ -201,22 +199,15 @@ test "the finest and the coarsest grids can be used" {
   expect places_on(each(holes(0, 0, 50, 50), holes(0, 200, 500, 500))) == [(0, 700)]
 }
 
-const fell = Ending.fell(Fall { hand: :left_hand, hold: 2, trying: none })
-const no_move = Ending.no_move_found(Impasse { next: 4, obstacle: :too_hard, is_cut_short: false })
-
-fn ended(score: Int, ending: Ending) -> Attempt {
-  Attempt { start: none, moves: [], rests: [], score, ending }
-}
-
 test "a fall from the start is at the start, whether or not falls are treated" {
-  found = UnfairReach { body: 0, score: 0, ending: fell, passed_with_lengths_of: 1 }
+  found = UnfairReach { body: 0, score: 0, ending: fell(), passed_with_lengths_of: 1 }
   expect reason_to_skip(found, Limits { treats_falls: each(false, true) }) == :at_the_start
 }
 
 test "a drop is harm if it's more than the slack, or a best attempt found no way" {
-  expect not is_harm(10, [ended(8, each(fell, :out_of_time)), ended(7, no_move)], 2)
-  expect is_harm(10, [ended(7, fell)], 2)
-  expect is_harm(10, [ended(9, fell), ended(9, no_move)], 2)
+  expect not is_harm(10, [ended(8, each(fell(), :out_of_time)), ended(7, no_move)], 2)
+  expect is_harm(10, [ended(7, fell())], 2)
+  expect is_harm(10, [ended(9, fell()), ended(9, no_move)], 2)
   expect is_harm(1, [ended(0, :no_start_found)], 100)
   expect not is_harm(10, [ended(10, no_move)], 0)
 }
@@ -228,13 +219,13 @@ test "the slack isn't given again with each change" {
     limits: Limits { slack: 2 },
     route: reach(),
     comparison: Comparison {
-      attempts: [[ended(9, fell)]],
+      attempts: [[ended(9, fell())]],
       unfair_reaches: [],
       unintended_rests: [],
     },
     changes: [foothold_at(4, [5], [10]), foothold_at(5, [10], [9])],
   }
 
-  expect draft.harms_nobody([[ended(8, fell)]])
-  expect not draft.harms_nobody([[ended(7, fell)]])
+  expect draft.harms_nobody([[ended(8, fell())]])
+  expect not draft.harms_nobody([[ended(7, fell())]])
 }

@@ -1,20 +1,35 @@
-// Bodies and holds that the tests share.
+// Bodies, holds, routes and attempts that the tests share.
 
+import ./attempt { Attempt, Ending, Fall }
 import ./body { Body, body_of_height }
-import ./route { Overhang, Route, Stance }
-import ./wall { Coordinate, Grid, Hold, Number, Point, Pull, Role, Spacing }
+import ./impasse { Impasse }
+import ./route { Overhang, Route, Stance, Step }
+import ./wall {
+  Coordinate, Grid, Heading, Hold, Number, Point, Pull, Quality, Role, Spacing, Spread,
+}
 
 pub const average = Body { arm: 660, leg: 900, torso: 500, shoulder: 170, mass: 60, grip: 900 }
 
-const downward = Pull { toward: 0, spread: 80 }
+pub const short = body_of_height(1450, 42, 400)
+pub const tall = body_of_height(1800, 70, 670)
+
+// The README's kind of hold. The jugs and footholds below take a wider pull.
+pub fn hold_at(
+  x: Coordinate,
+  y: Coordinate,
+  role: Role,
+  quality: Quality = 80,
+  toward: Heading = 0,
+  spread: Spread = 60,
+) -> Hold {
+  Hold { at: Point { x, y }, role, pull: Pull { toward, spread }, quality }
+}
 
 pub fn jug(number: Number, x: Coordinate, y: Coordinate) -> Hold {
-  Hold { at: Point { x, y }, role: :numbered(number), pull: downward, quality: 100 }
+  hold_at(x, y, :numbered(number), quality: 100, spread: 80)
 }
 
-pub fn foothold(x: Coordinate, y: Coordinate) -> Hold {
-  Hold { at: Point { x, y }, role: :foothold, pull: downward, quality: 80 }
-}
+pub fn foothold(x: Coordinate, y: Coordinate) -> Hold { hold_at(x, y, :foothold, spread: 80) }
 
 // Bolt holes, one of which is at (x, y).
 pub fn holes(x: Coordinate, y: Coordinate, across: Spacing, up: Spacing) -> Grid {
@@ -38,24 +53,41 @@ pub fn ladder(rungs: Int, overhang: Overhang = 0) -> Route {
   }
 }
 
+// A vertical wall with the README's start, and then these holds. The feet are on indexes 0 and 1,
+// and both hands on hold 1, which is at index 2.
+pub fn start_below(holds: [Hold]) -> Route {
+  var all: List<Hold> = [
+    hold_at(-200, 300, :foothold),
+    hold_at(200, 300, :foothold),
+    hold_at(0, 1500, :numbered(1)),
+  ]
+  all.extend(holds)
+  start = Stance { left_hand: 2, right_hand: 2, left_foot: 0, right_foot: 1 }
+  Route { holds: all, overhang: 0, start }
+}
+
+// The climber starts with both hands on the first of these holds, and their feet off.
+pub fn hanging_from(holds: [Hold], overhang: Overhang = 0) -> Route {
+  start = Stance { left_hand: 0, right_hand: 0, left_foot: none, right_foot: none }
+  Route { holds, overhang, start }
+}
+
 // The README's example, with hold 2 at this height.
 pub fn example(height: Int) -> Route {
-  pull = Pull { toward: 0, spread: 60 }
-  places: List<(Int, Int, Role)> = [
-    (-200, 300, :foothold),
-    (200, 300, :foothold),
-    (0, 1500, :numbered(1)),
-    (100, height, :numbered(2)),
-  ]
-
-  Route {
-    holds: places.map(((x, y, role)) => Hold { at: Point { x, y }, role, pull, quality: 80 }),
-    overhang: 15,
-    start: Stance { left_hand: 2, right_hand: 2, left_foot: 0, right_foot: 1 },
-  }
+  Route { ..start_below([hold_at(100, height, :numbered(2))]), overhang: 15 }
 }
 
 pub fn reach() -> Route { Route { ..example(2350), overhang: 0 } }
 
-pub const short = body_of_height(1450, 42, 400)
-pub const tall = body_of_height(1800, 70, 670)
+// An attempt of which only the score and the ending matter.
+pub fn ended(score: Int, ending: Ending) -> Attempt {
+  Attempt { start: none, moves: [], rests: [], score, ending }
+}
+
+pub fn fell(trying: Step? = none, is_hurried: Bool = false) -> Ending {
+  :fell(Fall { hand: :left_hand, hold: 0, trying, is_hurried })
+}
+
+// The hold at index 1 was too hard.
+pub const no_move =
+  Ending.no_move_found(Impasse { next: 1, obstacle: :too_hard, is_cut_short: false })
