@@ -1,6 +1,6 @@
-import ./model/attempt { Phase }
+import ./model/attempt { Ending, Phase }
 import ./model/body { body_of_height }
-import ./model/impasse { Obstacle }
+import ./model/impasse { NearerStance, Obstacle }
 import ./model/route { Stance }
 import ./model/samples {
   average, example, hanging_from, hold_at, jug, ladder, reach, short, start_below, tall,
@@ -399,4 +399,61 @@ test "a climber finds a foot move that has little leeway" {
   expect are_short_by(climb(route, body_of_height(1460, 60, 800), Options {}), 50, 119)
   expect are_short_by(climb(route, body_of_height(1480, 60, 800), Options {}), 25, 95)
   expect tops(route, body_of_height(1540, 60, 800))
+}
+
+test "the clock stops a climber before the start, on it, or not at all" {
+  (time_limit, score, moves, ending) = each(
+    (1, 0, 0, Ending.out_of_time),
+    (2, 1, 0, Ending.out_of_time),
+    (5, 1, 0, Ending.out_of_time),
+    (6, 2, 1, Ending.topped),
+  )
+  route = start_below([hold_at(100, 1900, :numbered(2))])
+  for go in climb(route, each(short, tall), Options { time_limit }) {
+    expect (go.score, go.moves.size, go.ending) == (score, moves, ending)
+    expect (go.start is none) == (time_limit == 1)
+  }
+}
+
+test "the first of the shortest lengths that pass is named, though its own body is too weak" {
+  bodies = [body_of_height(1900, 70, 670), Body { ..tall, grip: 100 }, short, tall]
+  report = compare(reach(), bodies, Options {})
+  expect report.attempts.map(goes => goes.map(go => go.score).max()) == [2, 1, 1, 2]
+  expect report.unfair_reaches.map(found => (found.body, found.passed_with_lengths_of)) == [(2, 1)]
+  expect is_stopped_by(reach(), bodies[1], found => found == :cannot_let_go)
+}
+
+test "short arms get no finding on a body whose lengths add up to more" {
+  route = hanging_from([hold_at(0, 1500, :numbered(1), 100), hold_at(850, 1500, :numbered(2), 100)])
+  long_arms = Body { arm: 720, leg: 830, torso: 493, shoulder: 170, mass: 60, grip: 800 }
+  report = compare(route, [long_arms, Body { ..long_arms, arm: 630, leg: 930 }], Options {})
+  expect report.attempts[0].all(go => go.ending == :topped)
+  expect are_short_by(report.attempts[1], 31, 31)
+  expect report.unfair_reaches.is_empty()
+}
+
+test "a climber who stops short of a fall owns up to a stance that's far nearer" {
+  var route = start_below([
+    hold_at(-1200, 1900, :numbered(2)),
+    hold_at(600, 2000, :unnumbered),
+    hold_at(400, 700, :foothold),
+    hold_at(600, 2800, :numbered(3)),
+  ])
+  body = body_of_height(1700, 60, 600)
+  for go in climb(route, body, Options {}) {
+    :no_move_found(stuck) = go.ending else panic("{go.ending}")
+    expect go.score == 2 and stuck.next == 6 and stuck.obstacle == :out_of_reach(668)
+    expect stuck.passed_up == NearerStance { next: 6, obstacle: :out_of_reach(44), risk: :fall }
+  }
+
+  route.holds[6].at.y = 2700
+  expect tops(route, body)
+}
+
+test "on a roof, a climber balances as if their weight pulled down the wall" {
+  (toward, ending) =
+    each((0, Ending.topped), (90, Ending.no_start_found), (180, Ending.no_start_found))
+  holds = [hold_at(0, 1500, :numbered(1), 100, toward), hold_at(0, 1900, :numbered(2), 100, toward)]
+  attempts = climb(hanging_from(holds, overhang: 90), body_of_height(1700, 60, 2000), Options {})
+  expect attempts.all(go => go.ending == ending)
 }

@@ -1,4 +1,4 @@
-import ./samples { ended, fell, holes, no_move, reach, short, tall }
+import ./samples { ended, fell, hold_at, holes, no_move, reach, short, start_below, tall }
 import ./wall { Grid, Hold, Pull }
 import ./wording { describe_change }
 
@@ -122,6 +122,17 @@ test "with no changes allowed, a reach that would be skipped still gets that rea
     == [(0, 1, :untreated_fall), (1, 1, :changes_ran_out)]
 }
 
+test "a foothold may go below the feet and the origin, since there's no floor" {
+  holds: List<Hold> = [
+    hold_at(-400, 100, :foothold),
+    hold_at(-200, 100, :foothold),
+    hold_at(0, 1000, :numbered(1)),
+    hold_at(900, 1300, :numbered(2)),
+  ]
+  expect suggest(Route { ..reach(), holds }, field, Options {}, Limits {}).changes
+    == [Change { ..foothold_at(4, [1, 2], [2, 2]), to: Point { x: 200, y: -200 } }]
+}
+
 test "no bodies, or no attempts, need no changes" {
   expect suggest(reach(), [], Options {}, Limits {}).changes.is_empty()
   expect suggest(reach(), field, Options { attempts: 0 }, Limits {}).changes.is_empty()
@@ -165,6 +176,18 @@ test "a hole that would mend the reach isn't used if it's past the farthest move
   expect found.left() == [(0, 1, :nothing_worked)]
   expect suggest(reach(), field, Options {}, Limits { ..limits, farthest_move: 364 }).changes
     == [hold_2_moved_to(0, 2000)]
+}
+
+test "a coarse grid can leave a reach that a hole within the limits would mend" {
+  var route = start_below([hold_at(200, 2140, :numbered(2))])
+  limits = Limits { ..moves_only, farthest_move: 150, grid: holes(0, 0, 125, 125) }
+  found = suggest(route, field, Options {}, limits)
+  expect found.changes.is_empty()
+  expect found.left() == [(0, 1, :nothing_worked)]
+
+  // This hole is 149 mm away, but it isn't the nearest to any trial's place.
+  route.holds[3].at = Point { x: 250, y: 2000 }
+  expect climb(route, each(field), Options {}).all(go => go.ending == :topped)
 }
 
 test "a later change goes on a hole too" {

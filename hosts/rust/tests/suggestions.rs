@@ -37,6 +37,25 @@ fn with_no_slack_the_sample_gets_a_move_that_costs_nobody_anything() {
 }
 
 #[test]
+fn with_no_changes_allowed_every_reach_is_left_but_a_hurried_fall() {
+    let bodies: Vec<_> = sample_field().unwrap().into_iter().map(|(_, body)| body).collect();
+    let limits = Limits { most_changes: 0, treats_falls: true, ..Limits::with_defaults() };
+    for (time_limit, stuck) in [(360, &[0, 1, 3, 4][..]), (150, &[0, 1, 3])] {
+        let options = Options { time_limit, ..Options::with_defaults() };
+        let found = suggest(&sample_route(), &bodies, &options, &limits).unwrap();
+        let left: Vec<_> = found.reaches_left.iter().map(|left| left.reach.body).collect();
+        assert_eq!(left, stuck);
+        assert!(found.reaches_left.iter().all(|left| left.reason == Reason::ChangesRanOut));
+
+        let goes = &found.comparison.attempts[4];
+        let best = goes.iter().max_by_key(|go| go.score).unwrap();
+        assert!(
+            matches!(&best.ending, Ending::Fell(fall) if fall.is_hurried == (time_limit == 150))
+        );
+    }
+}
+
+#[test]
 fn a_limit_out_of_range_or_a_lock_on_a_missing_hold_is_refused() {
     let mut route = sample_route();
     route.holds.truncate(4);
