@@ -11,12 +11,13 @@ import ./model/attempt { Attempt, Fall }
 import ./model/body { Body, Seconds }
 import ./model/findings { UnfairReach, UnintendedRest }
 import ./model/forearms { Overgrip }
-import ./model/planner { Patience, Ways }
+import ./model/planner { Patience }
 import ./model/pose_book { PoseBook }
 import ./model/posture { Climber }
 import ./model/progress { Progress }
 import ./model/repertoire { Repertoire }
 import ./model/route { BadRoute, Route }
+import ./model/ways { Ways }
 
 pub data Options {
   // How many goes each body has. Each starts fresh, and has learned nothing from the others.
@@ -184,9 +185,10 @@ export fn climb(route: Route, body: Body, options: Options) -> List<Attempt> fai
     overgrip = draw_overgrip(body, edit luck)
     misreading = misread(route, body, edit luck)
 
-    ways = planner.find_ways(edit repertoire, progress, misreading, options.patience)
+    search = planner.explore(edit repertoire, progress, misreading, options.patience)
+    found = ways.found_by(search, edit repertoire)
     go = Go { poses: PoseBook(climber), overgrip, time_limit: options.time_limit }
-    attempts.push(make_attempt(go, edit repertoire, ways))
+    attempts.push(make_attempt(go, edit repertoire, found))
   }
 
   attempts

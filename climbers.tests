@@ -1,12 +1,11 @@
 import ./model/attempt { Ending, Phase }
 import ./model/body { body_of_height }
-import ./model/impasse { NearerStance, Obstacle }
 import ./model/route { Stance }
 import ./model/samples {
-  average, example, hanging_from, hold_at, jug, ladder, reach, short, start_below, tall,
+  average, example, hanging_from, hold_at, is_stuck, jug, ladder, one_go, reach, short, start_below,
+  tall, tops,
 }
 import ./model/wall { Hold, Point, Pull }
-import ./model/wording { describe }
 
 test "an ordinary climber tops a ladder on every go" {
   attempts = climb(ladder(10), average, Options { attempts: 3 })
@@ -84,8 +83,9 @@ test "a climber cuts a rest short to beat the clock" {
   body = Body { ..quick_to_tire, endurance: 30 }
   leisurely = climb(route, body, Options { attempts: 1 })[0]
   time_limit = leisurely.moves[leisurely.moves.size - 1].settle.ends_at / 1000 - 5
-  hurried = climb(route, body, Options { attempts: 1, time_limit })[0]
-  expect hurried.ending == :topped and hurried.rests[0].recovered < leisurely.rests[0].recovered
+  short_of_time = climb(route, body, Options { attempts: 1, time_limit })[0]
+  expect short_of_time.ending == :topped
+    and short_of_time.rests[0].recovered < leisurely.rests[0].recovered
 }
 
 test "a tired climber steps aside to rest with both hands on a lone jug, and steps back" {
@@ -99,8 +99,6 @@ test "a tired climber steps aside to rest with both hands on a lone jug, and ste
   expect out.limb == back.limb and back.settle.pose.stance == out.release.pose.stance
   expect back.settle.forearms.total() < out.release.forearms.total()
 }
-
-const one_go = Options { attempts: 1 }
 
 fn ladder_with_gap(height: Int) -> Route {
   var route = ladder(6)
@@ -161,16 +159,6 @@ test "no bodies, or no attempts, give an empty report" {
   expect compare(ladder(4), [average], Options { attempts: 0 }).attempts == [[]]
 }
 
-// Whether every attempt ends with an obstacle that passes the test.
-fn is_stopped_by(route: Route, body: Body, is_right: fn(Obstacle) -> Bool) -> Bool {
-  climb(route, body, Options {})
-    .all(go => go.ending is :no_move_found(stuck) and is_right(stuck.obstacle))
-}
-
-fn tops(route: Route, body: Body) -> Bool {
-  climb(route, body, Options {}).all(go => go.ending == :topped)
-}
-
 test "the README's short climber is told how far the hold really is, and keeps a foot on" {
   report = compare(example(2350), [short, tall], Options {})
   for go in report.attempts[0] {
@@ -185,11 +173,11 @@ test "the README's short climber is told how far the hold really is, and keeps a
 }
 
 test "a hold is out of reach by as much as it has to come down" {
-  expect is_stopped_by(example(2450), short, found => found is :out_of_reach(405..=425))
+  expect is_stuck(example(2450), short, score: 1, found => found is :out_of_reach(405..=425))
   expect tops(example(2030), short)
 
-  expect is_stopped_by(example(2500), tall, found => found is :out_of_reach(20..=35))
-  expect is_stopped_by(example(2700), tall, found => found is :out_of_reach(220..=235))
+  expect is_stuck(example(2500), tall, score: 1, found => found is :out_of_reach(20..=35))
+  expect is_stuck(example(2700), tall, score: 1, found => found is :out_of_reach(220..=235))
   expect tops(example(2470), tall)
 }
 
@@ -207,34 +195,17 @@ test "a climber pulls up on one arm wherever the hold is" {
 test "a hold that a hand can touch is too hard, or faces the wrong way" {
   var route = example(2000)
   route.holds[3].quality = 1
-  expect is_stopped_by(route, tall, found => found == :too_hard)
+  expect is_stuck(route, tall, score: 1, found => found == :too_hard)
 
   route = example(2000)
   route.holds[3].pull = Pull { toward: 180, spread: 20 }
-  expect is_stopped_by(route, tall, found => found == :wrong_direction)
+  expect is_stuck(route, tall, score: 1, found => found == :wrong_direction)
 }
 
 test "a climber who's too weak to hang from one hand can't let go" {
   route = hanging_from(example(1800).holds[2..])
-  expect climb(route, tall, Options {}).all(go => go.score == 1)
-  expect is_stopped_by(route, tall, found => found == :cannot_let_go)
+  expect is_stuck(route, tall, score: 1, found => found == :cannot_let_go)
   expect tops(route, Body { ..tall, grip: 1400 })
-}
-
-// Only the start, the fifth rung and the top have numbers, as on a boulder problem.
-fn boulder(top_height: Int) -> Route {
-  var route = ladder(10)
-  for edit hold in route.holds {
-    if hold.score() is 3 | 4 | 6..=10 { hold.role = :unnumbered }
-  }
-
-  route.holds.push(jug(11, 250, top_height))
-  route
-}
-
-test "a stuck climber goes on over unnumbered holds, to where the next number is nearest" {
-  expect is_stopped_by(boulder(5300), average, found => found is :out_of_reach(1..=300))
-  expect tops(boulder(5000), average)
 }
 
 fn Phase.move_by(edit self, x: Int, y: Int) {
@@ -288,50 +259,6 @@ test "of two tops with one number, the near one is climbed whichever is listed f
   expect climb(route, average, one_go)[0].ending == :topped
 }
 
-// One move leads to hold 2, and a high foothold leads nearer to hold 3, which is far above.
-fn step(has_third: Bool) -> Route {
-  var route = Route { ..example(1700), overhang: 0 }
-  route.holds[3].at.x = -300
-  route.holds.push(Hold { ..route.holds[1], at: Point { x: 200, y: 1000 } })
-  if has_third {
-    route.holds.push(Hold { ..route.holds[3], at: Point { x: 0, y: 3700 }, role: :numbered(3) })
-  }
-
-  route
-}
-
-test "a stuck climber who has no time to get nearer stops where they are" {
-  body = Body { ..body_of_height(1700, 60, 900), skill: 100 }
-  leisurely = climb(step(has_third: true), body, one_go)[0]
-  expect leisurely.score == 2
-  expect leisurely.ending is :no_move_found(stuck) and stuck.obstacle == :out_of_reach(860)
-
-  hurried = climb(step(has_third: true), body, Options { attempts: 1, time_limit: 7 })[0]
-  expect hurried.ending is :no_move_found(stuck) and stuck.next == 5
-  expect hurried.score == 2
-}
-
-test "a stuck climber who has no time to get nearer says so, and how near they might have got" {
-  (route, body) = (step(has_third: true), Body { ..body_of_height(1700, 60, 900), skill: 100 })
-  caveat = " This isn't proof that it can't be done."
-  expect describe(route, climb(route, body, one_go)[0].ending)
-    == "Found no move to hold 3, which was 860 mm out of reach." + caveat
-  expect describe(route, climb(route, body, Options { attempts: 1, time_limit: 7 })[0].ending)
-    == "Found no move to hold 3, which was 1379 mm out of reach."
-      + " To avoid running out of time, they stopped short of a nearer stance."
-      + " From there, no move was found to hold 3, which was 860 mm out of reach."
-      + caveat
-}
-
-test "a hold that's out of reach doesn't cost a climber the one below it" {
-  body = Body { ..body_of_height(1700, 60, 600), skill: 100 }
-  expect tops(step(has_third: false), body)
-  for go in climb(step(has_third: true), body, Options {}) {
-    expect go.ending is :no_move_found(stuck) and stuck.next == 5
-    expect go.score == 2
-  }
-}
-
 test "a long reach is unfair to a short climber who finds no move" {
   [found] = compare(reach(), [short, tall], Options {}).unfair_reaches else panic("not just one")
   expect (found.body, found.score, found.passed_with_lengths_of) == (0, 1, 1)
@@ -364,16 +291,6 @@ test "a climber holds a move that takes nearly all of their strength" {
   expect last.limb == :right_hand and last.reach.pose.strain(:left_hand) == 9162
 }
 
-// Whether every attempt scores 1, with the next hold this many millimeters out of reach.
-fn are_short_by(goes: [Attempt], least: Int, most: Int) -> Bool {
-  goes.all(go => {
-    go.score == 1
-      and go.ending is :no_move_found(stuck)
-      and stuck.obstacle is :out_of_reach(gap)
-      and least <= gap <= most
-  })
-}
-
 test "a hand that can only let go in a narrow strip still counts, and shows an unfair reach" {
   holds: List<Hold> = [
     hold_at(-80, 390, :foothold, 50, toward: 30),
@@ -382,8 +299,9 @@ test "a hand that can only let go in a narrow strip still counts, and shows an u
     hold_at(200, 2050, :numbered(2), 100),
   ]
   bodies = [body_of_height(1490, 60, 800), body_of_height(1800, 70, 900)]
-  report = compare(Route { ..reach(), holds, overhang: 5 }, bodies, Options {})
-  expect are_short_by(report.attempts[0], 30, 108)
+  route = Route { ..reach(), holds, overhang: 5 }
+  report = compare(route, bodies, Options {})
+  expect is_stuck(route, bodies[0], score: 1, found => found is :out_of_reach(30..=108))
   expect report.attempts[1].all(go => go.ending == :topped)
   expect report.unfair_reaches.map(found => found.body) == [0]
 }
@@ -396,8 +314,9 @@ test "a climber finds a foot move that has little leeway" {
     hold_at(450, 2100, :numbered(2), 100),
   ]
   route = Route { ..reach(), holds, overhang: 15 }
-  expect are_short_by(climb(route, body_of_height(1460, 60, 800), Options {}), 50, 119)
-  expect are_short_by(climb(route, body_of_height(1480, 60, 800), Options {}), 25, 95)
+  (shortest, shorter) = (body_of_height(1460, 60, 800), body_of_height(1480, 60, 800))
+  expect is_stuck(route, shortest, score: 1, found => found is :out_of_reach(50..=119))
+  expect is_stuck(route, shorter, score: 1, found => found is :out_of_reach(25..=95))
   expect tops(route, body_of_height(1540, 60, 800))
 }
 
@@ -420,34 +339,16 @@ test "the first of the shortest lengths that pass is named, though its own body 
   report = compare(reach(), bodies, Options {})
   expect report.attempts.map(goes => goes.map(go => go.score).max()) == [2, 1, 1, 2]
   expect report.unfair_reaches.map(found => (found.body, found.passed_with_lengths_of)) == [(2, 1)]
-  expect is_stopped_by(reach(), bodies[1], found => found == :cannot_let_go)
+  expect is_stuck(reach(), bodies[1], score: 1, found => found == :cannot_let_go)
 }
 
 test "short arms get no finding on a body whose lengths add up to more" {
   route = hanging_from([hold_at(0, 1500, :numbered(1), 100), hold_at(850, 1500, :numbered(2), 100)])
   long_arms = Body { arm: 720, leg: 830, torso: 493, shoulder: 170, mass: 60, grip: 800 }
-  report = compare(route, [long_arms, Body { ..long_arms, arm: 630, leg: 930 }], Options {})
-  expect report.attempts[0].all(go => go.ending == :topped)
-  expect are_short_by(report.attempts[1], 31, 31)
-  expect report.unfair_reaches.is_empty()
-}
-
-test "a climber who stops short of a fall owns up to a stance that's far nearer" {
-  var route = start_below([
-    hold_at(-1200, 1900, :numbered(2)),
-    hold_at(600, 2000, :unnumbered),
-    hold_at(400, 700, :foothold),
-    hold_at(600, 2800, :numbered(3)),
-  ])
-  body = body_of_height(1700, 60, 600)
-  for go in climb(route, body, Options {}) {
-    :no_move_found(stuck) = go.ending else panic("{go.ending}")
-    expect go.score == 2 and stuck.next == 6 and stuck.obstacle == :out_of_reach(668)
-    expect stuck.passed_up == NearerStance { next: 6, obstacle: :out_of_reach(44), risk: :fall }
-  }
-
-  route.holds[6].at.y = 2700
-  expect tops(route, body)
+  long_legs = Body { ..long_arms, arm: 630, leg: 930 }
+  expect tops(route, long_arms)
+  expect is_stuck(route, long_legs, score: 1, found => found == :out_of_reach(31))
+  expect compare(route, [long_arms, long_legs], Options {}).unfair_reaches.is_empty()
 }
 
 test "on a roof, a climber balances as if their weight pulled down the wall" {

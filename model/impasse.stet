@@ -41,11 +41,16 @@ pub data NearerStance {
 
 pub type Risk = fall | out_of_time
 
-// The impasse of a climber who couldn't get safely to `nearest`. One that's only as near isn't
-// worth a mention.
-pub fn Impasse.short_of(self, nearest: NearerStance?) -> Impasse {
-  is_nearer = nearest is some(other) and other.obstacle.remoteness() < @obstacle.remoteness()
-  Impasse { ..self, passed_up: if is_nearer { nearest } else { none } }
+// The impasse of a climber who stopped with this miss. `nearest_unsafe` is from the nearest stance
+// that they couldn't get to safely. One that's only as near isn't worth a mention.
+pub fn Impasse.new(miss: Miss, is_cut_short: Bool, nearest_unsafe: (Miss, Risk)?) -> Impasse {
+  passed_up: NearerStance? = match nearest_unsafe {
+    some((Miss { next, obstacle }, risk))
+      if obstacle.remoteness() < miss.obstacle.remoteness() => NearerStance { next, obstacle, risk }
+    else => none
+  }
+
+  Impasse { next: miss.next, obstacle: miss.obstacle, is_cut_short, passed_up }
 }
 
 // Orders obstacles so that the nearest miss is the least.
@@ -58,7 +63,8 @@ pub fn Obstacle.remoteness(self) -> (Int, Int) {
   }
 }
 
-// A hold, and what keeps a hand from it.
+// A hold, and what keeps a hand from it. The library works with these, and only `Impasse.new`
+// spells one out in the fields that callers see.
 pub data Miss { next: Size, obstacle: Obstacle }
 
 // Orders misses so that the nearest is the least, and of those that are alike, the first hold's.

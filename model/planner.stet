@@ -7,7 +7,7 @@
 
 import ./ascent { Plan }
 import ./body { Limb }
-import ./impasse { Impasse, Miss, NearerStance, Risk }
+import ./impasse { Impasse }
 import ./progress { Progress }
 import ./repertoire { Repertoire }
 import ./route { Route, Stance, Step }
@@ -15,46 +15,9 @@ import ./route { Route, Stance, Step }
 // How many more stances a search tries after its last progress, before it gives up.
 pub type Patience = Int where it >= 0
 
-// The ways that a climber found. They don't depend on the clock or on tiring.
-pub type Ways {
-  search: Search,
-  // What stops each finalist, nearest first. It's empty if the top was found.
-  misses: Map<NodeId, Impasse> = Map(),
-}
-
-// `misreading` has a factor for each hold, by which this climber misjudges the cost of going to it.
-pub fn find_ways(
-  edit repertoire: Repertoire,
-  progress: Progress,
-  misreading: [F64],
-  patience: Patience,
-) -> Ways {
-  var search = explore(edit repertoire, progress, misreading, patience)
-  if search.best_score == search.top { return Ways { search } }
-
-  search.go_on_from_finalists(edit repertoire)
-  misses = search.misses(edit repertoire)
-  Ways { search, misses }
-}
-
-// `risk_of` says what would keep the climber from the end of a plan, if anything.
-pub fn Ways.choose(self, edit repertoire: Repertoire, risk_of: fn(Plan) -> Risk?) -> Plan {
-  cheapest = @search.finalists.first() else return Plan { steps: [], impasse: none }
-  var nearest: NearerStance? = none
-  for last, miss in @misses {
-    way = @search.plan_to(edit repertoire, last, miss.short_of(nearest))
-    risk = risk_of(way) else return way
-    if nearest is none {
-      nearest = NearerStance { next: miss.next, obstacle: miss.obstacle, risk }
-    }
-  }
-
-  // This way tops, or else every way ends badly, and getting nearer mustn't make that worse.
-  @search.plan_to(edit repertoire, cheapest, @misses.get(cheapest)?.short_of(nearest))
-}
-
-// Searches until the top is found or patience runs out. The cheapest finalist comes first.
-fn explore(
+// Searches until the top is found or patience runs out. `misreading` has a factor for each hold, by
+// which this climber misjudges the cost of going to it.
+pub fn explore(
   edit repertoire: Repertoire,
   progress: Progress,
   misreading: [F64],
@@ -65,7 +28,7 @@ fn explore(
   search.offer(repertoire, Node { stance: start, cost: 0.0, came_by: none })
 
   var lookback = 0
-  while search.best_score < search.top and not search.bands.is_empty() {
+  while not search.has_topped() and not search.bands.is_empty() {
     highest = search.highest_band
     search.sweep(edit repertoire, from: highest.map(band => band - lookback))
     if search.tried.size - search.tried_at_last_progress > patience { break }
@@ -78,13 +41,13 @@ fn explore(
 
 // A stance, and the way to it.
 data Node { stance: Stance, cost: F64, came_by: (NodeId, Step)? }
-type NodeId = Size
+pub type NodeId = Size
 
 data Waiting { cost: F64, id: NodeId }
 
 fn is_cheaper(a: Waiting, b: Waiting) -> Bool { (a.cost, a.id) < (b.cost, b.id) }
 
-type Search {
+pub type Search {
   progress: read Progress,
   misreading: [F64],
   top: Int,
@@ -93,11 +56,19 @@ type Search {
   bands: Map<Int, Heap<Waiting>> = Map(),
   tried: Set<Stance> = Set(),
   highest_band: Int? = none,
-  best_score: Int = 0,
-  // The nodes that were tried, could be held, and would end an attempt with the best score.
-  finalists: List<NodeId> = [],
+  pub readonly best_score: Int = 0,
+  // The nodes that were tried, could be held, and have a hand on the best number. There are none if
+  // the start can't be held. `explore` leaves the cheapest first.
+  pub readonly finalists: List<NodeId> = [],
   tried_at_last_progress: Size = 0,
 }
+
+pub fn Search.has_topped(self) -> Bool { @best_score == @top }
+
+// Whether there were stances left to try.
+pub fn Search.is_cut_short(self) -> Bool { not @bands.is_empty() }
+
+pub fn Search.stance_at(self, id: NodeId) -> Stance { @nodes[id].stance }
 
 // The millimeters of limb travel that one band covers, and the stances that a sweep tries in it.
 const band_depth = 300.0
@@ -212,10 +183,10 @@ fn crossing(route: Route, left: Size?, right: Size?) -> Int {
   max(route.holds[left_hold].at.x - route.holds[right_hold].at.x, 0)
 }
 
-// Adds to the finalists the tried stances that they lead to over unnumbered holds. These get new
-// nodes, since the ways by which the search found them may skip the best number.
-fn Search.go_on_from_finalists(edit self, edit repertoire: Repertoire) {
-  var reached = Set<Stance>(), waiting = Heap<Waiting>()
+// Returns the tried stances that the finalists lead to over unnumbered holds, cheapest first. These
+// get new nodes, since the ways by which the search found them may skip the best number.
+pub fn Search.go_beyond_finalists(edit self, edit repertoire: Repertoire) -> List<NodeId> {
+  var beyond = List<NodeId>(), reached = Set<Stance>(), waiting = Heap<Waiting>()
   for id in @finalists {
     waiting.push(Waiting { cost: @nodes[id].cost, id }, is_cheaper)
   }
@@ -223,7 +194,7 @@ fn Search.go_on_from_finalists(edit self, edit repertoire: Repertoire) {
   while waiting.pop(is_cheaper) is some(cheapest) {
     stance = @nodes[cheapest.id].stance
     if not reached.add(stance) or repertoire.settling_effort(stance) is none { continue }
-    if repertoire.climber.route.score(stance) < @best_score { @finalists.push(cheapest.id) }
+    if repertoire.climber.route.score(stance) < @best_score { beyond.push(cheapest.id) }
 
     for next in @successors(edit repertoire, cheapest.id) {
       if not @leads_on(repertoire.climber.route, next) { continue }
@@ -231,6 +202,8 @@ fn Search.go_on_from_finalists(edit self, edit repertoire: Repertoire) {
       @nodes.push(next)
     }
   }
+
+  beyond
 }
 
 // Whether this is a tried stance that has left the best number, and not by going back to a lower
@@ -241,25 +214,10 @@ fn Search.leads_on(self, route: Route, node: Node) -> Bool {
   not takes_a_number and route.score(node.stance) < @best_score and @tried.has(node.stance)
 }
 
-// Returns what stops each finalist, starting with those that come nearest to the next hold.
-fn Search.misses(self, edit repertoire: Repertoire) -> Map<NodeId, Impasse> {
-  var misses = List<(NodeId, Miss)>()
-  for id in @finalists {
-    left = repertoire.miss(@nodes[id].stance, :left_hand, @best_score)
-    right = repertoire.miss(@nodes[id].stance, :right_hand, @best_score)
-    misses.push((id, if right.rank() < left.rank() { right } else { left }))
-  }
-
-  misses.sort_by(((_, miss)) => miss.rank())
-  Map.of(misses, ((id, miss)) => {
-    (id, Impasse { next: miss.next, obstacle: miss.obstacle, is_cut_short: not @bands.is_empty() })
-  })
-}
-
 // Nobody steps aside to rest if they'd get as good a rest within this many steps anyway.
 const rest_lookahead = 4
 
-fn Search.plan_to(self, edit repertoire: Repertoire, last: NodeId, impasse: Impasse?) -> Plan {
+pub fn Search.plan_to(self, edit repertoire: Repertoire, last: NodeId, impasse: Impasse?) -> Plan {
   var steps = List<Step>(), detours = Map<Stance, Step>(), id = last, later = List<Stance>()
   while @nodes[id].came_by is some((parent, step)) {
     steps.push(step)

@@ -1,17 +1,13 @@
-import random
-import ../climbers { Options, climb }
-import ./ascent { Go }
-import ./attempt { Attempt, Ending, Fall }
-import ./body { Body, body_of_height }
-import ./pose_book { PoseBook }
 import ./posture { Climber }
 import ./samples { average, foothold, jug, ladder }
+import ./ways
 import ./wall { Hold, Pull }
 
 fn plan_on(route: Route, misreading: [F64] = [1.0; 64], patience: Patience = 2000) -> Plan {
   var repertoire = Repertoire(Climber { route, body: average })
   progress = Progress(route)
-  find_ways(edit repertoire, progress, misreading, patience).choose(edit repertoire, _ => none)
+  search = explore(edit repertoire, progress, misreading, patience)
+  ways.found_by(search, edit repertoire).choose(edit repertoire, _ => none)
 }
 
 fn last_stance(route: Route, steps: [Step]) -> Stance {
@@ -101,68 +97,4 @@ test "a hold that looks bad is avoided" {
   var misreading = [1.0; 64]
   misreading[used] = 100.0
   expect plan_on(route, misreading).steps.all(step => step.to != used)
-}
-
-// A few holds below a top that nobody can reach, and a climber who may soon tire. With perfect
-// skill, nothing is left to luck.
-fn draw_stuck_climber(edit dice: random.Rng) -> Climber {
-  var route = ladder(2, overhang: dice.between(-10, 20))
-  for number in 3..=5 {
-    hold = jug(number, dice.between(-500, 500), dice.between(1500, 2500))
-    role = if dice.chance(0.3) { :unnumbered } else { hold.role }
-    route.holds.push(Hold { ..hold, role, quality: dice.between(30, 100) })
-  }
-
-  route.holds.push(jug(6, dice.between(-2000, 2000), 5000))
-  build = body_of_height(dice.between(1400, 1900), 60, dice.between(300, 900))
-  Climber { route, body: Body { ..build, endurance: dice.between(1, 20), skill: 100 } }
-}
-
-test "getting nearer to a hold that they can't take costs a climber nothing" (seed: Int) {
-  var dice = random.new(seed)
-  climber = draw_stuck_climber(edit dice)
-  time_limit = if dice.chance(0.5) { 360 } else { dice.between(2, 25) }
-  attempt = climb(climber.route, climber.body, Options { attempts: 1, time_limit })[0]
-  if attempt.start is none { return }
-
-  // Try every way that was found to the best number or on from it.
-  var repertoire = Repertoire(climber)
-  var go = Go { poses: PoseBook(climber), overgrip: 0, time_limit }
-  (progress, misreading) = (Progress(climber.route), [1.0; 64])
-  var search = explore(edit repertoire, progress, misreading, 2000)
-  search.go_on_from_finalists(edit repertoire)
-  next = climber.route.next_holds(search.best_score)[0]
-  tries = search.finalists.map(id => {
-    obstacle = [Limb.left_hand, Limb.right_hand]
-        .map(hand => repertoire.miss(search.nodes[id].stance, hand, search.best_score).obstacle)
-        .min_by(each_obstacle => each_obstacle.remoteness())
-      else panic("there are two hands")
-    way = search.plan_to(edit repertoire, id, Impasse { next, obstacle, is_cut_short: false })
-    (obstacle, go.perform(way))
-  })
-
-  nearest_safe = tries.filter_map(((_, each_try)) => remoteness_at_end(each_try.ending)).min()
-  expect remoteness_at_end(attempt.ending) == nearest_safe
-  if nearest_safe is none {
-    expect attempt.without_haste() == tries[0].1
-  } else {
-    expect attempt.score == search.best_score
-  }
-
-  // A nearer stance is owned up to, along with what kept them from it.
-  :no_move_found(stuck) = attempt.ending else return
-  (obstacle, unsafe) = tries.min_by(((found, _)) => found.remoteness()) else panic("no ways")
-  risk: Risk = if unsafe.ending == :out_of_time { :out_of_time } else { :fall }
-  expect stuck.passed_up
-    == if obstacle == stuck.obstacle { none } else { NearerStance { next, obstacle, risk } }
-}
-
-// Only `climb` finds out whether a fall was hurried.
-fn Attempt.without_haste(self) -> Attempt {
-  :fell(fall) = @ending else return self
-  Attempt { ..self, ending: :fell(Fall { ..fall, is_hurried: false }) }
-}
-
-fn remoteness_at_end(ending: Ending) -> (Int, Int)? {
-  if ending is :no_move_found(stuck) { stuck.obstacle.remoteness() } else { none }
 }

@@ -1,8 +1,9 @@
 // Bodies, holds, routes and attempts that the tests share.
 
+import ../climbers { Options, climb }
 import ./attempt { Attempt, Ending, Fall }
 import ./body { Body, body_of_height }
-import ./impasse { Impasse }
+import ./impasse { Impasse, Obstacle }
 import ./route { Overhang, Route, Stance, Step }
 import ./wall {
   Coordinate, Grid, Heading, Hold, Number, Point, Pull, Quality, Role, Spacing, Spread,
@@ -91,3 +92,17 @@ pub fn fell(trying: Step? = none, is_hurried: Bool = false) -> Ending {
 // The hold at index 1 was too hard.
 pub const no_move =
   Ending.no_move_found(Impasse { next: 1, obstacle: :too_hard, is_cut_short: false })
+
+pub const one_go = Options { attempts: 1 }
+
+// Whether every attempt tops.
+pub fn tops(route: Route, body: Body) -> Bool {
+  climb(route, body, Options {}).all(go => go.ending == :topped)
+}
+
+// Whether every attempt has this score, and ends at an obstacle that passes the test.
+pub fn is_stuck(route: Route, body: Body, score: Int, is_right: fn(Obstacle) -> Bool) -> Bool {
+  climb(route, body, Options {}).all(
+    go => go.score == score and go.ending is :no_move_found(stuck) and is_right(stuck.obstacle)
+  )
+}
