@@ -2,12 +2,14 @@
 
 import random
 import ./model/finding_rules { length_of, would_pass }
+import ./model/clock
 import ./model/mending
 import ./model/rules
 import ./model/timeline
+import ./model/ways
 import ./model/wording
 import ./model/ascent { Go }
-import ./model/attempt { Attempt, Fall }
+import ./model/attempt { Attempt }
 import ./model/body { Body, Seconds }
 import ./model/findings { UnfairReach, UnintendedRest }
 import ./model/forearms { Overgrip }
@@ -17,7 +19,6 @@ import ./model/posture { Climber }
 import ./model/progress { Progress }
 import ./model/repertoire { Repertoire }
 import ./model/route { BadRoute, Route }
-import ./model/ways { Ways }
 
 pub data Options {
   // How many goes each body has. Each starts fresh, and has learned nothing from the others.
@@ -188,31 +189,10 @@ export fn climb(route: Route, body: Body, options: Options) -> List<Attempt> fai
     search = planner.explore(edit repertoire, progress, misreading, options.patience)
     found = ways.found_by(search, edit repertoire)
     go = Go { poses: PoseBook(climber), overgrip, time_limit: options.time_limit }
-    attempts.push(make_attempt(go, edit repertoire, found))
+    attempts.push(clock.make_attempt(go, edit repertoire, found))
   }
 
   attempts
-}
-
-// Climbs, and after a fall finds out whether the clock was to blame.
-fn make_attempt(take go: Go, edit repertoire: Repertoire, ways: Ways) -> Attempt {
-  claim rules.keeps_the_rules(go.poses.climber.route, go.poses.climber.body, result)
-  claim go.terms().are_kept_by(go.poses.climber.route, result)
-
-  made = take_a_way(edit go, edit repertoire, ways)
-  :fell(fall) = made.ending else return made
-
-  // With more time, a stuck climber may take another of their ways.
-  var leisurely = Go { poses: take go.poses, overgrip: go.overgrip, time_limit: longest_time_limit }
-  is_hurried = take_a_way(edit leisurely, edit repertoire, ways).score > made.score
-  Attempt { ..made, ending: :fell(Fall { ..fall, is_hurried }) }
-}
-
-const longest_time_limit = 86_400
-
-fn take_a_way(edit go: Go, edit repertoire: Repertoire, ways: Ways) -> Attempt {
-  plan = ways.choose(edit repertoire, way => go.risk(way))
-  go.perform(plan)
 }
 
 fn draw_overgrip(body: Body, edit luck: random.Rng) -> Overgrip {

@@ -2,8 +2,8 @@ import ./model/attempt { Ending, Phase }
 import ./model/body { body_of_height }
 import ./model/route { Stance }
 import ./model/samples {
-  average, example, hanging_from, hold_at, is_stuck, jug, ladder, one_go, reach, short, start_below,
-  tall, tops,
+  average, example, hanging_from, hold_at, is_stuck, jug, ladder, one_go, pumpy_route,
+  quick_to_tire, reach, short, start_below, tall, tops,
 }
 import ./model/wall { Hold, Point, Pull }
 
@@ -57,18 +57,6 @@ test "a mistake in the route is refused" {
   expect climb(broken, average, Options {}) fails :start_too_crowded
 }
 
-// Steep crimps, with a pair of jugs halfway up if `has_jugs`.
-fn pumpy_route(has_jugs: Bool) -> Route {
-  var route = ladder(24, overhang: 14)
-  for edit hold in route.holds {
-    if hold.score() > 0 and not (has_jugs and hold.score() is 12 | 13) { hold.quality = 36 }
-  }
-
-  route
-}
-
-const quick_to_tire = Body { ..average, endurance: 16, skill: 100 }
-
 test "a rest halfway turns a fall into a top" {
   without = climb(pumpy_route(has_jugs: false), quick_to_tire, Options { attempts: 1 })[0]
   expect without.ending is :fell(_) and without.rests.is_empty()
@@ -76,16 +64,6 @@ test "a rest halfway turns a fall into a top" {
   helped = climb(pumpy_route(has_jugs: true), quick_to_tire, Options { attempts: 1 })[0]
   expect helped.ending == :topped
   expect helped.rests.map(rest => pumpy_route(true).score(rest.stance)) == [13]
-}
-
-test "a climber cuts a rest short to beat the clock" {
-  route = pumpy_route(has_jugs: true)
-  body = Body { ..quick_to_tire, endurance: 30 }
-  leisurely = climb(route, body, Options { attempts: 1 })[0]
-  time_limit = leisurely.moves[leisurely.moves.size - 1].settle.ends_at / 1000 - 5
-  short_of_time = climb(route, body, Options { attempts: 1, time_limit })[0]
-  expect short_of_time.ending == :topped
-    and short_of_time.rests[0].recovered < leisurely.rests[0].recovered
 }
 
 test "a tired climber steps aside to rest with both hands on a lone jug, and steps back" {
@@ -318,20 +296,6 @@ test "a climber finds a foot move that has little leeway" {
   expect is_stuck(route, shortest, score: 1, found => found is :out_of_reach(50..=119))
   expect is_stuck(route, shorter, score: 1, found => found is :out_of_reach(25..=95))
   expect tops(route, body_of_height(1540, 60, 800))
-}
-
-test "the clock stops a climber before the start, on it, or not at all" {
-  (time_limit, score, moves, ending) = each(
-    (1, 0, 0, Ending.out_of_time),
-    (2, 1, 0, Ending.out_of_time),
-    (5, 1, 0, Ending.out_of_time),
-    (6, 2, 1, Ending.topped),
-  )
-  route = start_below([hold_at(100, 1900, :numbered(2))])
-  for go in climb(route, each(short, tall), Options { time_limit }) {
-    expect (go.score, go.moves.size, go.ending) == (score, moves, ending)
-    expect (go.start is none) == (time_limit == 1)
-  }
 }
 
 test "the first of the shortest lengths that pass is named, though its own body is too weak" {

@@ -2,22 +2,17 @@
 
 import ./attempt { Attempt, Ending, Fall, Move, Phase, Rest }
 import ./body { Limb, Seconds }
+import ./clock { Pace }
 import ./forearms { Forearms, Overgrip, Spell }
-import ./impasse { Impasse, Risk }
+import ./impasse { Impasse }
 import ./pose_book { PoseBook }
 import ./posture { Pose }
 import ./route { Stance, Step }
 import ./rules
 import ./timeline { Terms, end_of }
 
-// The conditions of one attempt, and what's been learned by trying ways up under them.
-pub data Go {
-  poses: PoseBook,
-  overgrip: Overgrip,
-  time_limit: Seconds,
-  // Whether a rest has ever been ended, or not begun, for want of time.
-  is_pressed: Bool = false,
-}
+// The conditions of one attempt, and the poses that have been found under them.
+pub data Go { poses: PoseBook, overgrip: Overgrip, time_limit: Seconds }
 
 pub spec fn Go.terms(self) -> Terms {
   Terms { build: @poses.climber.body, overgrip: @overgrip, time_limit: @time_limit }
@@ -27,6 +22,9 @@ pub spec fn Go.terms(self) -> Terms {
 pub fn phase_spell(limb: Limb) -> Spell {
   if limb.is_hand() { 1200 } else { 500 }
 }
+
+// How long a whole move takes, in milliseconds.
+pub fn move_time(limb: Limb) -> Int { 3 * phase_spell(limb) }
 
 const start_spell = 2000
 
@@ -38,36 +36,9 @@ pub data Plan {
   impasse: Impasse?,
 }
 
-// If the plan would end in a fall, the climber paces themselves for the first part of it that
-// scores most. Of parts that score alike, that's the longest.
-pub fn Go.perform(edit self, plan: Plan) -> Attempt {
-  claim rules.keeps_the_rules(@poses.climber.route, @poses.climber.body, result)
-  claim @terms().are_kept_by(@poses.climber.route, result)
-
-  var best = @perform_paced(plan, plan.steps.size)
-
-  // Pacing only leaves more time for rests, so it changes nothing if they had all that they needed.
-  if best.ending is not :fell(_) or not @is_pressed { return best }
-  for part in reverse 0..plan.steps.size {
-    paced = @perform_paced(plan, part)
-    if paced.score > best.score { best = paced }
-  }
-
-  best
-}
-
-// What would keep the climber from the end of a plan, if anything.
-pub fn Go.risk(edit self, plan: Plan) -> Risk? {
-  match @perform_paced(plan, plan.steps.size).ending {
-    :fell(_) => :fall
-    :out_of_time => :out_of_time
-    :topped | :no_move_found(_) => none
-    :no_start_found => panic("a plan begins on the start")
-  }
-}
-
-// The climber leaves time for the first `part` steps, and then climbs on while they can.
-fn Go.perform_paced(edit self, plan: Plan, part: Size) -> Attempt {
+// The climber goes on while they can, and rests for as long as `pace` allows. One run can't show
+// whether a fall was hurried, so that's left to `clock.make_attempt`.
+pub fn Go.perform(edit self, plan: Plan, edit pace: Pace) -> Attempt {
   claim rules.keeps_the_rules(@poses.climber.route, @poses.climber.body, result)
   claim @terms().are_kept_by(@poses.climber.route, result)
 
@@ -76,7 +47,7 @@ fn Go.perform_paced(edit self, plan: Plan, part: Size) -> Attempt {
   }
 
   var ascent = Ascent { start, now: start, score: @poses.climber.route.score(start.pose.stance) }
-  ending = ascent.follow(edit self, plan, part) catch early { early }
+  ending = ascent.follow(edit self, plan, edit pace) catch early { early }
   Attempt { start, moves: ascent.moves, rests: ascent.rests, score: ascent.score, ending }
 }
 
@@ -98,26 +69,25 @@ spec fn Ascent.may_end_by(self, go: Go, ending: Ending) -> Bool {
     and if ending is :fell(fall) { go.calls_for(@now, fall) }
 }
 
-fn Ascent.follow(edit self, edit go: Go, plan: Plan, part: Size) -> Ending {
+fn Ascent.follow(edit self, edit go: Go, plan: Plan, edit pace: Pace) -> Ending {
   proved require @is_sound(go)
   claim @is_sound(go) and @start == old @start
   claim if succeeds { @may_end_by(go, result) }
   claim if fails early { @may_end_by(go, early) }
 
   top = go.poses.climber.route.top()
-  times = moving_times(plan.steps)
   for at, step in plan.steps {
     // Whenever the climber comes off, the record so far keeps the rules.
     invariant @is_sound(go) and @start == old @start
 
     if @score == top { break }
 
-    // A rest has to leave time for the rest of the part, or past that, of the whole plan.
-    goal = if at < part { part } else { plan.steps.size }
-    deadline = go.time_limit * 1000 - (times[goal] - times[at])
-    if go.shake_out(@now, deadline) is some(shakes) { @add_rest(go, shakes) }
+    if go.shake_out(@now, until => pace.grants_rest(at, until)) is some(shakes) {
+      @add_rest(go, shakes)
+    }
+
     if plan.detours.get(@now.pose.stance) is some(aside)
-        and go.detour(@now, aside, deadline) is some(detour) {
+        and go.detour(@now, aside, until => pace.grants_rest(at, until)) is some(detour) {
       @add_move(go, detour.out)
       @add_rest(go, detour.shakes)
       @add_move(go, detour.back)
@@ -131,13 +101,6 @@ fn Ascent.follow(edit self, edit go: Go, plan: Plan, part: Size) -> Ending {
 
   if @score == top { return :topped }
   :no_move_found(plan.impasse else panic("a plan that stops short says why"))
-}
-
-// The milliseconds that the first n steps take, for each n from 0.
-fn moving_times(steps: [Step]) -> List<Int> {
-  var times: List<Int> = [0]
-  for at, step in steps { times.push(times[at] + 3 * phase_spell(step.limb)) }
-  times
 }
 
 fn Ascent.add_move(edit self, go: Go, move: Move) {
@@ -165,9 +128,9 @@ const shake_spell = 5000
 const least_gain_of_a_round = 100
 const least_gain_of_a_rest = 500
 
-// Shakes out for as long as that helps. Returns none if this is no place to rest, or there's no
-// need.
-fn Go.shake_out(edit self, from: Phase, deadline: Int) -> List<Phase>? {
+// Shakes out for as long as that helps and there's time. Returns none if this is no place to rest,
+// or there's no need.
+fn Go.shake_out(edit self, from: Phase, has_time_until: fn(Int) -> Bool) -> List<Phase>? {
   claim if result is some(shakes) { @is_rest_from(from, shakes) }
 
   if from.forearms.total() < least_gain_of_a_rest { return none }
@@ -183,10 +146,7 @@ fn Go.shake_out(edit self, from: Phase, deadline: Int) -> List<Phase>? {
     invariant @terms().are_shakes_from(end_of(from), shakes) and shakes.size % 2 == 0
     invariant end_of(now) == timeline.after_shakes(end_of(from), shakes, shakes.size)
 
-    if now.ends_at + 2 * shake_spell > deadline {
-      @is_pressed = true
-      break
-    }
+    if not has_time_until(now.ends_at + 2 * shake_spell) { break }
 
     // A climber can feel that a round would end badly, and doesn't begin it.
     first = @hold(now, left_free, shake_spell, none) catch _ { break }
@@ -204,7 +164,7 @@ fn Go.shake_out(edit self, from: Phase, deadline: Int) -> List<Phase>? {
 data Detour { out: Move, shakes: List<Phase>, back: Move }
 
 // Steps aside, rests and steps back. Returns none unless the climber would be fresher for all that.
-fn Go.detour(edit self, from: Phase, aside: Step, deadline: Int) -> Detour? {
+fn Go.detour(edit self, from: Phase, aside: Step, has_time_until: fn(Int) -> Bool) -> Detour? {
   claim if result is some(detour) {
     @is_move_from(from, detour.out)
       and @is_rest_from(detour.out.settle, detour.shakes)
@@ -213,7 +173,7 @@ fn Go.detour(edit self, from: Phase, aside: Step, deadline: Int) -> Detour? {
   }
 
   out = @move(from, aside) catch _ { return none }
-  shakes = try @shake_out(out.settle, deadline - 3 * phase_spell(aside.limb))
+  shakes = try @shake_out(out.settle, until => has_time_until(until + move_time(aside.limb)))
   rested = shakes.last() else panic("a rest has shakes")
   home = Step { limb: aside.limb, to: from.pose.stance.hold(aside.limb) }
   back = @move(rested, home) catch _ { return none }

@@ -1,8 +1,7 @@
-import random
 import ./body { Body }
 import ./posture { Climber }
 import ./route { Route }
-import ./samples { average, ladder }
+import ./samples { average, ladder, up_ladder }
 
 const stuck = Impasse { next: 8, obstacle: :too_hard, is_cut_short: false }
 
@@ -13,15 +12,10 @@ fn perform(
   time_limit: Seconds = 360,
 ) -> Attempt {
   var go = Go { poses: PoseBook(Climber { route, body }), overgrip: 0, time_limit }
-  go.perform(Plan { steps, impasse: stuck })
+  clock.perform_at_best_pace(edit go, Plan { steps, impasse: stuck })
 }
 
-const up_four_rungs: List<Step> = [
-  Step { limb: :left_hand, to: 6 },
-  Step { limb: :left_foot, to: 3 },
-  Step { limb: :right_foot, to: 5 },
-  Step { limb: :right_hand, to: 8 },
-]
+const up_four_rungs = up_ladder(4)
 
 test "a climber who makes every step tops out" {
   attempt = perform(up_four_rungs, ladder(4))
@@ -76,7 +70,7 @@ fn tired_on_the_start(route: Route, forearms: Forearms, deadline: Int = 360_000)
   climber = Climber { route, body: average }
   pose = climber.easiest_pose(route.start) else panic("no start")
   var go = Go { poses: PoseBook(climber), overgrip: 0, time_limit: 360 }
-  go.shake_out(Phase { pose, forearms, ends_at: 0 }, deadline)
+  go.shake_out(Phase { pose, forearms, ends_at: 0 }, until => until <= deadline)
 }
 
 const pumped = Forearms { left: 4000, right: 4000 }
@@ -101,31 +95,4 @@ test "nobody rests when they're fresh, or on steep crimps" {
 test "a rest ends by its deadline" {
   shakes = tired_on_the_start(ladder(4), pumped, deadline: 29_999) else panic("no rest")
   expect shakes.map(shake => shake.ends_at) == [5000, 10_000, 15_000, 20_000]
-}
-
-fn up_ladder(rungs: Int) -> List<Step> {
-  var steps = up_four_rungs
-  for rung in 5..=rungs {
-    is_left = rung % 2 == 1
-    steps.push(Step { limb: if is_left { :left_foot } else { :right_foot }, to: 2 * rung - 3 })
-    steps.push(Step { limb: if is_left { :left_hand } else { :right_hand }, to: 2 * rung })
-  }
-
-  steps
-}
-
-test "no climber would score more by planning only the first part of their way" (seed: Int) {
-  var dice = random.new(seed), route = ladder(16, overhang: 14)
-  for edit hold in route.holds {
-    if hold.score() > 0 and dice.chance(0.5) { hold.quality = dice.between(33, 45) }
-  }
-
-  body = Body { ..average, endurance: dice.between(3, 15), recovery: dice.between(10, 60) }
-  time_limit = dice.between(40, 120)
-  var go = Go { poses: PoseBook(Climber { route, body }), overgrip: 0, time_limit }
-  steps = up_ladder(16)
-  whole = go.perform(Plan { steps, impasse: stuck })
-  for count in 0..steps.size {
-    expect go.perform(Plan { steps: steps[..count], impasse: stuck }).score <= whole.score
-  }
 }

@@ -9,6 +9,12 @@ pub type Newtons = Int where 1 <= it <= 100_000
 pub type Seconds = Int where 1 <= it <= 86_400
 pub type Skill = Int where 0 <= it <= 100
 
+// Seconds spells out its bound, because callers read that text in a refusal. The type and the claim
+// keep the two equal.
+pub const longest_time: Seconds = 86_400
+
+claim every time: Seconds { time <= longest_time }
+
 // An invented climber. Lengths are in millimeters.
 pub data Body {
   // From a shoulder to the gripping fingers.

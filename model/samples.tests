@@ -11,6 +11,7 @@ import ./wall {
 
 pub const average = Body { arm: 660, leg: 900, torso: 500, shoulder: 170, mass: 60, grip: 900 }
 
+pub const quick_to_tire = Body { ..average, endurance: 16, skill: 100 }
 pub const short = body_of_height(1450, 42, 400)
 pub const tall = body_of_height(1800, 70, 670)
 
@@ -52,6 +53,33 @@ pub fn ladder(rungs: Int, overhang: Overhang = 0) -> Route {
     overhang,
     start: Stance { left_hand: 2, right_hand: 4, left_foot: 0, right_foot: 1 },
   }
+}
+
+// Steps up a ladder of four or more rungs.
+pub fn up_ladder(rungs: Int) -> List<Step> {
+  var steps: List<Step> = [
+    Step { limb: :left_hand, to: 6 },
+    Step { limb: :left_foot, to: 3 },
+    Step { limb: :right_foot, to: 5 },
+    Step { limb: :right_hand, to: 8 },
+  ]
+  for rung in 5..=rungs {
+    is_left = rung % 2 == 1
+    steps.push(Step { limb: if is_left { :left_foot } else { :right_foot }, to: 2 * rung - 3 })
+    steps.push(Step { limb: if is_left { :left_hand } else { :right_hand }, to: 2 * rung })
+  }
+
+  steps
+}
+
+// Steep crimps, with a pair of jugs halfway up if `has_jugs`.
+pub fn pumpy_route(has_jugs: Bool) -> Route {
+  var route = ladder(24, overhang: 14)
+  for edit hold in route.holds {
+    if hold.score() > 0 and not (has_jugs and hold.score() is 12 | 13) { hold.quality = 36 }
+  }
+
+  route
 }
 
 // A vertical wall with the README's start, and then these holds. The feet are on indexes 0 and 1,

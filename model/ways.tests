@@ -1,5 +1,6 @@
 import random
 import ../climbers { Options, climb }
+import ./clock
 import ./ascent { Go }
 import ./attempt { Attempt, Ending, Fall }
 import ./body { Body, Limb, body_of_height }
@@ -127,7 +128,7 @@ test "getting nearer to a hold that they can't take costs a climber nothing" (se
         .min_by(each_obstacle => each_obstacle.remoteness())
       else panic("there are two hands")
     way = search.plan_to(edit repertoire, id, Impasse { next, obstacle, is_cut_short: false })
-    (obstacle, go.perform(way))
+    (obstacle, clock.perform_at_best_pace(edit go, way))
   })
 
   nearest_safe = tries.filter_map(((_, each_try)) => remoteness_at_end(each_try.ending)).min()
@@ -146,7 +147,7 @@ test "getting nearer to a hold that they can't take costs a climber nothing" (se
     == if obstacle == stuck.obstacle { none } else { NearerStance { next, obstacle, risk } }
 }
 
-// Only `climb` finds out whether a fall was hurried.
+// Only `clock.make_attempt` finds out whether a fall was hurried.
 fn Attempt.without_haste(self) -> Attempt {
   :fell(fall) = @ending else return self
   Attempt { ..self, ending: :fell(Fall { ..fall, is_hurried: false }) }
