@@ -1,8 +1,7 @@
 // Moves simple climbers of different builds up a set of holds, for route setters.
 
-import random
-import ./model/finding_rules { length_of, would_pass }
 import ./model/clock
+import ./model/finding_rules
 import ./model/mending
 import ./model/rules
 import ./model/timeline
@@ -12,7 +11,7 @@ import ./model/ascent { Go }
 import ./model/attempt { Attempt }
 import ./model/body { Body, Seconds }
 import ./model/findings { UnfairReach, UnintendedRest }
-import ./model/forearms { Overgrip }
+import ./model/luck { Luck }
 import ./model/planner { Patience }
 import ./model/pose_book { PoseBook }
 import ./model/posture { Climber }
@@ -81,7 +80,7 @@ export fn compare(route: Route, bodies: [Body], options: Options) -> Comparison 
     invariant finding_rules.are_the_unfair_reaches(route, bodies, options, attempts, unfair_reaches)
 
     goes = climb(route, body, options)
-    if unfair_reach(route, bodies, options, index, goes) is some(reach) {
+    if findings.unfair_reach(route, bodies, options, index, goes) is some(reach) {
       unfair_reaches.push(reach)
     }
 
@@ -90,78 +89,6 @@ export fn compare(route: Route, bodies: [Body], options: Options) -> Comparison 
 
   unintended_rests = findings.unintended_rests(route, attempts)
   Comparison { attempts, unfair_reaches, unintended_rests }
-}
-
-// Returns the unfair reach that stopped the body at `index` in these attempts, if one did.
-fn unfair_reach(
-  route: Route,
-  bodies: [Body],
-  options: Options,
-  index: Size,
-  goes: [Attempt],
-) -> UnfairReach? {
-  require index < bodies.size
-  claim if fails { not rules.is_well_set(route) }
-  claim if succeeds {
-    if result is some(reach) {
-      reach.body == index and finding_rules.is_unfair(route, bodies, options, goes, reach)
-    } else {
-      finding_rules.is_fair_to(route, bodies, options, bodies[index], goes)
-    }
-  }
-
-  stuck = try findings.stuck_attempt(goes)
-  longer = try try_longer_limbs(route, bodies, bodies[index], stuck.score, options)
-  UnfairReach {
-    body: index,
-    score: stuck.score,
-    ending: stuck.ending,
-    passed_with_lengths_of: longer,
-  }
-}
-
-// Returns the shortest of the bodies whose lengths let `stuck` beat its score. Changing nothing
-// else shows that its lengths were the cause, and not its grip or skill.
-fn try_longer_limbs(
-  route: Route,
-  bodies: [Body],
-  stuck: Body,
-  score: Int,
-  options: Options,
-) -> Size? {
-  claim if fails { not rules.is_well_set(route) }
-  claim if succeeds and result is some(index) {
-    index < bodies.size and would_pass(route, options, stuck, bodies[index], score)
-  }
-
-  claim if succeeds {
-    every other in bodies {
-      if would_pass(route, options, stuck, other, score) {
-        result is some(index) and length_of(bodies[index]) <= length_of(other)
-      }
-    }
-  }
-
-  // However many bodies share their lengths, those are only tried once.
-  claim before climb(_, build, _) { climb(body: build) never called }
-
-  longer = findings.longer_bodies(bodies, stuck)
-  var tried = Set<Body>()
-  for at, index in longer {
-    invariant every earlier in longer[..at] {
-      not would_pass(route, options, stuck, bodies[earlier], score)
-    }
-
-    invariant every build in tried {
-      climb(route, build, options) returns goes and every go in goes { go.score <= score }
-    }
-
-    stretched = findings.with_lengths_of(stuck, bodies[index])
-    if not tried.add(stretched) { continue }
-    if climb(route, stretched, options).any(each_go => each_go.score > score) { return index }
-  }
-
-  none
 }
 
 // Returns one body's attempts on a route.
@@ -181,29 +108,12 @@ export fn climb(route: Route, body: Body, options: Options) -> List<Attempt> fai
   climber = Climber { route, body }
   var repertoire = Repertoire(climber), attempts = List<Attempt>()
   for number in 0..options.attempts {
-    // Every body has the same luck on its nth go, so only their builds and skill tell them apart.
-    var luck = random.stream(options.seed, number)
-    overgrip = draw_overgrip(body, edit luck)
-    misreading = misread(route, body, edit luck)
-
-    search = planner.explore(edit repertoire, progress, misreading, options.patience)
+    luck = Luck(route, body, options.seed, number)
+    search = planner.explore(edit repertoire, progress, luck.misreading, options.patience)
     found = ways.found_by(search, edit repertoire)
-    go = Go { poses: PoseBook(climber), overgrip, time_limit: options.time_limit }
+    go = Go { poses: PoseBook(climber), overgrip: luck.overgrip, time_limit: options.time_limit }
     attempts.push(clock.make_attempt(go, edit repertoire, found))
   }
 
   attempts
-}
-
-fn draw_overgrip(body: Body, edit luck: random.Rng) -> Overgrip {
-  claim result <= 100 - body.skill
-
-  most = 100 - body.skill
-  (luck.float() * F64(most)).round().to_int(0, most) else panic("luck is between 0 and 1")
-}
-
-// Returns a factor for each hold, by which the climber misjudges it. With no skill at all, a hold
-// typically looks two or three times better or worse than it is.
-fn misread(route: Route, body: Body, edit luck: random.Rng) -> List<F64> {
-  List.filled_by(route.holds.size, _ => (luck.normal() * F64(100 - body.skill) / 100.0).exp())
 }

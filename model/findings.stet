@@ -1,9 +1,11 @@
-// What a setter should look at, given the attempts that were made.
+// Finds what a setter should look at: the unfair reaches, and then the unintended rests.
 
+import ../climbers { Options, climb }
 import ./attempt { Attempt, Ending, Rest }
 import ./body { Body }
-import ./finding_rules { covers, is_stuck_at_best, is_unintended, length_of }
+import ./finding_rules { covers, is_stuck_at_best, is_unintended, length_of, would_pass }
 import ./route { Route }
+import ./rules
 
 // A body that fell unhurried or found no way on, but got higher when it was given another's longer
 // limbs and nothing else. Bodies are named by their index in the field.
@@ -27,9 +29,37 @@ pub data UnintendedRest {
   most_recovered: Size,
 }
 
+// Returns the unfair reach that stopped the body at `index` in these attempts, if one did.
+pub fn unfair_reach(
+  route: Route,
+  bodies: [Body],
+  options: Options,
+  index: Size,
+  goes: [Attempt],
+) -> UnfairReach? {
+  require index < bodies.size
+  claim if fails { not rules.is_well_set(route) }
+  claim if succeeds {
+    if result is some(reach) {
+      reach.body == index and finding_rules.is_unfair(route, bodies, options, goes, reach)
+    } else {
+      finding_rules.is_fair_to(route, bodies, options, bodies[index], goes)
+    }
+  }
+
+  stuck = try stuck_attempt(goes)
+  longer = try try_longer_limbs(route, bodies, bodies[index], stuck.score, options)
+  UnfairReach {
+    body: index,
+    score: stuck.score,
+    ending: stuck.ending,
+    passed_with_lengths_of: longer,
+  }
+}
+
 // Returns a best attempt that ended for want of a move or a start, or else one that fell
 // without being hurried.
-pub fn stuck_attempt(attempts: [Attempt]) -> read Attempt? {
+fn stuck_attempt(attempts: [Attempt]) -> read Attempt? {
   claim if result is some(go) {
     attempts.has(go) and finding_rules.is_the_one_to_give(attempts, go)
   } else {
@@ -43,8 +73,52 @@ pub fn stuck_attempt(attempts: [Attempt]) -> read Attempt? {
     )
 }
 
+// Returns the shortest of the bodies whose lengths let `stuck` beat its score. Changing nothing
+// else shows that its lengths were the cause, and not its grip or skill.
+fn try_longer_limbs(
+  route: Route,
+  bodies: [Body],
+  stuck: Body,
+  score: Int,
+  options: Options,
+) -> Size? {
+  claim if fails { not rules.is_well_set(route) }
+  claim if succeeds and result is some(index) {
+    index < bodies.size and would_pass(route, options, stuck, bodies[index], score)
+  }
+
+  claim if succeeds {
+    every other in bodies {
+      if would_pass(route, options, stuck, other, score) {
+        result is some(index) and length_of(bodies[index]) <= length_of(other)
+      }
+    }
+  }
+
+  // However many bodies share their lengths, those are only tried once.
+  claim before climb(_, build, _) { climb(body: build) never called }
+
+  longer = longer_bodies(bodies, stuck)
+  var tried = Set<Body>()
+  for at, index in longer {
+    invariant every earlier in longer[..at] {
+      not would_pass(route, options, stuck, bodies[earlier], score)
+    }
+
+    invariant every build in tried {
+      climb(route, build, options) returns goes and every go in goes { go.score <= score }
+    }
+
+    stretched = with_lengths_of(stuck, bodies[index])
+    if not tried.add(stretched) { continue }
+    if climb(route, stretched, options).any(each_go => each_go.score > score) { return index }
+  }
+
+  none
+}
+
 // The indexes of the bodies that are longer than `stuck`, shortest first.
-pub fn longer_bodies(bodies: [Body], stuck: Body) -> List<Size> {
+fn longer_bodies(bodies: [Body], stuck: Body) -> List<Size> {
   claim every index in result {
     index < bodies.size and length_of(bodies[index]) > length_of(stuck)
   }
@@ -69,7 +143,7 @@ pub fn longer_bodies(bodies: [Body], stuck: Body) -> List<Size> {
 
 pub fn overall_length(build: Body) -> Int { build.leg + build.torso + build.shoulder + build.arm }
 
-pub fn with_lengths_of(build: Body, other: Body) -> Body {
+fn with_lengths_of(build: Body, other: Body) -> Body {
   Body { ..build, arm: other.arm, leg: other.leg, torso: other.torso, shoulder: other.shoulder }
 }
 
