@@ -85,11 +85,13 @@ pub fn Limb.force_line(self, hips: Point, place: Point) -> Offset {
   if @is_hand() { place.to(hips) } else { hips.to(place) }
 }
 
-// Whether a foot here would be nearer the hips than a folded leg allows, which is 30% of its
-// length.
+// How near a folded leg brings its foot to the hips, as a percentage of its length.
+const tightest_fold = 30
+
+// Whether a foot here would be nearer the hips than a folded leg allows.
 fn Body.is_cramped(self, hips: Point, foot: Point) -> Bool {
   gap = hips.to(foot)
-  100 * gap.dot(gap) < 9 * @leg * @leg
+  100 * 100 * gap.dot(gap) < tightest_fold * tightest_fold * @leg * @leg
 }
 
 pub fn Body.can_use(self, limb: Limb, hips: Point, hold: Hold) -> Bool {
@@ -108,6 +110,6 @@ pub fn Body.can_nearly_use(self, limb: Limb, hips: Point, hold: Hold, margin: In
     and if limb.is_hand() {
       hold.role is not :foothold
     } else {
-      stretch.length() + F64(margin) >= 0.3 * F64(@leg)
+      stretch.length() + F64(margin) >= F64(tightest_fold) / 100.0 * F64(@leg)
     }
 }

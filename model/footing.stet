@@ -2,7 +2,7 @@
 // don't depend on where the idle limb is, so one footing serves for every hold that it might go to.
 
 import ./body { Limb }
-import ./patches { Patch }
+import ./patches { Circle, Patch }
 import ./posture { Climber, Pose }
 import ./route { Stance }
 import ./rules
@@ -14,24 +14,24 @@ pub type Footing {
   pub readonly idle: Limb?,
   patches: List<Patch>,
   // A circle around the patches. Most holds are far away, and it rules them out quickly.
-  center: Point,
-  radius: Int,
+  bounds: Circle,
   // The poses at the patches' middles, easiest first.
-  roomy_poses: List<Pose>,
+  poses_at_middles: List<Pose>,
   // The places between the middles that were found to have no pose.
   barren: Set<Point> = Set(),
 }
-  claim every pose in @roomy_poses { @climber.is_balanced(@stance, @idle, pose) }
+  claim every pose in @poses_at_middles { @climber.is_balanced(@stance, @idle, pose) }
 
 // Returns none if it's plain that there's no pose.
 pub fn Footing.new(climber: Climber, stance: Stance, idle: Limb?) -> Footing? {
   region = patches.for_hips(climber, climber.working_holds(stance, idle))
   if region.is_empty() { return none }
 
-  (center, radius) = patches.circle_around(region)
-  var roomy_poses = region.filter_map(patch => climber.holdable_pose(stance, idle, patch.middle))
-  roomy_poses.sort_by(pose => pose.effort())
-  Footing { climber, stance, idle, patches: region, center, radius, roomy_poses }
+  bounds = patches.circle_around(region)
+  var poses_at_middles =
+    region.filter_map(patch => climber.holdable_pose(stance, idle, patch.middle))
+  poses_at_middles.sort_by(pose => pose.effort())
+  Footing { climber, stance, idle, patches: region, bounds, poses_at_middles }
 }
 
 // Returns the easiest pose from which the idle limb can use the hold at index `target`. The
@@ -40,15 +40,15 @@ pub fn Footing.new(climber: Climber, stance: Stance, idle: Limb?) -> Footing? {
 pub fn Footing.easiest(edit self, target: Size?) -> Pose? {
   claim if result is some(pose) { @serves(target, pose) }
 
-  if not @nearly_suits(target, @center, @radius) { return none }
-  if @roomy_poses.first_where(pose => @suits(target, pose.hips)) is some(pose) { return pose }
+  if not @nearly_suits(target, @bounds) { return none }
+  if @poses_at_middles.first_where(pose => @suits(target, pose.hips)) is some(pose) { return pose }
 
   var best: Pose? = none
   for at in 0..@patches.size {
     invariant if best is some(pose) { @serves(target, pose) }
 
     patch = @patches[at]
-    if not @nearly_suits(target, patch.middle, patches.radius) { continue }
+    if not @nearly_suits(target, patch.circle()) { continue }
     for hips in patch.places() {
       if not @suits(target, hips) { continue }
       pose = @pose_at(hips) else continue
@@ -73,9 +73,10 @@ fn Footing.suits(self, target: Size?, hips: Point) -> Bool {
   @climber.body.can_use(limb, hips, @climber.route.holds[index])
 }
 
-fn Footing.nearly_suits(self, target: Size?, hips: Point, margin: Int) -> Bool {
+// False if no place in the circle suits.
+fn Footing.nearly_suits(self, target: Size?, circle: Circle) -> Bool {
   (some(limb), some(index)) = (@idle, target) else return true
-  @climber.body.can_nearly_use(limb, hips, @climber.route.holds[index], margin)
+  @climber.body.can_nearly_use(limb, circle.center, @climber.route.holds[index], circle.radius)
 }
 
 fn Footing.pose_at(edit self, hips: Point) -> Pose? {
@@ -90,7 +91,7 @@ fn Footing.pose_at(edit self, hips: Point) -> Pose? {
 // it can touch one, along with all those that it comes that near to. There has to be a pose.
 pub fn Footing.nearest_holds(edit self, targets: [Size]) -> (Size, List<Size>) {
   // Hundreds of holds may share a number. Measuring a likely one first rules most of them out.
-  likely = targets.min_by(target => @gap(@center, target)) else panic("there's a target")
+  likely = targets.min_by(target => @gap(@bounds.center, target)) else panic("there's a target")
   var least = @least_gap(likely, at_most: Int.max_value()) else panic("there's a pose")
   var nearest = List<Size>()
   for target in targets {
@@ -105,13 +106,14 @@ pub fn Footing.nearest_holds(edit self, targets: [Size]) -> (Size, List<Size>) {
 
 // Returns the least gap to a hold from any pose on the grid, unless that's over `at_most`.
 fn Footing.least_gap(edit self, target: Size, at_most: Int) -> Size? {
-  if @gap(@center, target) - @radius > at_most { return none }
+  if @gap_at_best(@bounds, target) > at_most { return none }
 
-  var least = @roomy_poses.map(pose => @gap(pose.hips, target)).filter(gap => gap <= at_most).min()
+  var least =
+    @poses_at_middles.map(pose => @gap(pose.hips, target)).filter(gap => gap <= at_most).min()
   for at in 0..@patches.size {
     patch = @patches[at]
     var most = if least is some(found) { found - 1 } else { at_most }
-    if most < 0 or @gap(patch.middle, target) - patches.radius > most { continue }
+    if most < 0 or @gap_at_best(patch.circle(), target) > most { continue }
     for hips in patch.places() {
       gap = @gap(hips, target)
       if gap <= most and @pose_at(hips) is not none { (least, most) = (gap, gap - 1) }
@@ -119,6 +121,11 @@ fn Footing.least_gap(edit self, target: Size, at_most: Int) -> Size? {
   }
 
   least
+}
+
+// No place in the circle falls short by less than this.
+fn Footing.gap_at_best(self, circle: Circle, target: Size) -> Int {
+  @gap(circle.center, target) - circle.radius
 }
 
 // The millimeters by which the idle limb falls short of a hold from here, rounded up.

@@ -17,8 +17,13 @@ const step = 10
 const half_width = 20
 const width = 2 * half_width + step
 
-// No place in a patch is this far from its middle.
-pub const radius = 29
+// No place in a patch is this far from its middle, since its corners are 28.3 mm away.
+const patch_radius = 29
+
+// All of the places that it stands for are under `radius` millimeters from its center.
+pub data Circle { center: Point, radius: Int }
+
+pub fn Patch.circle(self) -> Circle { Circle { center: @middle, radius: patch_radius } }
 
 pub fn Patch.places(self) -> [Point; 25] {
   var places = [@middle; 25], at = 0
@@ -32,8 +37,8 @@ pub fn Patch.places(self) -> [Point; 25] {
   places
 }
 
-// The center and the radius of a circle around all of these patches' places.
-pub fn circle_around(region: [Patch]) -> (Point, Int) {
+// A circle around all of these patches' places.
+pub fn circle_around(region: [Patch]) -> Circle {
   require not region.is_empty()
 
   (x, y) = (region.sum(patch => patch.middle.x), region.sum(patch => patch.middle.y))
@@ -43,7 +48,7 @@ pub fn circle_around(region: [Patch]) -> (Point, Int) {
     farthest = max(farthest, center.to(patch.middle).dot(center.to(patch.middle)))
   }
 
-  (center, farthest.isqrt() + 1 + radius)
+  Circle { center, radius: farthest.isqrt() + 1 + patch_radius }
 }
 
 // `working` has the hold that each limb is loading, in the order of Limb's cases.
@@ -89,11 +94,12 @@ fn bounds_of_middles(build: Body, working: [Hold?; 4]) -> (Point, Point) {
   (low, high)
 }
 
-// Gives each limb the best that it has anywhere in the patch, and asks whether that's enough.
+// Gives each limb the best that it has anywhere in the patch, and asks whether that's enough. Every
+// estimate here has to err in the climber's favor, or a pose could be lost.
 fn Patch.may_have_a_pose(self, climber: Climber, working: [Hold?; 4]) -> Bool {
   for limb in Limb.all {
     if working[Int(limb)] is some(hold)
-        and not climber.body.can_nearly_use(limb, @middle, hold, radius) {
+        and not climber.body.can_nearly_use(limb, @middle, hold, patch_radius) {
       return false
     }
   }
@@ -108,13 +114,24 @@ fn Patch.may_have_a_pose(self, climber: Climber, working: [Hold?; 4]) -> Bool {
     hold = working[Int(limb)] else continue
     line = limb.force_line(@middle, hold.at)
     distance = line.length()
-    if distance <= 2.0 * F64(radius) { return true }
 
-    swing = F64(radius) / (distance - F64(radius))
-    stretch = climber.body.stretch(limb, @middle, hold.at).length() + F64(radius)
-    extension = stretch / F64(climber.body.length(limb))
+    // With a hold this near, the swing below would be 1 or more, which a Prospect can't describe.
+    // Nothing can be ruled out then, so the patch is kept.
+    if distance <= 2.0 * F64(patch_radius) { return true }
+
+    // Within the patch, the line's end moves by under the radius, and its length stays over the
+    // distance less the radius. So its unit direction changes by at most their ratio, and so does
+    // its alignment, which is that direction's part along the hold's pull.
+    swing = F64(patch_radius) / (distance - F64(patch_radius))
     alignment = hold.pull.alignment(line) + swing
+
+    // A straighter limb is stronger.
+    stretch = climber.body.stretch(limb, @middle, hold.at).length() + F64(patch_radius)
+    extension = stretch / F64(climber.body.length(limb))
     strength = climber.strength_at(limb, hold, extension, alignment) / climber.weight()
+
+    // A foot's outward load is greatest where the hands' is least, so its share at `upright` would
+    // be too much for the rest of the patch. Zero never is.
     outward = if limb.is_hand() { hand_outward } else { 0.0 }
     if strength <= outward { return false }
 

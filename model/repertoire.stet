@@ -9,11 +9,26 @@ import ./route { Stance, Step }
 
 pub type Repertoire {
   pub readonly climber: Climber,
-  // Keyed by `support`, since where the moving limb starts from makes no difference.
-  placements: Map<(Stance, Limb), List<Placement>> = Map(),
+  placements: Map<Support, List<Placement>> = Map(),
   settling_efforts: Map<Stance, F64?> = Map(),
   shelters: Map<Stance, Shelter?> = Map(),
-  misses: Map<((Stance, Limb), Int), Miss> = Map(),
+  misses: Map<(Support, Int), Miss> = Map(),
+}
+
+// The holds that carry the climber while one limb is idle. Where that limb can go doesn't depend on
+// where it starts from, so this leaves its own hold out.
+data Support { idle: Limb, others: (Size?, Size?, Size?) }
+
+fn Support.new(stance: Stance, idle: Limb) -> Support {
+  Stance { left_hand, right_hand, left_foot, right_foot } = stance
+  others: (Size?, Size?, Size?) = match idle {
+    :left_hand => (right_hand, left_foot, right_foot)
+    :right_hand => (left_hand, left_foot, right_foot)
+    :left_foot => (left_hand, right_hand, right_foot)
+    :right_foot => (left_hand, right_hand, left_foot)
+  }
+
+  Support { idle, others }
 }
 
 // Somewhere that a limb can be while the others carry the climber. `grip` is the strain on their
@@ -45,7 +60,7 @@ pub fn Repertoire.settling_effort(edit self, stance: Stance) -> F64? {
 // The steps that a limb can take from a stance. The climber may be unable to settle after one.
 pub fn Repertoire.choices(edit self, stance: Stance, limb: Limb) -> List<Choice> {
   placements = @placements_of(stance, limb)
-  release = placements.first_where(place => place.hold == stance.hold(limb)) else return []
+  release = release_among(placements, stance, limb) else return []
   placements.filter_map(place => {
     if place.hold == release.hold { return none }
     Choice { step: Step { limb, to: place.hold }, effort: release.effort + place.effort }
@@ -101,15 +116,22 @@ fn Repertoire.shaking_strain(edit self, stance: Stance) -> Int? {
   total
 }
 
-// The limb unloaded on its own hold, or none if it can't let go.
 fn Repertoire.release(edit self, stance: Stance, limb: Limb) -> Placement? {
-  @placements_of(stance, limb).first_where(place => place.hold == stance.hold(limb))
+  release_among(@placements_of(stance, limb), stance, limb)
+}
+
+// The limb unloaded on its own hold, or none if it can't let go.
+fn release_among(placements: [Placement], stance: Stance, limb: Limb) -> Placement? {
+  placements.first_where(place => place.hold == stance.hold(limb))
 }
 
 fn Repertoire.placements_of(edit self, stance: Stance, limb: Limb) -> List<Placement> {
-  key = support(stance, limb)
-  if not @placements.has(key) { @placements[key] = find_placements(@climber, stance, limb) }
-  @placements.get(key) else panic("they were just stored")
+  key = Support(stance, limb)
+  if @placements.get(key) is some(known) { return known }
+
+  found = find_placements(@climber, stance, limb)
+  @placements[key] = found
+  found
 }
 
 // The hand's nearest miss among the holds with the next number after `score`, given that no move to
@@ -120,17 +142,12 @@ pub fn Repertoire.miss(edit self, stance: Stance, hand: Limb, score: Int) -> Mis
     return Miss { next: @climber.route.next_holds(score)[0], obstacle: :cannot_let_go }
   }
 
-  key = (support(stance, hand), score)
+  key = (Support(stance, hand), score)
   if @misses.get(key) is some(known) { return known }
 
   found = impasse.nearest_miss(@climber, stance, hand, @climber.route.next_holds(score))
   @misses[key] = found
   found
-}
-
-// A key that's the same for all the stances that differ only in this limb.
-fn support(stance: Stance, limb: Limb) -> (Stance, Limb) {
-  (stance.after(Step { limb, to: 0 }), limb)
 }
 
 // This gives what `easiest_pose` would for each hold in turn, but balances the other limbs once.
