@@ -23,7 +23,7 @@ None.
 - One hand on the highest number is a top, and ends the attempt. Numbers may skip or repeat.
 - A foot may use any hold, or hang free. In a pose, it's never nearer the hips than 30% of the leg's length.
 - A pull spreads at most 90 degrees to each side, and a force at exactly a right angle to it isn't allowed.
-- The hips are placed on a 10 mm grid through each working hand's hold. A pose is the easiest on every fifth row and column of it, or if those have none, the easiest on the whole grid.
+- The hips are placed on a 10 mm lattice through each working hand's hold. A pose is the easiest on every fifth row and column of it, or if those have none, the easiest on the whole lattice.
 - A foot's part of the pull off the wall leaves it less to push with.
 
 ### Attempts

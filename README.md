@@ -187,7 +187,7 @@ The proofs cover every call that returns. They don't say that a climber finds a 
 - No change does harm, as that's defined above. A body's best score may still drop by up to the slack, even from a top.
 - The changed route differs from yours only by the listed changes, and the comparison is the one that `compare` gives for it.
 - There are no more changes than you allowed. Each is at least 100 mm from every other hold. A foothold is only added if you allowed that, and has the quality, room and pull given above. No hold is moved farther than your limit, to the nearest millimeter, or twice, or at all if it's locked or a starting hold.
-- With a grid, every hold that's added or moved is exactly on one of its holes. Finding the hole nearest to a place is proved too, with ties settled as above (model/wall.stet). That `suggest` starts from the right place is only tested.
+- With a grid, every hold that's added or moved is exactly on one of its holes. Finding the hole nearest to a place is proved too, with ties settled as above (model/bolt_holes.stet). That `suggest` starts from the right place is only tested.
 - It gives `BadRoute` for just the routes that `compare` does.
 - The words for "nothing tried worked" end by saying that it isn't proof.
 
@@ -195,7 +195,7 @@ The proofs cover every call that returns. They don't say that a climber finds a 
 - That the search finds tops and starts, even where two holds share the top number, and that less skill means a harder grip.
 - That a route gives the same attempts wherever on the wall it's drawn.
 - That the moves a limb can make, and the distances by which a hand falls short, are exactly those that hips placed every 10 mm allow. model/posture.tests checks this against a plain search of every place.
-- That a stuck climber is told of a hold with the next number, that the reason is true, and that its distance is right to 3 mm with the hips on their 10 mm grid. model/impasse.tests checks this by offering trial holds, on drawn routes whose numbers may skip or repeat, with ample patience and with little.
+- That a stuck climber is told of a hold with the next number, that the reason is true, and that its distance is right to 3 mm with the hips on their 10 mm lattice. model/impasse.tests checks this by offering trial holds, on drawn routes whose numbers may skip or repeat, with ample patience and with little.
 - That a stuck climber who never tires stops at the nearest stance that their best number leads to. If the ending says "stopped looking", it's only the nearest that they considered.
 - That one who tires or is short of time stops at the nearest that they can get to safely by the ways that they found, or else does just what the easiest way gives. Also that they own up to a nearer stance exactly when they passed one up.
 - That a ladder needs more grip as it steepens, to within 20 N, all the way to a roof.

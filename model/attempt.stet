@@ -5,6 +5,7 @@ import ./forearms { Forearms }
 import ./impasse { Impasse }
 import ./posture { Pose }
 import ./route { Stance, Step }
+import ./rules
 
 // A pose that the climber held to its end.
 pub data Phase {
@@ -66,4 +67,17 @@ pub data Attempt {
   // The highest number among the holds that a hand controlled, or 0 if there were none.
   score: Int,
   ending: Ending,
+}
+
+// With no attempts, nothing is scored.
+pub fn best_score(goes: [Attempt]) -> Int {
+  claim result == rules.best_of(goes)
+
+  goes.map(go => go.score).max() else 0
+}
+
+// The first attempt with the best score that ended for want of a move or a start.
+pub fn best_that_found_no_way(goes: [Attempt]) -> read Attempt? {
+  best = best_score(goes)
+  goes.first_where(go => go.score == best and go.ending is :no_move_found(_) | :no_start_found)
 }

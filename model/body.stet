@@ -90,8 +90,7 @@ const tightest_fold = 30
 
 // Whether a foot here would be nearer the hips than a folded leg allows.
 fn Body.is_cramped(self, hips: Point, foot: Point) -> Bool {
-  gap = hips.to(foot)
-  100 * 100 * gap.dot(gap) < tightest_fold * tightest_fold * @leg * @leg
+  100 * 100 * hips.squared_distance(foot) < tightest_fold * tightest_fold * @leg * @leg
 }
 
 pub fn Body.can_use(self, limb: Limb, hips: Point, hold: Hold) -> Bool {

@@ -1,7 +1,7 @@
 // Finds what a setter should look at: the unfair reaches, and then the unintended rests.
 
 import ../climbers { Options, climb }
-import ./attempt { Attempt, Ending, Rest }
+import ./attempt { Attempt, Ending, Rest, best_score, best_that_found_no_way }
 import ./body { Body }
 import ./finding_rules { covers, is_stuck_at_best, is_unintended, length_of, would_pass }
 import ./route { Route }
@@ -66,11 +66,10 @@ fn stuck_attempt(attempts: [Attempt]) -> read Attempt? {
     every go in attempts { not is_stuck_at_best(attempts, go) }
   }
 
-  best = try attempts.map(each_go => each_go.score).max()
-  attempts.first_where(go => go.score == best and go.ending is :no_move_found(_) | :no_start_found)
-    else attempts.first_where(
-      go => go.score == best and go.ending is :fell(fall) and not fall.is_hurried
-    )
+  best = best_score(attempts)
+  best_that_found_no_way(attempts) else attempts.first_where(
+    go => go.score == best and go.ending is :fell(fall) and not fall.is_hurried
+  )
 }
 
 // Returns the shortest of the bodies whose lengths let `stuck` beat its score. Changing nothing

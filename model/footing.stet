@@ -91,32 +91,37 @@ fn Footing.pose_at(edit self, hips: Point) -> Pose? {
 // it can touch one, along with all those that it comes that near to. There has to be a pose.
 pub fn Footing.nearest_holds(edit self, targets: [Size]) -> (Size, List<Size>) {
   // Hundreds of holds may share a number. Measuring a likely one first rules most of them out.
-  likely = targets.min_by(target => @gap(@bounds.center, target)) else panic("there's a target")
-  var least = @least_gap(likely, at_most: Int.max_value()) else panic("there's a pose")
+  likely =
+    targets.min_by(target => @shortfall(@bounds.center, target)) else panic("there's a target")
+  var least = @least_shortfall(likely, at_most: Int.max_value()) else panic("there's a pose")
   var nearest = List<Size>()
   for target in targets {
-    gap = @least_gap(target, at_most: least) else continue
-    if gap < least { nearest.clear() }
-    least = gap
+    shortfall = @least_shortfall(target, at_most: least) else continue
+    if shortfall < least { nearest.clear() }
+    least = shortfall
     nearest.push(target)
   }
 
   (least, nearest)
 }
 
-// Returns the least gap to a hold from any pose on the grid, unless that's over `at_most`.
-fn Footing.least_gap(edit self, target: Size, at_most: Int) -> Size? {
-  if @gap_at_best(@bounds, target) > at_most { return none }
+// Returns the least shortfall from a hold in any pose on the lattice, unless that's over `at_most`.
+fn Footing.least_shortfall(edit self, target: Size, at_most: Int) -> Size? {
+  if @shortfall_at_best(@bounds, target) > at_most { return none }
 
-  var least =
-    @poses_at_middles.map(pose => @gap(pose.hips, target)).filter(gap => gap <= at_most).min()
+  var least = @poses_at_middles
+    .map(pose => @shortfall(pose.hips, target))
+    .filter(shortfall => shortfall <= at_most)
+    .min()
   for at in 0..@patches.size {
     patch = @patches[at]
     var most = if least is some(found) { found - 1 } else { at_most }
-    if most < 0 or @gap_at_best(patch.circle(), target) > most { continue }
+    if most < 0 or @shortfall_at_best(patch.circle(), target) > most { continue }
     for hips in patch.places() {
-      gap = @gap(hips, target)
-      if gap <= most and @pose_at(hips) is not none { (least, most) = (gap, gap - 1) }
+      shortfall = @shortfall(hips, target)
+      if shortfall <= most and @pose_at(hips) is not none {
+        (least, most) = (shortfall, shortfall - 1)
+      }
     }
   }
 
@@ -124,12 +129,12 @@ fn Footing.least_gap(edit self, target: Size, at_most: Int) -> Size? {
 }
 
 // No place in the circle falls short by less than this.
-fn Footing.gap_at_best(self, circle: Circle, target: Size) -> Int {
-  @gap(circle.center, target) - circle.radius
+fn Footing.shortfall_at_best(self, circle: Circle, target: Size) -> Int {
+  @shortfall(circle.center, target) - circle.radius
 }
 
 // The millimeters by which the idle limb falls short of a hold from here, rounded up.
-fn Footing.gap(self, hips: Point, target: Size) -> Size {
+fn Footing.shortfall(self, hips: Point, target: Size) -> Size {
   limb = @idle else panic("a limb is idle")
   length = @climber.body.stretch(limb, hips, @climber.route.holds[target].at).length().ceil()
   max((length.to_int() else panic("a distance is finite")) - @climber.body.length(limb), 0)

@@ -58,7 +58,7 @@ pub fn Obstacle.remoteness(self) -> (Int, Int) {
   match self {
     :too_hard => (0, 0)
     :wrong_direction => (1, 0)
-    :out_of_reach(gap) => (2, gap)
+    :out_of_reach(shortfall) => (2, shortfall)
     :cannot_let_go => (3, 0)
   }
 }
@@ -73,9 +73,9 @@ pub fn Miss.rank(self) -> ((Int, Int), Int) { (@obstacle.remoteness(), @next) }
 // The hand's nearest miss among `targets`, given that it can let go and no move to one was found.
 pub fn nearest_miss(climber: Climber, stance: Stance, hand: Limb, targets: [Size]) -> Miss {
   var poses = Footing(climber, stance, hand) else panic("the hand can let go")
-  (gap, nearest) = poses.nearest_holds(targets)
-  if gap > 0 {
-    return Miss { next: nearest[0], obstacle: :out_of_reach(gap) }
+  (shortfall, nearest) = poses.nearest_holds(targets)
+  if shortfall > 0 {
+    return Miss { next: nearest[0], obstacle: :out_of_reach(shortfall) }
   }
 
   for next in nearest {

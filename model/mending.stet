@@ -1,12 +1,12 @@
 // Suggests changes that mend unfair reaches, and tests each of them by climbing.
 
 import ../climbers { Comparison, Options, climb, compare }
-import ./attempt { Attempt }
+import ./attempt { Attempt, best_score, best_that_found_no_way }
 import ./body { Body }
 import ./findings { UnfairReach, UnintendedRest }
-import ./mending_rules { best_of, is_permitted, is_unharmed }
-import ./rules
+import ./mending_rules { is_permitted, is_unharmed }
 import ./route { BadRoute, Route }
+import ./rules { best_of }
 import ./trials { Limits, Slack, Trial }
 import ./wall { Point }
 
@@ -143,7 +143,7 @@ spec fn Draft.is_helped_by(self, trial: Trial, body: Size) -> Bool {
     and every index, build in @bodies {
       climb(trial.made_on(@route), build, @options) returns goes
         and @spares(index, goes)
-        and if index == body { best_of(goes) > best_of(present) }
+        and if index == body { best_of(goes) > rules.best_of(present) }
     }
 }
 
@@ -265,10 +265,8 @@ fn Draft.highest_score(self, index: Size) -> Int {
 fn is_harm(highest: Int, goes: [Attempt], slack: Slack) -> Bool {
   claim result == not is_unharmed(highest, goes, slack)
 
-  best = best_score(goes)
-  is_shut_out =
-    goes.any(go => go.score == best and go.ending is :no_move_found(_) | :no_start_found)
-  highest - best > if is_shut_out { 0 } else { slack }
+  is_shut_out = best_that_found_no_way(goes) is not none
+  highest - best_score(goes) > if is_shut_out { 0 } else { slack }
 }
 
 fn best_scores(comparison: Comparison) -> List<Int> {
@@ -276,11 +274,4 @@ fn best_scores(comparison: Comparison) -> List<Int> {
   claim every index, goes in comparison.attempts { result[index] == best_of(goes) }
 
   comparison.attempts.map(goes => best_score(goes))
-}
-
-// With no attempts, nothing is scored.
-fn best_score(goes: [Attempt]) -> Int {
-  claim result == best_of(goes)
-
-  goes.map(go => go.score).max() else 0
 }

@@ -1,5 +1,6 @@
+import ./bolt_holes { Grid }
 import ./samples { ended, fell, hold_at, holes, no_move, reach, short, start_below, tall }
-import ./wall { Grid, Hold, Pull }
+import ./wall { Hold, Pull }
 import ./wording { describe_change }
 
 const field = [short, tall]

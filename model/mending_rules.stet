@@ -4,11 +4,13 @@
 import ../climbers { Options, climb }
 import ./attempt { Attempt }
 import ./body { Body }
+import ./bolt_holes { Grid }
 import ./finding_rules { found_no_way }
 import ./mending { Change }
 import ./route { Route }
+import ./rules { best_of }
 import ./trials { Limits }
-import ./wall { Grid, Hold, Point }
+import ./wall { Hold, Point }
 
 // `routes` are what a setter gets by making these changes in order, from before the first to after
 // the last. Each change keeps the limits and the gap, and does what it says.
@@ -123,18 +125,6 @@ pub spec fn is_permitted(
     } else {
       index == course.holds.size and limits.adds_footholds
     }
-}
-
-pub spec fn best_of(goes: [Attempt]) -> Int {
-  claim every go in goes { go.score <= result }
-  claim if goes.is_empty() {
-    result == 0
-  } else {
-    any go in goes { go.score == result }
-  }
-
-  last = goes.last() else return 0
-  if goes.size == 1 { last.score } else { max(best_of(goes[..goes.size - 1]), last.score) }
 }
 
 // The best of these attempts is no lower than `had`, or else it's within the slack, and no attempt

@@ -1,8 +1,8 @@
 // Finds the parts of the wall where a climber's hips might be, so that only those are searched.
 //
-// The hips go on a 10 mm grid, which is far too many places to weigh one by one. So they're grouped
-// into square patches, and a cheap test rules out those where no pose could be held. That test may
-// keep a patch in vain, but it must never drop one that has a pose.
+// The hips go on a 10 mm lattice, which is far too many places to weigh one by one. So they're
+// grouped into square patches, and a cheap test rules out those where no pose could be held. That
+// test may keep a patch in vain, but it must never drop one that has a pose.
 
 import vectors { vec2 }
 import ./body { Body, Limb }
@@ -45,7 +45,7 @@ pub fn circle_around(region: [Patch]) -> Circle {
   center = Point { x: x / region.size, y: y / region.size }
   var farthest = 0
   for patch in region {
-    farthest = max(farthest, center.to(patch.middle).dot(center.to(patch.middle)))
+    farthest = max(farthest, center.squared_distance(patch.middle))
   }
 
   Circle { center, radius: farthest.isqrt() + 1 + patch_radius }
@@ -53,9 +53,9 @@ pub fn circle_around(region: [Patch]) -> Circle {
 
 // `working` has the hold that each limb is loading, in the order of Limb's cases.
 //
-// Each working hand has a grid through its own hold, since a pull on one arm needs the hips almost
-// straight below it. With both hands on, both grids are tried, so that the hips can settle wherever
-// they reached from.
+// Each working hand has a lattice through its own hold, since a pull on one arm needs the hips
+// almost straight below it. With both hands on, both lattices are tried, so that the hips can
+// settle wherever they reached from.
 pub fn for_hips(climber: Climber, working: [Hold?; 4]) -> List<Patch> {
   (low, high) = bounds_of_middles(climber.body, working)
   var corners = List<(Int, Int)>()

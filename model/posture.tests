@@ -208,7 +208,7 @@ fn draw_climber(edit dice: random.Rng) -> Climber {
   }
 }
 
-// Weighs every place on a 10 mm grid through each working hand's hold, with no shortcuts.
+// Weighs every place on a 10 mm lattice through each working hand's hold, with no shortcuts.
 fn Climber.holdable_places(self, idle: Limb?) -> List<Point> {
   working = @working_holds(@route.start, idle)
   span = (@body.arm + @body.torso + @body.shoulder).round_up(10)
@@ -236,7 +236,7 @@ fn plain_obstacle(build: Body, hand: Limb, hold: Hold, hips: [Point]) -> Obstacl
   if gap <= 0 { :wrong_direction } else { :out_of_reach(gap) }
 }
 
-test "a limb has every move that hips on a 10 mm grid allow, and misses by what they do" (
+test "a limb has every move that hips on a 10 mm lattice allow, and misses by what they do" (
   seed: Int,
   limb: Limb,
 ) {
@@ -277,7 +277,7 @@ test "a limb has every move that hips on a 10 mm grid allow, and misses by what 
     == rivals.min_by(miss => miss.obstacle.remoteness())
 }
 
-test "a stance can be held exactly when hips on a 10 mm grid allow it" (seed: Int) {
+test "a stance can be held exactly when hips on a 10 mm lattice allow it" (seed: Int) {
   var dice = random.new(seed)
   climber = draw_climber(edit dice)
   expect (climber.easiest_pose(climber.route.start) is none)

@@ -219,3 +219,16 @@ pub spec fn is_well_set(course: Route) -> Bool {
     and (if course.start.right_foot is some(right) { right < course.holds.size })
     and is_uncrowded(course, course.start)
 }
+
+// The highest score among these attempts, or 0 if there are none.
+pub spec fn best_of(goes: [Attempt]) -> Int {
+  claim every go in goes { go.score <= result }
+  claim if goes.is_empty() {
+    result == 0
+  } else {
+    any go in goes { go.score == result }
+  }
+
+  last = goes.last() else return 0
+  if goes.size == 1 { last.score } else { max(best_of(goes[..goes.size - 1]), last.score) }
+}

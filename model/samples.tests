@@ -3,11 +3,10 @@
 import ../climbers { Options, climb }
 import ./attempt { Attempt, Ending, Fall }
 import ./body { Body, body_of_height }
+import ./bolt_holes { Grid, Spacing }
 import ./impasse { Impasse, Obstacle }
 import ./route { Overhang, Route, Stance, Step }
-import ./wall {
-  Coordinate, Grid, Heading, Hold, Number, Point, Pull, Quality, Role, Spacing, Spread,
-}
+import ./wall { Coordinate, Heading, Hold, Number, Point, Pull, Quality, Role, Spread }
 
 pub const average = Body { arm: 660, leg: 900, torso: 500, shoulder: 170, mass: 60, grip: 900 }
 

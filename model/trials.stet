@@ -2,11 +2,12 @@
 
 import ./attempt { Attempt }
 import ./body { Limb }
+import ./bolt_holes { Grid }
 import ./findings { UnfairReach }
 import ./mending_rules { are_within, is_permitted, keeps_to_the_grid, squared_gap }
 import ./rules
 import ./route { Route }
-import ./wall { Grid, Hold, Point, Pull }
+import ./wall { Hold, Point, Pull }
 
 pub type ChangeCount = Int where 0 <= it <= 20
 pub type MoveLength = Int where 0 <= it <= 1000
@@ -89,7 +90,7 @@ fn anchor_of(route: Route, reach: UnfairReach, goes: [Attempt]) -> Point {
 fn next_hold(route: Route, reach: UnfairReach, anchor: Point) -> Size {
   if reach.ending is :no_move_found(stuck) { return stuck.next }
 
-  route.next_holds(reach.score).min_by(index => squared_distance(anchor, route.holds[index].at))
+  route.next_holds(reach.score).min_by(index => anchor.squared_distance(route.holds[index].at))
     else panic("longer limbs got to a higher number")
 }
 
@@ -131,7 +132,7 @@ fn moves_toward(route: Route, hold: Size, anchor: Point, limits: Limits) -> List
     to = limits.fit(place)
 
     // Rounding or a hole can lengthen the move, but it mustn't round to more than the limit.
-    if 4 * squared_distance(from, to) < (2 * farthest + 1) * (2 * farthest + 1) {
+    if 4 * from.squared_distance(to) < (2 * farthest + 1) * (2 * farthest + 1) {
       trials.push_unique(Trial { hold, to })
     }
   }
@@ -152,7 +153,7 @@ fn has_space(route: Route, trial: Trial) -> Bool {
   }
 
   for index, other in route.holds {
-    if index != trial.hold and squared_distance(other.at, trial.to) < least_gap * least_gap {
+    if index != trial.hold and other.at.squared_distance(trial.to) < least_gap * least_gap {
       return false
     }
   }
@@ -162,5 +163,3 @@ fn has_space(route: Route, trial: Trial) -> Bool {
 
 // Whether a Hold may be here.
 fn is_in_range(place: Point) -> Bool { place.x.abs() <= 900_000 and place.y.abs() <= 900_000 }
-
-fn squared_distance(from: Point, to: Point) -> Int { from.to(to).dot(from.to(to)) }

@@ -52,7 +52,7 @@ fn impasse_text(route: Route, stuck: Impasse) -> Text {
 fn miss_text(route: Route, next: Size, obstacle: Obstacle) -> Text {
   reason = match obstacle {
     :cannot_let_go => "as neither hand could let go"
-    :out_of_reach(gap) => "which was {gap} mm out of reach"
+    :out_of_reach(shortfall) => "which was {shortfall} mm out of reach"
     :wrong_direction => "which faced the wrong way"
     :too_hard => "which was in reach but too hard"
   }
