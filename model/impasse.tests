@@ -20,7 +20,7 @@ fn draw_hold(edit dice: random.Rng, number: Int, low: Int, high: Int) -> Hold {
 }
 
 // A start, four holds that may help, and a top that's often too far, too poor or badly turned.
-fn draw_climber(edit dice: random.Rng) -> Climber {
+fn draw_climber_on_a_boulder(edit dice: random.Rng) -> Climber {
   span = dice.between(0, 550)
   holds: List<Hold> = [
     jug(1, -span, 1400),
@@ -52,7 +52,7 @@ data Stuck { climber: Climber, options: Options, score: Int, stopped: Stance, im
 // The same, with three more holds near the top, and numbers that skip, repeat and come in any
 // order.
 fn draw_climber_of_odd_numbers(edit dice: random.Rng) -> Climber {
-  var climber = draw_climber(edit dice)
+  var climber = draw_climber_on_a_boulder(edit dice)
   for _ in 0..3 {
     climber.route.holds.push(draw_hold(edit dice, 1, 2200, 3600))
   }
@@ -80,7 +80,7 @@ fn stuck_on_one_go(climber: Climber, options: Options) -> Stuck? {
 }
 
 // Draws climbers until one finds no move.
-fn draw_stuck_climber(
+fn draw_until_stuck(
   seed: Int,
   draw: fn(edit random.Rng) -> Climber,
   patience: Int = ample_patience,
@@ -169,7 +169,7 @@ fn Stuck.expect_true_reason(self) {
 }
 
 test "the reason for an impasse is true of the body, from where it stopped" (seed: Int) {
-  draw_stuck_climber(seed, draw_climber).expect_true_reason()
+  draw_until_stuck(seed, draw_climber_on_a_boulder).expect_true_reason()
 }
 
 // Every stance that can be got to from `starts`, by the steps that are allowed.
@@ -208,11 +208,11 @@ fn Stuck.expect_nearest_stance(self) {
 }
 
 test "a tireless climber stops at the nearest stance that their best number leads to" (seed: Int) {
-  draw_stuck_climber(seed, draw_climber).if_tireless().expect_nearest_stance()
+  draw_until_stuck(seed, draw_climber_on_a_boulder).if_tireless().expect_nearest_stance()
 }
 
 test "the reason and the stance are right when numbers skip or repeat" (seed: Int) {
-  stuck = draw_stuck_climber(seed, draw_climber_of_odd_numbers)
+  stuck = draw_until_stuck(seed, draw_climber_of_odd_numbers)
   expect not stuck.impasse.is_cut_short
   stuck.expect_true_reason()
   stuck.if_tireless().expect_nearest_stance()
@@ -230,7 +230,7 @@ test "a stuck climber says so exactly when strength and time would have got them
   seed: Int,
   time_limit: LittleTime,
 ) {
-  stuck = draw_stuck_climber(seed, draw_frail_climber, patience: 30, time_limit)
+  stuck = draw_until_stuck(seed, draw_frail_climber, patience: 30, time_limit)
   at_leisure = Stuck { ..stuck, options: Options { ..stuck.options, time_limit: 86_400 } }
   nearest = at_leisure.if_tireless().impasse
   words = describe(stuck.climber.route, :no_move_found(stuck.impasse))
@@ -247,7 +247,7 @@ test "an impatient climber's reason is true, and they own up to any stance that 
   seed: Int,
   patience: LittlePatience,
 ) {
-  stuck = draw_stuck_climber(seed, draw_climber_of_odd_numbers, patience)
+  stuck = draw_until_stuck(seed, draw_climber_of_odd_numbers, patience)
   stuck.expect_true_reason()
   if not stuck.impasse.is_cut_short { stuck.if_tireless().expect_nearest_stance() }
 

@@ -93,7 +93,10 @@ test "a climber who hangs from one hand can't settle by just touching a tiny hol
   expect climber.easiest_pose(hanging) is none
 }
 
-test "no pose that the climber can hold is easier than the one they pick" (overhang: Overhang) {
+// The places in between are only tried if none of these has a pose, so one of them may be easier.
+test "of the poses 50 mm apart, the climber picks the easiest that they can hold" (
+  overhang: Overhang,
+) {
   climber = on_four_holds(overhang)
   picked = climber.pose(standing).effort()
   expect climber.balanced_poses(standing, none)
@@ -161,7 +164,10 @@ fn Climber.has_leeway(self, stance: Stance, hips: Point) -> Bool {
   }))
 }
 
-test "wherever the hips can easily be, a pose is found within 50 mm each way" (seed: Int) {
+// The 10 mm tests below stay on the lattice, and only ask whether there's a pose. This one puts the
+// hips at any millimeter, and shows that the patches' middles, from which most poses are picked,
+// leave out no roomy place.
+test "wherever the hips can easily be, a patch's middle within 50 mm has a pose" (seed: Int) {
   var dice = random.new(seed), climber = on_four_holds()
   climber.body.grip = dice.between(200, 2000)
   climber.route.holds[1].at = Point { x: dice.between(-400, 400), y: dice.between(400, 1700) }
@@ -184,7 +190,7 @@ test "wherever the hips can easily be, a pose is found within 50 mm each way" (s
 }
 
 // Holds around the origin that the limbs might be on, and then three that they might go to.
-fn draw_climber(edit dice: random.Rng) -> Climber {
+fn draw_climber_amid_holds(edit dice: random.Rng) -> Climber {
   height = if dice.chance(0.1) { dice.between(500, 1300) } else { dice.between(1300, 2000) }
   var holds = List<Hold>()
   for (low, high) in [(20, 60), (20, 60), (-50, 0), (-50, 0), (40, 100), (-60, 60), (-60, 100)] {
@@ -241,7 +247,7 @@ test "a limb has every move that hips on a 10 mm lattice allow, and misses by wh
   limb: Limb,
 ) {
   var dice = random.new(seed)
-  climber = draw_climber(edit dice)
+  climber = draw_climber_amid_holds(edit dice)
   (build, holds, stance) = (climber.body, climber.route.holds, climber.route.start)
   hips = climber.holdable_places(limb)
 
@@ -279,14 +285,14 @@ test "a limb has every move that hips on a 10 mm lattice allow, and misses by wh
 
 test "a stance can be held exactly when hips on a 10 mm lattice allow it" (seed: Int) {
   var dice = random.new(seed)
-  climber = draw_climber(edit dice)
+  climber = draw_climber_amid_holds(edit dice)
   expect (climber.easiest_pose(climber.route.start) is none)
     == climber.holdable_places(none).is_empty()
 }
 
 test "no patch that has a pose is ruled out" (seed: Int, idle: Limb?) {
   var dice = random.new(seed)
-  climber = draw_climber(edit dice)
+  climber = draw_climber_amid_holds(edit dice)
   region = patches.for_hips(climber, climber.working_holds(climber.route.start, idle))
   kept = Set.of(region.flat_map(patch => patch.places()))
   expect climber.holdable_places(idle).all(hips => kept.has(hips))

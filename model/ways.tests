@@ -1,16 +1,16 @@
 import random
 import ../climbers { Options, climb }
-import ./clock
 import ./ascent { Go }
 import ./attempt { Attempt, Ending, Fall }
 import ./body { Body, Limb, body_of_height }
+import ./clock
 import ./impasse { NearerStance }
 import ./pose_book { PoseBook }
 import ./posture { Climber }
 import ./progress { Progress }
 import ./route { Route }
-import ./samples { average, example, hold_at, is_stuck, jug, ladder, one_go, start_below, tops }
-import ./wall { Hold, Point }
+import ./samples { average, hold_at, is_stuck, jug, ladder, one_go, start_below, tops }
+import ./wall { Hold }
 import ./wording { describe }
 
 // Only the start, the fifth rung and the top have numbers, as on a boulder problem.
@@ -31,13 +31,8 @@ test "a stuck climber goes on over unnumbered holds, to where the next number is
 
 // One move leads to hold 2, and a high foothold leads nearer to hold 3, which is far above.
 fn one_move_up(has_third: Bool) -> Route {
-  var route = Route { ..example(1700), overhang: 0 }
-  route.holds[3].at.x = -300
-  route.holds.push(Hold { ..route.holds[1], at: Point { x: 200, y: 1000 } })
-  if has_third {
-    route.holds.push(Hold { ..route.holds[3], at: Point { x: 0, y: 3700 }, role: :numbered(3) })
-  }
-
+  var route = start_below([hold_at(-300, 1700, :numbered(2)), hold_at(200, 1000, :foothold)])
+  if has_third { route.holds.push(hold_at(0, 3700, :numbered(3))) }
   route
 }
 
