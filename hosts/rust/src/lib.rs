@@ -63,3 +63,9 @@ pub fn sample_field() -> Result<Vec<(String, Body)>, CallError> {
 
     Ok(field)
 }
+
+/// The field's bodies, without their names.
+pub fn sample_bodies() -> Vec<Body> {
+    let field = sample_field().expect("the sample's sizes are in range");
+    field.into_iter().map(|(_, body)| body).collect()
+}

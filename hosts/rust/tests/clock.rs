@@ -3,7 +3,7 @@ mod drawn;
 mod sketch;
 
 use drawn::{random_route, Dice};
-use forerun::{sample_field, sample_route};
+use forerun::{sample_bodies, sample_route};
 use sketch::{hold, start};
 use stet_climbers::*;
 
@@ -70,8 +70,7 @@ fn a_climber_rests_on_a_route_that_is_too_long_for_the_clock_and_meets_no_unfair
 
 #[test]
 fn the_sample_has_hurried_falls_when_time_is_short() {
-    let field: Vec<_> = sample_field().unwrap().into_iter().map(|(_, body)| body).collect();
-    let (hurried, _) = check_falls(&sample_route(), &field, &within(150));
+    let (hurried, _) = check_falls(&sample_route(), &sample_bodies(), &within(150));
     assert!(hurried > 0);
 }
 

@@ -2,7 +2,7 @@
 mod drawn;
 
 use drawn::{random_route, Dice};
-use forerun::{sample_field, sample_route};
+use forerun::{sample_bodies, sample_route};
 use stet_climbers::*;
 
 const SLOP: f64 = 1e-3;
@@ -224,7 +224,7 @@ fn judge(route: &Route, body: &Body, options: &Options) -> Vec<Attempt> {
 
 #[test]
 fn the_sample_field_keeps_the_rules() {
-    for (_, body) in sample_field().unwrap() {
+    for body in sample_bodies() {
         judge(&sample_route(), &body, &Options::with_defaults());
     }
 }
