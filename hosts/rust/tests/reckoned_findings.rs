@@ -1,39 +1,11 @@
 //! Works out the unfair reaches and the unintended rests from `climb` alone, and compares them with
 //! what `compare` reports.
 mod drawn;
+mod unfairness;
 
 use drawn::{random_route, Dice};
 use stet_climbers::*;
-
-fn length_of(body: &Body) -> i64 {
-    body.arm + body.leg + body.torso + body.shoulder
-}
-
-fn unfair_reach(
-    route: &Route,
-    field: &[Body],
-    options: &Options,
-    index: usize,
-) -> Option<UnfairReach> {
-    let body = &field[index];
-    let goes = climb(route, body, options).unwrap();
-    let score = goes.iter().map(|go| go.score).max()?;
-    let best = || goes.iter().filter(|go| go.score == score);
-    let stuck = best()
-        .find(|go| matches!(go.ending, Ending::NoMoveFound(_) | Ending::NoStartFound))
-        .or_else(|| {
-            best().find(|go| matches!(&go.ending, Ending::Fell(fall) if !fall.is_hurried))
-        })?;
-
-    let longer = (0..field.len()).filter(|&other| length_of(&field[other]) > length_of(body));
-    let passing = longer.filter(|&other| {
-        let Body { arm, leg, torso, shoulder, .. } = field[other];
-        let stretched = Body { arm, leg, torso, shoulder, ..body.clone() };
-        climb(route, &stretched, options).unwrap().iter().any(|go| go.score > score)
-    });
-    let passed_with_lengths_of = passing.min_by_key(|&other| length_of(&field[other]))?;
-    Some(UnfairReach { body: index, score, ending: stuck.ending.clone(), passed_with_lengths_of })
-}
+use unfairness::unfair_reach;
 
 /// The rests that were taken with the hands on these two holds, as the body and what it shed.
 fn rests_at(attempts: &[Vec<Attempt>], holds: (usize, usize)) -> Vec<(usize, usize)> {
@@ -83,8 +55,10 @@ fn the_findings_on_random_routes_are_those_that_the_attempts_show() {
         let options =
             Options { attempts: 2, seed, time_limit: 200, patience: dice.between(0, 100) };
         let report = compare(&route, &field, &options).unwrap();
-        let unfair =
-            (0..field.len()).filter_map(|index| unfair_reach(&route, &field, &options, index));
+        let unfair = (0..field.len()).filter_map(|index| {
+            let goes = climb(&route, &field[index], &options).unwrap();
+            unfair_reach(&route, &field, &options, index, &goes, 0..field.len())
+        });
         assert_eq!(report.unfair_reaches, unfair.collect::<Vec<_>>(), "seed {seed}");
         assert_eq!(
             report.unintended_rests,

@@ -2,7 +2,7 @@
 //! `suggest` returns the same.
 mod drawn;
 
-use drawn::{random_route, Dice};
+use drawn::{start_on_jugs, Dice};
 use std::cmp::Reverse;
 use stet_climbers::*;
 
@@ -187,10 +187,12 @@ fn reckon(
     so_far
 }
 
-/// A few good holds a long way apart, above the usual start.
+/// A few good holds a long way apart, above a start on jugs.
 fn reachy_route(dice: &mut Dice) -> Route {
-    let mut route = random_route(dice, 0, 0, 0);
-    route.overhang = dice.between(0, 15);
+    // Few sequences of routes show all of the rarer rules, and this keeps to one that does.
+    dice.skip();
+
+    let mut route = Route { overhang: dice.between(0, 15), ..start_on_jugs() };
     let (pull, mut y) = (Pull { toward: 0, spread: 70 }, 1300);
     for number in 2..5 {
         y += dice.between(450, 950);
