@@ -10,7 +10,7 @@ None.
 4. A failed attempt is never presented as proof that the route is impossible, nor "nothing tried worked" as proof that there's no cure.
 5. In every pose, the listed loads carry the whole weight, off the wall as well as along it. Nobody hangs on with more grip than they have left, or falls with strength to spare.
 6. The same route, body and seed give the same attempts, whoever else is climbing, and wherever on the wall the route is drawn.
-7. What a stuck climber says of a hold is true from where they stopped, for a hand that can let go, in a pose that they can hold when fresh. If it's "in reach", such a hand can touch it. If it's N mm out of reach, such a hand can touch a point N mm nearer, and N is never more than 50 mm over what hips placed every 10 mm allow. If they passed up a nearer stance, they say so.
+7. What a stuck climber says of a hold is true from where they stopped, for a hand that can let go, in a pose that they can hold when fresh. If it's "in reach", such a hand can touch it. If it's N mm out of reach, such a hand can touch a point N mm nearer, and none much farther out. N is never more than 50 mm over what hips placed every 10 mm allow. If they passed up a nearer stance, they say so.
 8. Getting nearer to a hold that they can't take never costs a climber a number, or a fall.
 9. The unfair reaches are exactly those that README.md's definition gives, falls included. A fall is called hurried exactly when the same attempt scores more with the longest time limit, and a hurried fall is never an unfair reach.
 10. Every suggestion is true. A setter who makes the changes in order, and compares after each, gets the scores that it gave, its body gets higher, and nobody is harmed.
@@ -18,7 +18,6 @@ None.
 
 ## Other rules
 ### Holds and poses
-- The setter gives the starting holds for all four limbs, and may leave a foot off. There's no floor.
 - A hold is controlled once a hand is on it, the climber settles with both hands sharing the load, and neither hand opens. A touch or a foot scores nothing, and there are no "plus" scores.
 - One hand on the highest number is a top, and ends the attempt. Numbers may skip or repeat.
 - A foot may use any hold, or hang free. In a pose, it's never nearer the hips than 30% of the leg's length.
@@ -28,7 +27,6 @@ None.
 
 ### Attempts
 - Less skill means misjudging holds and gripping too hard. Every body has the same luck on its nth attempt.
-- A climber takes the first good way that they find, which may not be the easiest. So they sometimes fall where another sequence would have held.
 - A hand's move takes 3.6 s, a foot's 1.5 s, and getting onto the start 2 s. A move that a fall or the clock cuts short isn't listed, and doesn't score.
 - A forearm drains above 15% strain and recovers below it. An empty one has 15% of its strength.
 - A climber will go one move out of their way for a rest.
