@@ -143,7 +143,7 @@ spec fn Draft.is_helped_by(self, trial: Trial, body: Size) -> Bool {
     and every index, build in @bodies {
       climb(trial.made_on(@route), build, @options) returns goes
         and @spares(index, goes)
-        and if index == body { best_of(goes) > rules.best_of(present) }
+        and if index == body { best_of(goes) > best_of(present) }
     }
 }
 
